@@ -40,23 +40,23 @@ pub spec fn connects(coils: [Coil], arcs: [Arc]) -> Bool {
     and (every coil in coils { is_reached(coils[0], arcs, arcs.size, coil) })
 }
 
-// Each arc reaches a new coil, and ranks first among all the arcs that could have done so.
-pub spec fn takes_first_choices(coils: [Coil], arcs: [Arc]) -> Bool {
-  coils.size > 0
-    and (every i, arc in arcs { not is_reached(coils[0], arcs, i, arc.to) })
-    and every i, arc in arcs {
-      every from in coils {
-        every to in coils {
-          if is_reached(coils[0], arcs, i, from) and not is_reached(coils[0], arcs, i, to) {
-            arc.rank() <= Arc { from, to }.rank()
-          }
-        }
+// Arc `i` reaches a new coil, and ranks first among all the arcs that could have done so.
+pub spec fn is_first_choice(coils: [Coil], arcs: [Arc], i: Int) -> Bool {
+  require coils.size > 0 and 0 <= i < arcs.size
+
+  not is_reached(coils[0], arcs, i, arcs[i].to) and every from in coils {
+    every to in coils {
+      if is_reached(coils[0], arcs, i, from) and not is_reached(coils[0], arcs, i, to) {
+        arcs[i].rank() <= Arc { from, to }.rank()
       }
     }
+  }
 }
 
 pub spec fn is_web(coils: [Coil], arcs: [Arc]) -> Bool {
-  arcs.size == coils.size - 1 and connects(coils, arcs) and takes_first_choices(coils, arcs)
+  arcs.size == coils.size - 1
+    and connects(coils, arcs)
+    and every i in 0..arcs.size { is_first_choice(coils, arcs, i) }
 }
 
 pub spec fn stand_apart(coils: [Coil]) -> Bool {
@@ -74,6 +74,21 @@ pub fn weave(coils: [Coil]) -> List<Arc> {
   var waiting: List<Coil> = coils[1..]
   var arcs = List<Arc>()
   while not waiting.is_empty() {
+    invariant joined.size > 0 and arcs.size + waiting.size == coils.size - 1
+    invariant stand_apart(waiting)
+    invariant every coil in joined {
+      coils.has(coil) and is_reached(coils[0], arcs, arcs.size, coil)
+    }
+
+    invariant every coil in waiting {
+      coils.has(coil) and not is_reached(coils[0], arcs, arcs.size, coil)
+    }
+
+    invariant every coil in coils { joined.has(coil) or waiting.has(coil) }
+    invariant every arc in arcs { coils.has(arc.from) and coils.has(arc.to) }
+    invariant every i, arc in arcs { is_reached(coils[0], arcs, i, arc.from) }
+    invariant every i in 0..arcs.size { is_first_choice(coils, arcs, i) }
+
     (from, to) = first_choice(joined, waiting)
     arcs.push(Arc { from: joined[from], to: waiting[to] })
     joined.push(waiting.remove(to))
@@ -95,7 +110,19 @@ fn first_choice(joined: [Coil], waiting: [Coil]) -> (Int, Int) {
   var best = (0, 0)
   var best_rank = Arc { from: joined[0], to: waiting[0] }.rank()
   for i, from in joined {
+    invariant 0 <= best.0 < joined.size and 0 <= best.1 < waiting.size
+    invariant best_rank == Arc { from: joined[best.0], to: waiting[best.1] }.rank()
+    invariant every done in joined[..i] {
+      every to in waiting { best_rank <= Arc { from: done, to }.rank() }
+    }
+
+    spec earlier_best = best_rank
     for j, to in waiting {
+      invariant 0 <= best.0 < joined.size and 0 <= best.1 < waiting.size
+      invariant best_rank == Arc { from: joined[best.0], to: waiting[best.1] }.rank()
+      invariant best_rank <= earlier_best
+      invariant every done in waiting[..j] { best_rank <= Arc { from, to: done }.rank() }
+
       rank = Arc { from, to }.rank()
       if rank < best_rank {
         best = (i, j)
