@@ -59,3 +59,22 @@ test "the web is the one that the page's rule describes" (first: Socket, others:
 test "a full stage, where every arc ties, follows the rule too" {
   expect web_of(stage.sockets.reversed()) == plain_web(stage.sockets)
 }
+
+fn total_length(arcs: [Arc]) -> F64 { arcs.sum(arc => F64(arc.squared_length()).sqrt()) }
+
+// Tries every way of joining the waiting coils on, one at a time.
+fn least_length(joined: [Coil], waiting: [Coil]) -> F64 {
+  if waiting.is_empty() { return 0.0 }
+  var least = 1e9
+  for to in waiting {
+    rest = least_length(joined + [to], waiting.filter(coil => coil != to))
+    for from in joined { least = min(least, total_length([Arc { from, to }]) + rest) }
+  }
+
+  least
+}
+
+test "no other tree is shorter by the ruler" (sockets: [Socket; 6]) {
+  coils = coils_at(sockets)
+  expect (total_length(weave(coils)) - least_length(coils[..1], coils[1..])).abs() < 1e-9
+}
