@@ -1,9 +1,7 @@
+import ./helpers { pairs }
+
 fn coils_at(sockets: [Socket]) -> List<Coil> {
   Set.of(sockets).keys().map(socket => Coil { socket, owner: :amber })
-}
-
-fn pairs(arcs: [Arc]) -> List<(Socket, Socket)> {
-  arcs.map(arc => (arc.low(), arc.high())).sorted()
 }
 
 fn web_of(sockets: [Socket]) -> List<(Socket, Socket)> {
