@@ -1,0 +1,91 @@
+// A whole duel: whose turn it is, what each player has scored, and who has won.
+//
+// In each round Amber moves and then Blue does. A player's arcs score as soon as the rival has
+// moved, so they always have to survive one reply. If both scored at the end of the round instead,
+// the player who moves last would nearly always win.
+import ./board { Board, Move }
+import ./web { Player }
+
+pub const round_count = 8
+pub const turn_count = 2 * round_count
+
+// A move, and the board that it left.
+pub data Turn { player: Player, move: Move, board: Board }
+
+// What the other player scores when this turn ends.
+pub fn Turn.payout(self) -> Int { @board.worth(@player.rival()) }
+
+pub type Game { pub readonly opening: Board, pub readonly turns: List<Turn> }
+  claim @turns.size <= turn_count
+  // The players alternate, starting with Amber.
+  claim every i, turn in @turns { (turn.player == :amber) == (i % 2 == 0) }
+  // Each board comes from the one before it by an allowed move.
+  claim every i, turn in @turns {
+    follows(if i == 0 { @opening } else { @turns[i - 1].board }, turn)
+  }
+
+spec fn follows(before: Board, turn: Turn) -> Bool {
+  before.allows(turn.player, turn.move)
+    and turn.board.coils == before.coils_after(turn.player, turn.move)
+}
+
+pub fn Game.new(opening: Board) -> Game { Game { opening, turns: [] } }
+
+pub fn Game.board(self) -> Board { @turns.last()?.board else @opening }
+
+pub fn Game.is_over(self) -> Bool { @turns.size == turn_count }
+
+pub fn Game.to_move(self) -> Player {
+  if @turns.size % 2 == 0 { :amber } else { :blue }
+}
+
+// Counts from 1, and stays at the last round once the duel is over.
+pub fn Game.round(self) -> Int { min(@turns.size / 2 + 1, round_count) }
+
+// Returns false, and changes nothing, if the move isn't allowed.
+pub fn Game.play(edit self, move: Move) -> Bool {
+  claim result == old (not @is_over() and @board().allows(@to_move(), move))
+  claim if result {
+    @turns.size == old @turns.size + 1
+      and @turns[..old @turns.size] == old @turns
+      and @turns[old @turns.size].move == move
+  }
+
+  claim if not result { identical(self, old self) }
+
+  if @is_over() { return false }
+  player = @to_move()
+  board = @board().after(player, move) else return false
+  @turns.push(Turn { player, move, board })
+  true
+}
+
+// The duel as it stood after its first `count` turns.
+pub fn Game.rewound_to(self, count: Size) -> Game {
+  claim result.opening == @opening and result.turns == @turns[..min(count, @turns.size)]
+
+  Game { opening: @opening, turns: @turns[..min(count, @turns.size)] }
+}
+
+pub fn Game.score(self, player: Player) -> Int {
+  claim result
+    == @turns.sum(turn => if turn.player == player { 0 } else { turn.board.worth(player) })
+
+  @turns.sum(turn => if turn.player.rival() == player { turn.payout() } else { 0 })
+}
+
+// What the player scored in a round, or none if the rival hasn't moved in it yet.
+pub fn Game.round_score(self, player: Player, round: Int) -> Int? {
+  rivals_turn = if player == :amber { 2 * round - 1 } else { 2 * round - 2 }
+  @turns.get(rivals_turn)?.payout()
+}
+
+// It's none if the scores are level.
+pub fn Game.leader(self) -> Player? {
+  claim every player: Player {
+    (result == player) == (@score(player) > @score(player.rival()))
+  }
+
+  (amber, blue) = (@score(:amber), @score(:blue))
+  if amber > blue { :amber } else if blue > amber { :blue } else { none }
+}
