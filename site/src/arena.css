@@ -1,0 +1,2 @@
+.arena { position: relative; user-select: none; -webkit-user-select: none }
+svg { display: block; width: 100%; overflow: visible }

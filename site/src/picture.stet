@@ -1,0 +1,65 @@
+// Where things are in the picture of the stage, whose origin is the middle socket.
+import random
+import ./stage { Socket }
+import ./web { Arc }
+
+pub const step = 80.0
+pub const row_height: F64 = step * 0.8660254
+pub const width = 920.0
+pub const height = 820.0
+
+pub data Point { x: F64, y: F64 }
+
+pub fn Point.text(self) -> Text { "{@x.to_fixed(1)} {@y.to_fixed(1)}" }
+
+pub fn Point.distance_to(self, other: Point) -> F64 { (@x - other.x).hypot(@y - other.y) }
+
+pub fn center(socket: Socket) -> Point {
+  spot = stage.spot(socket)
+  Point { x: F64(spot.column) * step / 2.0, y: F64(spot.row) * row_height }
+}
+
+pub fn midpoint(arc: Arc) -> Point { along(arc, 0.5, 0.0) }
+
+pub fn length(arc: Arc) -> F64 { center(arc.low()).distance_to(center(arc.high())) }
+
+pub fn degrees(arc: Arc) -> F64 {
+  (start, end) = (center(arc.low()), center(arc.high()))
+  (end.y - start.y).atan2(end.x - start.x).to_degrees()
+}
+
+// The point that's this fraction of the way along the arc, and `aside` units off its line.
+fn along(arc: Arc, fraction: F64, aside: F64) -> Point {
+  (start, end) = (center(arc.low()), center(arc.high()))
+  (dx, dy, sideways) = (end.x - start.x, end.y - start.y, aside / length(arc))
+  Point { x: start.x + dx * fraction - dy * sideways, y: start.y + dy * fraction + dx * sideways }
+}
+
+pub fn straight_path(arc: Arc) -> Text {
+  "M {center(arc.low()).text()} L {center(arc.high()).text()}"
+}
+
+// A jagged path between the arc's coils. Each frame has its own, which is the same on every call.
+pub fn lightning_path(arc: Arc, frame: Int) -> Text {
+  var dice = random.stream(arc.rank(), frame)
+  var offsets: List<F64> = [0.0, 0.0]
+  var reach = min(length(arc) * 0.07, 17.0)
+  while length(arc) / F64(offsets.size) > 11.0 {
+    offsets = roughened(offsets, reach, edit dice)
+    reach *= 0.7
+  }
+
+  points = List.filled_by(offsets.size, i => along(arc, F64(i) / F64(offsets.size - 1), offsets[i]))
+  "M {points.map(point => point.text()).join(" L ")}"
+}
+
+// Puts a kink halfway between each offset and the next.
+fn roughened(offsets: [F64], reach: F64, edit dice: random.Rng) -> List<F64> {
+  var finer: List<F64> = [offsets[0]]
+  for i in 1..offsets.size {
+    finer.push((offsets[i - 1] + offsets[i]) / 2.0 + reach * (2.0 * dice.float() - 1.0))
+    finer.push(offsets[i])
+  }
+
+  finer
+}

@@ -1,0 +1,49 @@
+text { text-anchor: middle; dominant-baseline: central; font-variant-numeric: tabular-nums }
+path { fill: none; stroke-linecap: round; stroke-linejoin: round }
+
+.tinted { stop-color: var(--tone) }
+.shaded { stop-color: color-mix(in oklab, var(--tone) 50%, #1a1030) }
+.amber { --glow: url(#glow-amber); --metal: url(#metal-amber) }
+.blue { --glow: url(#glow-blue); --metal: url(#metal-blue) }
+.shared { --glow: url(#glow-shared) }
+.halo { fill: var(--glow) }
+
+.rim { stroke: #2c2f52; stroke-width: 112 }
+.floor { fill: url(#floor-light); stroke: url(#floor-light); stroke-width: 108 }
+.socket circle { fill: #090a16; stroke: #262946; stroke-width: 1.5 }
+.socket text { fill: #70759f; font-size: 14px }
+
+.coil { transition: translate 0.3s cubic-bezier(0.3, 0, 0.2, 1) }
+.coil .body { animation: land 0.35s cubic-bezier(0.2, 1.4, 0.5, 1) }
+.coil text { fill: #140f1c; font-size: 19px; font-weight: 700 }
+.foot { fill: #1c1e36; stroke: color-mix(in oklab, var(--tone) 45%, #1c1e36); stroke-width: 1.5 }
+.column { fill: color-mix(in oklab, var(--tone) 22%, #141020) }
+.windings { stroke: var(--tone); stroke-width: 1.8; opacity: 0.85 }
+.crown { fill: var(--metal) }
+
+.bolt { animation: strike 0.5s ease-out }
+.sheath { stroke: var(--tone); stroke-width: 8; opacity: 0.42 }
+.core { stroke: color-mix(in oklab, var(--tone) 35%, white); stroke-width: 2.6 }
+.bolt.shared .halo { opacity: 0.4 }
+.bolt.shared .sheath { stroke-width: 5; opacity: 0.2 }
+.bolt.shared .core { stroke: var(--tone); stroke-width: 1.5 }
+.frame { opacity: 0; animation: crackle 320ms step-end infinite }
+.frame:first-of-type { opacity: 1 }
+
+.tag rect { fill: var(--night); stroke: var(--tone); stroke-width: 2 }
+.tag text { fill: var(--tone); font-size: 19px; font-weight: 700 }
+
+@keyframes crackle {
+  0% { opacity: 1 }
+  25% { opacity: 0.25 }
+  50%, 100% { opacity: 0 }
+}
+
+@keyframes strike { from { opacity: 0 } }
+@keyframes land { from { translate: 0 -36px; opacity: 0 } }
+
+@media (max-width: 600px) {
+  .socket circle { r: 22px }
+  .socket text { font-size: 22px }
+  .coil text, .tag text { font-size: 25px }
+}
