@@ -1,3 +1,23 @@
-.page { max-width: 88rem; min-height: 100dvh; margin: auto; padding: 0.9rem 1.5rem }
-h1 { margin: 0; font-size: 1.6rem; font-weight: 500 }
-main { width: min(100%, (100dvh - 6rem) * 920 / 820) }
+.page { max-width: 96rem; margin: auto; padding: 0.8rem 1.5rem }
+header { display: flex; align-items: center; justify-content: space-between; gap: 0.5rem }
+h1 { margin: 0; font-size: 1.7rem; font-weight: 500 }
+
+main {
+  display: grid;
+  grid-template:
+    "stage scores" auto
+    "stage talk" auto
+    "stage chord" 1fr
+    / minmax(0, 1fr) 25rem;
+  gap: 0.75rem 2rem;
+  margin-top: 0.75rem;
+}
+
+.scores { grid-area: scores }
+.stage { grid-area: stage; place-self: start center; width: min(100%, max(26rem, (100dvh - 5.5rem) * 920 / 820)) }
+
+@media (max-width: 860px) {
+  .page { max-width: 42rem; padding: 0.6rem 0.75rem 2rem }
+  h1 { font-size: 1.25rem }
+  main { grid-template: "scores" "stage" "talk" "chord" / minmax(0, 1fr); gap: 0.6rem }
+}

@@ -1,9 +1,12 @@
 import ./arena { Arena }
-import ./openings
+import ./scoreboard { Scoreboard }
 
 view Page() {
   <div class="page">
     <header><h1>"Duel of Singing Coils"</h1></header>
-    <main><Arena board={openings.board(0)}/></main>
+    <main>
+      <div class="scores"><Scoreboard/></div>
+      <div class="stage"><Arena/></div>
+    </main>
   </div>
 }

@@ -1,0 +1,36 @@
+// The duel in progress, and the page's turns in it.
+import worker
+import ./board { Move }
+import ./game { Game }
+import ./openings
+import ./opponent
+import ./rivals { Rival }
+
+// The page waits this long, so that a person can see and hear what their own move did.
+const thinking_time = 1400ms
+
+pub var rival = Rival.flicker
+pub var game = Game(openings.board(0))
+
+pub live board = @game.board()
+pub live is_pages_turn = not @game.is_over() and @game.to_move() == :blue and @rival != :friend
+pub live is_persons_turn = not @game.is_over() and not @is_pages_turn
+
+// Makes a person's move, if it's their turn and the move is allowed.
+pub fn play(move: Move) {
+  if @is_persons_turn { _ = @game.play(move) }
+}
+
+task answer {
+  run while @is_pages_turn
+  restart on @game
+
+  skill = @rival.skill else return
+  await sleep(thinking_time)
+  (position, seed) = (@game, Random.below(1_000_000_000))
+
+  // If no worker can be started, the page thinks on its own thread.
+  choice = await worker.run(() => opponent.choose(position, skill, seed))
+    else opponent.choose(position, skill, seed)
+  _ = @game.play(choice else panic("there's always a move until the duel is over"))
+}

@@ -1,0 +1,33 @@
+.scoreboard { display: grid; grid-template-columns: 1fr 1fr; gap: 0.6rem }
+h2, p { margin: 0 }
+
+.player {
+  display: grid;
+  grid-template-columns: 1fr auto;
+  gap: 0.3rem 0.5rem;
+  align-items: center;
+  padding: 0.6rem 0.85rem 0.75rem;
+  border: 1px solid var(--rule);
+  border-radius: 0.75rem;
+  background: var(--panel);
+  transition: border-color 0.3s, box-shadow 0.3s;
+}
+
+.player.to-move { border-color: var(--tone); box-shadow: 0 0 1.5rem -0.6rem var(--tone) }
+h2 { color: var(--tone); font-size: 1.25rem; font-weight: 500 }
+.score { font: 500 2.3rem / 1 var(--font-heading); font-variant-numeric: lining-nums; animation: count 0.6s }
+.worth { grid-column: 1 / -1; color: var(--dim); white-space: nowrap }
+.worth b { color: var(--ink) }
+
+.spare { grid-column: 1 / -1; display: flex; gap: 0.3rem }
+.spare i { width: 0.6rem; height: 0.6rem; border-radius: 50%; background: var(--tone) }
+.spare i.used { background: none; box-shadow: inset 0 0 0 1px #3a3e5e }
+
+.rounds { grid-column: 1 / -1; display: flex; gap: 0.2rem; margin: 0; padding: 0; list-style: none }
+.rounds li { flex: 1; display: grid; margin: 0; padding: 0.2rem 0; border-radius: 0.5rem; text-align: center }
+.rounds li[aria-current] { background: var(--panel); box-shadow: inset 0 0 0 1px var(--rule) }
+.rounds small { color: var(--dim); font-size: 0.7rem }
+.points { color: var(--tone); line-height: 1.3 }
+.points:empty::before { content: "·"; opacity: 0.5 }
+
+@keyframes count { from { color: var(--tone); scale: 1.4 } }

@@ -1,0 +1,52 @@
+// Each player's score, spare coils and points by round.
+import ./board { coils_each }
+import ./duel
+import ./game { round_count }
+import ./rivals
+import ./tone { tone }
+import ./web { Player }
+
+pub view Scoreboard() {
+  <section class="scoreboard" aria-label="Scores">
+    <PlayerCard player={:amber}/>
+    <PlayerCard player={:blue}/>
+    <ol class="rounds" aria-label="Points by round">
+      for round in 1..=round_count { <Round round={round}/> }
+    </ol>
+  </section>
+}
+
+view PlayerCard(player: Player) {
+  live score = duel.game.score(player)
+  live spare = duel.board.spare_coils(player)
+
+  <div
+    class="player {tone(player)}"
+    class.to-move={not duel.game.is_over() and duel.game.to_move() == player}
+  >
+    <h2>{rivals.name(duel.rival, player)}</h2>
+    <p class="score" key={@score}>"{@score}"</p>
+    <p class="worth">"Arcs worth " <b>"{duel.board.worth(player)}"</b></p>
+    <p class="spare" role="img" aria-label={@spare.with_noun("spare coil", "spare coils")}>
+      for i in 0..coils_each { <i class.used={i >= @spare}></i> }
+    </p>
+  </div>
+}
+
+view Round(round: Int) {
+  <li
+    aria-current={
+      if not duel.game.is_over() and duel.game.round() == round { some("step") } else { none }
+    }
+  >
+    <small><span class="sr-only">"Round "</span>"{round}"</small>
+    for player in Player.all {
+      <span class="points {tone(player)}">
+        if duel.game.round_score(player, round) is some(points) {
+          <span class="sr-only">"{rivals.name(duel.rival, player)}: "</span>
+          <b>"{points}"</b>
+        }
+      </span>
+    }
+  </li>
+}

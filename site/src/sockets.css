@@ -1,0 +1,17 @@
+/* Each button is a step wide and a row high, so that together they cover the stage with no gaps. */
+button {
+  position: absolute;
+  width: calc(100% * 80 / 920);
+  height: calc(100% * 69.28 / 820);
+  min-width: 0;
+  min-height: 0;
+  padding: 0;
+  translate: -50% -50%;
+  border: 0;
+  background: none;
+  touch-action: manipulation;
+  -webkit-tap-highlight-color: transparent;
+}
+
+button.own { cursor: grab }
+button:focus-visible { outline: 2px solid var(--ink); outline-offset: -2px; border-radius: 40% }

@@ -1,0 +1,32 @@
+// The unseen buttons that lie over the stage, one for each socket.
+import ./duel
+import ./hand
+import ./picture
+import ./rivals
+import ./stage { Socket }
+
+pub view SocketButtons() {
+  <div role="group" aria-label="The stage">
+    for socket in stage.sockets { <SocketButton socket={socket}/> }
+  </div>
+}
+
+fn label(socket: Socket) -> Text {
+  owner = duel.board.owner_at(socket) else return "Socket {socket}"
+  "Socket {socket}, {rivals.possessive(duel.rival, owner)} coil"
+}
+
+view SocketButton(socket: Socket) {
+  live center = picture.center(socket)
+
+  <button
+    id="socket-{socket}"
+    class="plain"
+    class.own={hand.can_lift(socket)}
+    style.left="{50.0 + 100.0 * @center.x / picture.width}%"
+    style.top="{50.0 + 100.0 * @center.y / picture.height}%"
+    aria-label={label(socket)}
+    aria-pressed={if hand.can_lift(socket) { some(hand.lifted == socket) } else { none }}
+    on.click={hand.choose(socket)}
+  ></button>
+}
