@@ -1,4 +1,5 @@
 import ./arena { Arena }
+import ./commentary { Commentary }
 import ./scoreboard { Scoreboard }
 
 view Page() {
@@ -7,6 +8,7 @@ view Page() {
     <main>
       <div class="scores"><Scoreboard/></div>
       <div class="stage"><Arena/></div>
+      <div class="talk"><Commentary/></div>
     </main>
   </div>
 }

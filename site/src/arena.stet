@@ -1,25 +1,67 @@
 // The stage, with everything that stands on it.
+import ./board { Board }
 import ./duel
-import ./hand
+import ./game { Turn }
+import ./hand { Preview }
 import ./picture
-import ./scenery { Bolt, CoilFigure, Floor, PointsTag }
+import ./scenery { Bolt, CoilFigure, Floor, Payout, PointsTag, Ripple, Trace }
 import ./sockets { SocketButtons }
+import ./web { Arc, Coil }
 
 const view_box: Text =
   "{-picture.width / 2.0} {-picture.height / 2.0} {picture.width} {picture.height}"
+
+// The arcs that would go if the move that's being aimed were made.
+live doomed: List<Arc> = if hand.preview is some(preview) {
+  duel.board.arcs_missing_from(preview.board)
+} else {
+  []
+}
 
 pub view Arena() {
   <div class="arena">
     <svg viewBox={view_box} aria-hidden="true">
       <Floor/>
-      for arc in duel.board.arcs key arc.rank() { <Bolt arc={arc}/> }
+      for arc in duel.board.arcs key arc.rank() {
+        <Bolt arc={arc} class.doomed={@doomed.has(arc)}/>
+      }
 
       // A coil keeps its place in the list when it moves, so it slides to its new socket.
       for i, coil in duel.board.coils key i {
         <CoilFigure coil={coil} class.lifted={hand.lifted == coil.socket}/>
       }
-      for arc in duel.board.arcs key arc.rank() { <PointsTag arc={arc}/> }
+      for arc in duel.board.arcs key arc.rank() {
+        <PointsTag arc={arc} class.doomed={@doomed.has(arc)}/>
+      }
+      if duel.game.turns.last() is some(turn) {
+        played = duel.game.turns.size
+        <Aftermath key={played} before={duel.game.rewound_to(played - 1).board()} turn={turn}/>
+      }
+      if hand.preview is some(preview) { <Forecast preview={preview}/> }
     </svg>
     <SocketButtons/>
   </div>
+}
+
+// Shows where the last move landed, the arcs that it broke, and the points that were then scored.
+view Aftermath(before: Board, turn: Turn) {
+  for arc in before.arcs_missing_from(turn.board) key arc.rank() {
+    <Trace arc={arc} class.broken={true}/>
+  }
+  <Ripple coil={Coil { socket: turn.move.target(), owner: turn.player }}/>
+  for arc in turn.board.arcs key arc.rank() {
+    if arc.owner() == turn.player.rival() { <Payout arc={arc}/> }
+  }
+}
+
+// Shows the coil where it's aimed, and the arcs that would form.
+view Forecast(preview: Preview) {
+  live fresh = preview.board.arcs_missing_from(duel.board)
+
+  for arc in @fresh key arc.rank() { <Trace arc={arc} class.planned={true}/> }
+  <CoilFigure
+    coil={Coil { socket: preview.move.target(), owner: duel.game.to_move() }}
+    class.ghost={true}
+  />
+  for arc in @fresh key arc.rank() { <PointsTag arc={arc} class.planned={true}/> }
 }

@@ -1,9 +1,20 @@
 // What a person is in the middle of doing: the coil that they've lifted, and where they're aiming.
-import ./board { Move }
+import ./board { Board, Move }
 import ./duel
 import ./stage { Socket }
 
+// A move that's being considered, and the board that it would leave.
+pub data Preview { move: Move, board: Board }
+
 pub var lifted: Socket? = none
+var aim: Socket? = none
+
+pub live preview: Preview? = if duel.is_persons_turn { try_out(@aim) } else { none }
+
+fn try_out(socket: Socket?) -> Preview? {
+  move = move_to(try socket)
+  Preview { move, board: try duel.board.after(duel.game.to_move(), move) }
+}
 
 // A coil that was lifted may not be there once the board has changed.
 task empty_hand {
@@ -12,7 +23,12 @@ task empty_hand {
   put_back()
 }
 
-pub fn put_back() { @lifted = none }
+pub fn put_back() {
+  @lifted = none
+  @aim = none
+}
+
+pub fn aim_at(socket: Socket?) { @aim = socket }
 
 fn move_to(socket: Socket) -> Move {
   if @lifted is some(from) { :shift(from, socket) } else { :plant(socket) }

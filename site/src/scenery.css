@@ -35,12 +35,50 @@ path { fill: none; stroke-linecap: round; stroke-linejoin: round }
 .tag rect { fill: var(--night); stroke: var(--tone); stroke-width: 2 }
 .tag text { fill: var(--tone); font-size: 19px; font-weight: 700 }
 
+.bolt, .tag { transition: opacity 0.12s }
+.bolt.doomed { opacity: 0.22 }
+.tag.doomed { opacity: 0 }
+.coil.ghost { opacity: 0.75; transition: none }
+.coil.ghost .body { animation: none }
+
+.trace { stroke: var(--tone); stroke-width: 3.5 }
+.trace.planned { stroke-dasharray: 9 9 }
+.trace.planned.shared { stroke-width: 2 }
+.trace.broken { opacity: 0; stroke-width: 5; animation: shatter 1.3s ease-out }
+
+.ripple circle { fill: none; stroke: var(--tone) }
+.wave { opacity: 0; stroke-width: 4; animation: spread 0.9s ease-out }
+.mark { opacity: 0.55; stroke-width: 1.5 }
+
+.payout {
+  opacity: 0;
+  fill: var(--tone);
+  stroke: var(--night);
+  stroke-width: 7;
+  paint-order: stroke;
+  font-size: 46px;
+  font-weight: 700;
+  animation: rise 1.5s 0.3s ease-out;
+}
+
 @keyframes crackle {
   0% { opacity: 1 }
   25% { opacity: 0.25 }
   50%, 100% { opacity: 0 }
 }
 
+@keyframes shatter {
+  from { opacity: 1; stroke-dasharray: 26 0 }
+  to { stroke-dasharray: 0 26 }
+}
+
+@keyframes rise {
+  0% { scale: 0.4 }
+  15%, 65% { opacity: 1; scale: 1 }
+  100% { translate: 0 -80px }
+}
+
+@keyframes spread { from { opacity: 0.8; scale: 0.1 } }
 @keyframes strike { from { opacity: 0 } }
 @keyframes land { from { translate: 0 -36px; opacity: 0 } }
 

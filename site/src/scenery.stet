@@ -93,3 +93,28 @@ pub view PointsTag(arc: Arc, ...g) {
     </g>
   }
 }
+
+// The line of an arc that isn't burning, because it has gone or has yet to form.
+pub view Trace(arc: Arc, ...path) {
+  <path
+    class="trace {tone(arc.owner())}"
+    data-arc="{arc.low()}-{arc.high()}"
+    d={picture.straight_path(arc)}
+    ...
+  />
+}
+
+// A ring that spreads from a coil as it lands, and a smaller one that stays to mark it.
+pub view Ripple(coil: Coil) {
+  <g class="ripple {tone(coil.owner)}" transform="translate({picture.center(coil.socket).text()})">
+    <circle class="wave" r="190"/>
+    <circle class="mark" r="35"/>
+  </g>
+}
+
+// An arc's points, which float up from it as they're scored.
+pub view Payout(arc: Arc) {
+  <g class={tone(arc.owner())} transform="translate({picture.midpoint(arc).text()})">
+    <text class="payout">"+{board.points(arc)}"</text>
+  </g>
+}

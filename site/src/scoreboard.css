@@ -18,6 +18,7 @@ h2 { color: var(--tone); font-size: 1.25rem; font-weight: 500 }
 .score { font: 500 2.3rem / 1 var(--font-heading); font-variant-numeric: lining-nums; animation: count 0.6s }
 .worth { grid-column: 1 / -1; color: var(--dim); white-space: nowrap }
 .worth b { color: var(--ink) }
+.worth .planned { color: var(--tone) }
 
 .spare { grid-column: 1 / -1; display: flex; gap: 0.3rem }
 .spare i { width: 0.6rem; height: 0.6rem; border-radius: 50%; background: var(--tone) }

@@ -2,6 +2,7 @@
 import ./board { coils_each }
 import ./duel
 import ./game { round_count }
+import ./hand
 import ./rivals
 import ./tone { tone }
 import ./web { Player }
@@ -18,6 +19,7 @@ pub view Scoreboard() {
 
 view PlayerCard(player: Player) {
   live score = duel.game.score(player)
+  live worth = duel.board.worth(player)
   live spare = duel.board.spare_coils(player)
 
   <div
@@ -26,7 +28,12 @@ view PlayerCard(player: Player) {
   >
     <h2>{rivals.name(duel.rival, player)}</h2>
     <p class="score" key={@score}>"{@score}"</p>
-    <p class="worth">"Arcs worth " <b>"{duel.board.worth(player)}"</b></p>
+    <p class="worth">
+      "Arcs worth " <b>"{@worth}"</b>
+      if hand.preview?.board.worth(player) is some(planned) and planned != @worth {
+        <b class="planned">" → {planned}"</b>
+      }
+    </p>
     <p class="spare" role="img" aria-label={@spare.with_noun("spare coil", "spare coils")}>
       for i in 0..coils_each { <i class.used={i >= @spare}></i> }
     </p>

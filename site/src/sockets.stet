@@ -6,7 +6,7 @@ import ./rivals
 import ./stage { Socket }
 
 pub view SocketButtons() {
-  <div role="group" aria-label="The stage">
+  <div role="group" aria-label="The stage" on.pointerleave={hand.aim_at(none)}>
     for socket in stage.sockets { <SocketButton socket={socket}/> }
   </div>
 }
@@ -27,6 +27,7 @@ view SocketButton(socket: Socket) {
     style.top="{50.0 + 100.0 * @center.y / picture.height}%"
     aria-label={label(socket)}
     aria-pressed={if hand.can_lift(socket) { some(hand.lifted == socket) } else { none }}
+    on.pointermove={hand.aim_at(socket)}
     on.click={hand.choose(socket)}
   ></button>
 }

@@ -1,0 +1,52 @@
+// The words beside the stage: what to do next, and the last two turns.
+import ./duel
+import ./hand
+import ./rivals
+import ./tone { tone }
+import ./wording
+
+fn prompt() -> Text {
+  player = duel.game.to_move()
+  if duel.is_pages_turn { return "{duel.rival.title} is thinking…" }
+  if hand.preview is some(preview) {
+    return wording.forecast(preview.move, preview.board, player, duel.rival)
+  }
+
+  if hand.lifted is some(socket) {
+    return "Choose an empty socket for coil {socket}, or put it back."
+  }
+
+  turn = if duel.rival == :friend {
+    "{rivals.name(duel.rival, player)}’s turn."
+  } else {
+    "Your turn."
+  }
+
+  if duel.board.spare_coils(player) == 0 {
+    return "{turn} You have no spare coils, so pick one up to move it."
+  }
+
+  "{turn} Plant a coil in an empty socket, or pick one up to move it."
+}
+
+pub view Commentary() {
+  live played = duel.game.turns.size
+
+  <section aria-label="Commentary">
+    if not duel.game.is_over() {
+      <p class="prompt {tone(duel.game.to_move())}" role="status">{prompt()}</p>
+    }
+    <div class="log" role="log">
+      if @played == 0 {
+        <p class="primer">
+          "The arcs always take the shortest way to join every coil. An arc between two of yours scores its length, if it survives the reply. "
+          <b>"Try landing on the blue one."</b>
+        </p>
+      }
+      for index in max(@played - 2, 0)..@played {
+        turn = duel.game.turns.get(index) else continue
+        <p class="turn {tone(turn.player)}">{wording.recap(duel.game, index, duel.rival)}</p>
+      }
+    </div>
+  </section>
+}

@@ -1,0 +1,38 @@
+// The sentences that tell a person what has happened, and what a move would do.
+import ./board { Board, Move }
+import ./game { Game }
+import ./rivals { Rival, name, possessive }
+import ./web { Arc, Player }
+
+pub fn arc_name(arc: Arc) -> Text { "{arc.low()}–{arc.high()}" }
+
+// Tells of the turn with this index: the move, the rival's arcs that it broke, and what was scored.
+pub fn recap(game: Game, index: Size, rival: Rival) -> Text {
+  turn = game.turns[index]
+  other = turn.player.rival()
+  before = game.rewound_to(index).board()
+  broken = before.arcs_missing_from(turn.board).filter(arc => arc.owner() == other)
+  deed = match turn.move {
+    :plant(to) => "planted at {to}"
+    :shift(from, to) => "moved {from} to {to}"
+  }
+
+  damage = if broken.is_empty() {
+    ""
+  } else {
+    ", breaking {broken.map(arc_name).sorted().join(" and ")}"
+  }
+
+  "{name(rival, turn.player)} {deed}{damage}. {name(rival, other)} scored {turn.payout()}."
+}
+
+// Tells what the player's move would leave, given the board after it.
+pub fn forecast(move: Move, after: Board, player: Player, rival: Rival) -> Text {
+  deed = match move {
+    :plant(to) => "Plant at {to}"
+    :shift(from, to) => "Move {from} to {to}"
+  }
+
+  other = player.rival()
+  "{deed}: {name(rival, other)} scores {after.worth(other)}, and {possessive(rival, player)} arcs are worth {after.worth(player)}."
+}
