@@ -4,6 +4,7 @@
 
 :root {
   color-scheme: dark;
+  background: var(--night);
   --night: #07070f;
   --panel: #10111f;
   --rule: #262941;

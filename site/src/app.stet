@@ -1,9 +1,10 @@
 import ./arena { Arena }
 import ./commentary { Commentary }
+import ./hand
 import ./scoreboard { Scoreboard }
 
 view Page() {
-  <div class="page">
+  <div class="page" on.keydown.escape={hand.put_back()}>
     <header><h1>"Duel of Singing Coils"</h1></header>
     <main>
       <div class="scores"><Scoreboard/></div>

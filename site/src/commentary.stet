@@ -1,5 +1,6 @@
 // The words beside the stage: what to do next, and the last two turns.
 import ./duel
+import ./gestures
 import ./hand
 import ./rivals
 import ./tone { tone }
@@ -9,7 +10,8 @@ fn prompt() -> Text {
   player = duel.game.to_move()
   if duel.is_pages_turn { return "{duel.rival.title} is thinking…" }
   if hand.preview is some(preview) {
-    return wording.forecast(preview.move, preview.board, player, duel.rival)
+    forecast = wording.forecast(preview.move, preview.board, player, duel.rival)
+    return if gestures.needs_second_tap { "{forecast} Tap again to play it." } else { forecast }
   }
 
   if hand.lifted is some(socket) {

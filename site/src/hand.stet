@@ -38,12 +38,28 @@ pub fn can_lift(socket: Socket) -> Bool {
   duel.is_persons_turn and duel.board.owner_at(socket) == duel.game.to_move()
 }
 
+pub fn lift(socket: Socket) {
+  if can_lift(socket) { @lifted = socket }
+}
+
+// Sets the lifted coil down where it's aimed, or puts it back if it can't go there.
+pub fn drop() {
+  if @preview is some(preview) { duel.play(preview.move) }
+  put_back()
+}
+
+// Whether choosing this socket would make a move that isn't being previewed.
+pub fn needs_preview(socket: Socket) -> Bool {
+  duel.is_persons_turn and @aim != socket and try_out(socket) is not none
+}
+
 // Lifts one's own coil, puts it back, or plays to an empty socket.
 pub fn choose(socket: Socket) {
   if @lifted == socket {
     put_back()
   } else if can_lift(socket) {
     @lifted = socket
+    @aim = none
   } else {
     duel.play(move_to(socket))
   }

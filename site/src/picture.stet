@@ -19,6 +19,12 @@ pub fn center(socket: Socket) -> Point {
   Point { x: F64(spot.column) * step / 2.0, y: F64(spot.row) * row_height }
 }
 
+// The nearest socket, or none for a point that's off the stage.
+pub fn socket_at(point: Point) -> Socket? {
+  nearest = try stage.sockets.min_by(socket => center(socket).distance_to(point))
+  if center(nearest).distance_to(point) < 0.7 * step { nearest } else { none }
+}
+
 pub fn midpoint(arc: Arc) -> Point { along(arc, 0.5, 0.0) }
 
 pub fn length(arc: Arc) -> F64 { center(arc.low()).distance_to(center(arc.high())) }
@@ -35,8 +41,10 @@ fn along(arc: Arc, fraction: F64, aside: F64) -> Point {
   Point { x: start.x + dx * fraction - dy * sideways, y: start.y + dy * fraction + dx * sideways }
 }
 
+// It stops short of each coil, so as not to cover its number.
 pub fn straight_path(arc: Arc) -> Text {
-  "M {center(arc.low()).text()} L {center(arc.high()).text()}"
+  gap = 26.0 / length(arc)
+  "M {along(arc, gap, 0.0).text()} L {along(arc, 1.0 - gap, 0.0).text()}"
 }
 
 // A jagged path between the arc's coils. Each frame has its own, which is the same on every call.

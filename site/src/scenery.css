@@ -27,8 +27,8 @@ path { fill: none; stroke-linecap: round; stroke-linejoin: round }
 .sheath { stroke: var(--tone); stroke-width: 8; opacity: 0.42 }
 .core { stroke: color-mix(in oklab, var(--tone) 35%, white); stroke-width: 2.6 }
 .bolt.shared .halo { opacity: 0.4 }
-.bolt.shared .sheath { stroke-width: 5; opacity: 0.2 }
-.bolt.shared .core { stroke: var(--tone); stroke-width: 1.5 }
+.bolt.shared .sheath { stroke-width: 6; opacity: 0.26 }
+.bolt.shared .core { stroke: #cfc8f0; stroke-width: 1.6 }
 .frame { opacity: 0; animation: crackle 320ms step-end infinite }
 .frame:first-of-type { opacity: 1 }
 

@@ -1,3 +1,5 @@
+div { position: absolute; inset: 0 }
+
 /* Each button is a step wide and a row high, so that together they cover the stage with no gaps. */
 button {
   position: absolute;
@@ -13,5 +15,5 @@ button {
   -webkit-tap-highlight-color: transparent;
 }
 
-button.own { cursor: grab }
+button.own { cursor: grab; touch-action: none }
 button:focus-visible { outline: 2px solid var(--ink); outline-offset: -2px; border-radius: 40% }

@@ -1,12 +1,13 @@
 // The unseen buttons that lie over the stage, one for each socket.
 import ./duel
+import ./gestures
 import ./hand
 import ./picture
 import ./rivals
 import ./stage { Socket }
 
 pub view SocketButtons() {
-  <div role="group" aria-label="The stage" on.pointerleave={hand.aim_at(none)}>
+  <div role="group" aria-label="The stage" on.pointerleave={gestures.pointer_leave(event)}>
     for socket in stage.sockets { <SocketButton socket={socket}/> }
   </div>
 }
@@ -27,7 +28,14 @@ view SocketButton(socket: Socket) {
     style.top="{50.0 + 100.0 * @center.y / picture.height}%"
     aria-label={label(socket)}
     aria-pressed={if hand.can_lift(socket) { some(hand.lifted == socket) } else { none }}
-    on.pointermove={hand.aim_at(socket)}
-    on.click={hand.choose(socket)}
+    tabindex={if gestures.cursor == socket { 0 } else { -1 }}
+    on.pointerdown={gestures.pointer_down(event)}
+    on.pointermove={gestures.pointer_move(socket, event)}
+    on.pointerup={gestures.pointer_up(socket, event)}
+    on.pointercancel={gestures.pointer_cancel(event)}
+    on.click={gestures.click(socket, event)}
+    on.focus={gestures.focus(socket)}
+    on.blur={gestures.blur(socket)}
+    on.keydown={gestures.key_down(socket, event)}
   ></button>
 }

@@ -42,3 +42,21 @@ pub fn squared_distance(a: Socket, b: Socket) -> Int {
 
 // The socket that's as far past the middle as this one is before it.
 pub fn opposite(socket: Socket) -> Socket { socket_count + 1 - socket }
+
+pub type Direction = left | right | up | down
+
+// No socket is straight above another, so going up or down zigzags. It's none at the stage's edge.
+pub fn neighbor(socket: Socket, direction: Direction) -> Socket? {
+  (column, row) = (Int(spot(socket).column), Int(spot(socket).row))
+  lean = if row % 2 == 0 { 1 } else { -1 }
+  match direction {
+    :left => socket_in(column - 2, row)
+    :right => socket_in(column + 2, row)
+    :up => socket_in(column + lean, row - 1) else socket_in(column - lean, row - 1)
+    :down => socket_in(column + lean, row + 1) else socket_in(column - lean, row + 1)
+  }
+}
+
+fn socket_in(column: Int, row: Int) -> Socket? {
+  sockets.first_where(socket => spot(socket).column == column and spot(socket).row == row)
+}

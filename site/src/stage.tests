@@ -26,3 +26,9 @@ test "opposite sockets face each other across the middle" {
     expect spot(opposite(socket)) == Spot { column: -spot(socket).column, row: -spot(socket).row }
   }
 }
+
+test "an arrow goes one step, or nowhere at the edge" (socket: Socket, direction: Direction) {
+  if neighbor(socket, direction) is some(next) { expect squared_distance(socket, next) == 1 }
+  expect neighbor(41, :left) is none and neighbor(3, :up) is none
+  expect neighbor(46, :up) == 36 and neighbor(36, :down) == 46 and neighbor(51, :up) == 40
+}

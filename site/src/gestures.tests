@@ -1,0 +1,92 @@
+import test_tabs { BrowserTab, css, open_blank_tab, open_tab }
+import ./page_helpers { coils, socket }
+
+with test_tabs
+
+fn is_untouched(tab: BrowserTab) -> Bool {
+  coils(tab, "amber") == ["14", "30", "55"] and tab.count(css(".lifted, .ghost.coil")) == 0
+}
+
+fn open_phone() -> BrowserTab {
+  tab = open_blank_tab()
+  tab.add_touch_screen()
+  tab.resize(390, 800)
+  tab.visit("/")
+  tab
+}
+
+test "a coil can be dragged to an empty socket" {
+  tab = open_tab("/")
+  tab.drag(socket(30), socket(59))
+  expect coils(tab, "amber") == ["14", "59", "55"] and tab.count(css(".turn")) == 1
+}
+
+test "a coil that's dropped on another, or off the stage, goes back" {
+  tab = open_tab("/")
+  for target in [socket(37), socket(14), css("h1")] {
+    tab.drag(socket(30), target)
+    expect is_untouched(tab)
+  }
+}
+
+test "sliding off an empty socket or a rival's coil makes no move" {
+  tab = open_tab("/")
+  tab.drag(socket(1), socket(59))
+  tab.drag(socket(37), socket(59))
+  expect is_untouched(tab) and coils(tab, "blue") == ["78", "62", "37"]
+}
+
+test "Escape abandons a drag" {
+  tab = open_tab("/")
+  tab.hover(socket(30))
+  tab.pointer_down()
+  tab.hover(socket(59))
+  expect tab.texts(css(".ghost.coil")) == ["59"] and tab.texts(css(".lifted")) == ["30"]
+  tab.press("escape")
+  tab.hover(socket(58))
+  tab.pointer_up()
+  expect is_untouched(tab)
+}
+
+test "a first tap previews a move, and a second on the same socket makes it" {
+  tab = open_phone()
+  tab.tap(socket(1))
+  tab.tap(socket(59))
+  expect tab.texts(css(".ghost.coil")) == ["59"] and coils(tab, "amber").size == 3
+  expect tab.has_text(css(".prompt"), "Tap again to play it.")
+  tab.tap(socket(59))
+  expect coils(tab, "amber") == ["14", "30", "55", "59"]
+}
+
+test "a finger drags a coil, unless the touch is interrupted" {
+  tab = open_phone()
+  tab.finger_down(socket(30), 10.0, 10.0)
+  tab.finger_move(socket(59), 10.0, 10.0)
+  tab.cancel_touch()
+  expect is_untouched(tab)
+
+  tab.finger_down(socket(30), 10.0, 10.0)
+  tab.finger_move(socket(59), 10.0, 10.0)
+  tab.finger_up()
+  expect coils(tab, "amber") == ["14", "59", "55"]
+}
+
+test "a second finger doesn't leave a dragged coil in the air" {
+  tab = open_phone()
+  tab.finger_down(socket(30), 10.0, 10.0)
+  tab.finger_move(socket(59), 10.0, 10.0)
+  tab.finger_down(socket(1), 10.0, 10.0, finger: 2)
+  tab.finger_up(finger: 2)
+  tab.finger_up()
+  expect coils(tab, "amber") == ["14", "59", "55"]
+}
+
+test "the arrow keys and Enter lift a coil and move it" {
+  tab = open_tab("/")
+  tab.focus(socket(46))
+  for key in ["down", "left", "left", "enter", "up"] { tab.press(key) }
+  expect tab.is_focused(socket(44)) and tab.has_text(css(".prompt"), "Move 55 to 44")
+  tab.press("enter")
+  expect coils(tab, "amber") == ["14", "30", "44"]
+  expect tab.count(css(".arena [tabindex='0']")) == 1
+}
