@@ -15,6 +15,7 @@ main {
 
 .scores { grid-area: scores }
 .talk { grid-area: talk }
+.chord { grid-area: chord }
 .stage { grid-area: stage; place-self: start center; width: min(100%, max(26rem, (100dvh - 5.5rem) * 920 / 820)) }
 
 @media (max-width: 860px) {

@@ -1,6 +1,7 @@
 import ./arena { Arena }
 import ./commentary { Commentary }
 import ./hand
+import ./harp { Harp }
 import ./scoreboard { Scoreboard }
 
 view Page() {
@@ -10,6 +11,7 @@ view Page() {
       <div class="scores"><Scoreboard/></div>
       <div class="stage"><Arena/></div>
       <div class="talk"><Commentary/></div>
+      <div class="chord"><Harp/></div>
     </main>
   </div>
 }

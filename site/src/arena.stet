@@ -3,6 +3,7 @@ import ./board { Board }
 import ./duel
 import ./game { Turn }
 import ./hand { Preview }
+import ./harp
 import ./picture
 import ./scenery { Bolt, CoilFigure, Floor, Payout, PointsTag, Ripple, Trace }
 import ./sockets { SocketButtons }
@@ -23,7 +24,7 @@ pub view Arena() {
     <svg viewBox={view_box} aria-hidden="true">
       <Floor/>
       for arc in duel.board.arcs key arc.rank() {
-        <Bolt arc={arc} class.doomed={@doomed.has(arc)}/>
+        <Bolt arc={arc} class.doomed={@doomed.has(arc)} class.spotlit={harp.spotlit == arc}/>
       }
 
       // A coil keeps its place in the list when it moves, so it slides to its new socket.

@@ -37,6 +37,8 @@ path { fill: none; stroke-linecap: round; stroke-linejoin: round }
 
 .bolt, .tag { transition: opacity 0.12s }
 .bolt.doomed { opacity: 0.22 }
+.bolt.spotlit .sheath { stroke-width: 20; opacity: 0.5 }
+.bolt.spotlit .core { stroke: white; stroke-width: 4.5 }
 .tag.doomed { opacity: 0 }
 .coil.ghost { opacity: 0.75; transition: none }
 .coil.ghost .body { animation: none }

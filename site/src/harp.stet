@@ -1,0 +1,64 @@
+// The chord, drawn as a harp with a string for each arc, so that it can be read with the sound off.
+import ./board
+import ./duel
+import ./pitch
+import ./rivals
+import ./tone { tone }
+import ./web { Arc }
+import ./wording
+
+// The arc whose string is being pointed at, which the stage picks out.
+pub var spotlit: Arc? = none
+
+live arcs = duel.board.arcs.sorted_by(arc => arc.rank())
+
+// Strings are drawn to one scale, which only shrinks when an arc wouldn't fit.
+live longest = max(@arcs.last().map(arc => steps(arc)) else 0.0, 4.0)
+
+fn steps(arc: Arc) -> F64 { F64(arc.squared_length()).sqrt() }
+
+fn description(arc: Arc) -> Text {
+  worth = match arc.owner() {
+    some(owner) => "worth {board.points(arc)} to {rivals.possessive(duel.rival, owner)} side"
+    none => "shared"
+  }
+
+  "Arc {wording.arc_name(arc)}: {pitch.name(pitch.note_of(arc))}, length {steps(arc).to_fixed(2)}, {worth}"
+}
+
+pub view Harp() {
+  <section aria-labelledby="chord-title">
+    <header>
+      <h2 id="chord-title">"The chord"</h2>
+      <p>
+        "{@arcs.size} arcs join {duel.board.coils.size} coils · length {@arcs.sum(arc => steps(arc)).to_fixed(1)}"
+      </p>
+    </header>
+    <ol>
+      for arc in @arcs key arc.rank() { <li><HarpString arc={arc}/></li> }
+    </ol>
+  </section>
+}
+
+view HarpString(arc: Arc) {
+  <button
+    class="plain string {tone(arc.owner())}"
+    aria-label={description(arc)}
+    title={description(arc)}
+    on.pointerenter={@spotlit = arc}
+    on.pointerleave={@spotlit = none}
+    on.focus={@spotlit = arc}
+    on.blur={@spotlit = none}
+  >
+    <span class="ends"><span>"{arc.low()}"</span><span>"{arc.high()}"</span></span>
+    <span class="span">
+      <span
+        class="wire"
+        style.height="{100.0 * steps(arc) / @longest}%"
+        style.animation-duration="{60.0 + 45.0 * steps(arc)}ms"
+      >
+        <b class="note">{pitch.name(pitch.note_of(arc))}</b>
+      </span>
+    </span>
+  </button>
+}

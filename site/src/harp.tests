@@ -1,0 +1,26 @@
+import test_tabs { css, open_tab }
+import ./page_helpers { socket }
+
+with test_tabs
+
+test "the harp has each arc's note, shortest first, with equal arcs in socket order" {
+  tab = open_tab("/")
+  expect tab.texts(css(".note")) == ["E4", "E4", "C4", "A3", "A3"]
+  expect tab.texts(css(".ends span"))
+    == ["30", "37", "55", "62", "37", "55", "14", "55", "37", "78"]
+  expect tab.is_visible("5 arcs join 6 coils · length 16.8")
+
+  tab.click(socket(59))
+  expect tab.texts(css(".note")) == ["A4", "A4", "E4", "E4", "C4", "A3"]
+  expect tab.is_visible("6 arcs join 7 coils · length 16.8")
+}
+
+test "pointing at a string picks out its arc on the stage" {
+  tab = open_tab("/")
+  tab.hover("Arc 37–78: A3, length 4.00, worth 4 to Flicker’s side")
+  expect tab.attribute(css(".spotlit"), "data-arc") == "37-78"
+  tab.hover("Arc 37–55: C4, length 3.46, shared")
+  expect tab.attribute(css(".spotlit"), "data-arc") == "37-55"
+  tab.hover(css("h1"))
+  expect tab.count(css(".spotlit")) == 0
+}
