@@ -1,5 +1,5 @@
 import ./arena { Arena }
-import ./commentary { Commentary }
+import ./commentary { Commentary, TieNotes }
 import ./hand
 import ./harp { Harp }
 import ./scoreboard { Scoreboard }
@@ -11,7 +11,7 @@ view Page() {
       <div class="scores"><Scoreboard/></div>
       <div class="stage"><Arena/></div>
       <div class="talk"><Commentary/></div>
-      <div class="chord"><Harp/></div>
+      <div class="chord"><Harp/><TieNotes/></div>
     </main>
   </div>
 }

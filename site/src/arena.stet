@@ -5,7 +5,7 @@ import ./game { Turn }
 import ./hand { Preview }
 import ./harp
 import ./picture
-import ./scenery { Bolt, CoilFigure, Floor, Payout, PointsTag, Ripple, Trace }
+import ./scenery { Bolt, CoilFigure, Floor, LostTie, Payout, PointsTag, Ripple, Trace }
 import ./sockets { SocketButtons }
 import ./web { Arc, Coil }
 
@@ -23,6 +23,7 @@ pub view Arena() {
   <div class="arena">
     <svg viewBox={view_box} aria-hidden="true">
       <Floor/>
+      for tie in hand.ties key tie.loser.rank() { <LostTie arc={tie.loser}/> }
       for arc in duel.board.arcs key arc.rank() {
         <Bolt arc={arc} class.doomed={@doomed.has(arc)} class.spotlit={harp.spotlit == arc}/>
       }

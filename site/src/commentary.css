@@ -27,3 +27,7 @@ p { margin: 0 }
   border-radius: 50%;
   background: var(--tone);
 }
+
+.ties { text-wrap: wrap; min-height: 2.6rem; padding: 0.5rem 0.2rem 0; color: var(--dim); font-size: 0.8rem; line-height: 1.35 }
+.tie { color: var(--ink); white-space: nowrap }
+.tie b { color: var(--tone) }

@@ -52,3 +52,18 @@ pub view Commentary() {
     </div>
   </section>
 }
+
+pub view TieNotes() {
+  <p class="ties">
+    "Between equal arcs, the lower socket numbers win."
+    for tie in hand.ties key tie.loser.rank() {
+      " "
+      <span class="tie">
+        <b class={tone(tie.winner.owner())}>{wording.arc_name(tie.winner)}</b>
+        " beats "
+        <b class={tone(tie.loser.owner())}>{wording.arc_name(tie.loser)}</b>
+        "."
+      </span>
+    }
+  </p>
+}

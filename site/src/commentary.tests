@@ -49,3 +49,17 @@ test "the points that are scored rise from their arc" {
   expect tab.texts(css(".turn")) == ["You moved 14 to 1. Flicker scored 4."]
   expect tab.texts(css(".payout")) == ["+4"]
 }
+
+test "a tie is shown before the move that makes it, and after" {
+  tab = open_tab("/")
+  expect tab.count(css(".tie, .tied")) == 0
+
+  // Socket 1 is as far from 37 as from 55.
+  tab.click(socket(14))
+  tab.hover(socket(1))
+  expect tab.texts(css(".tie")) == ["1–37 beats 1–55."]
+  tab.click(socket(1))
+  expect tab.texts(css(".tie")) == ["1–37 beats 1–55."]
+  expect tab.attribute(css(".tied"), "data-arc") == "1-55"
+  expect tab.count(css(".bolt[data-arc='1-37']")) == 1
+}

@@ -2,6 +2,7 @@
 import ./board { Board, Move }
 import ./duel
 import ./stage { Socket }
+import ./ties { ties_in }
 
 // A move that's being considered, and the board that it would leave.
 pub data Preview { move: Move, board: Board }
@@ -10,6 +11,9 @@ pub var lifted: Socket? = none
 var aim: Socket? = none
 
 pub live preview: Preview? = if duel.is_persons_turn { try_out(@aim) } else { none }
+
+// The ties are those of the move that's being previewed, so that none comes as a surprise.
+pub live ties = ties_in(@preview?.board else duel.board)
 
 fn try_out(socket: Socket?) -> Preview? {
   move = move_to(try socket)

@@ -6,12 +6,12 @@ p { margin: 0; color: var(--dim); font-size: 0.8rem }
 ol { display: flex; justify-content: center; margin: 0.5rem 0 0; padding: 0; list-style: none }
 li { flex: 0 1 3.2rem; min-width: 0; margin: 0; animation: appear 0.5s }
 
-.string { display: grid; gap: 0.2rem; width: 100%; min-width: 0; padding: 0.2rem 0; border-radius: 0.4rem; color: var(--tone); text-align: center }
+.string { display: grid; grid-template-columns: 100%; gap: 0.2rem; width: 100%; min-width: 0; padding: 0.2rem 0; border-radius: 0.4rem; color: var(--tone); text-align: center }
 .string:hover { background: #ffffff0d }
 .ends { display: grid; font-size: 0.72rem; line-height: 1.15; font-variant-numeric: tabular-nums }
 
 /* The strings hang from one bar, and each has its note at its foot. */
-.span { height: clamp(6rem, 100dvh - 39rem, 13rem); padding-bottom: 1.3rem; border-top: 2px solid #3a3e5e }
+.span { height: clamp(6rem, 100dvh - 38rem, 13rem); padding-bottom: 1.3rem; border-top: 2px solid #3a3e5e }
 .wire { position: relative; display: block; transition: height 0.4s }
 .note { position: absolute; inset: 100% 0 auto; padding-top: 0.2rem; font-size: 0.8rem }
 
@@ -22,14 +22,14 @@ li { flex: 0 1 3.2rem; min-width: 0; margin: 0; animation: appear 0.5s }
   inset: 0 calc(50% - 5px);
   border-inline: 1.5px solid var(--tone);
   border-radius: 50%;
-  background: color-mix(in oklab, var(--tone) 55%, transparent);
+  background: color-mix(in oklab, var(--tone) 80%, transparent);
   box-shadow: 0 0 0.7rem var(--tone);
   scale: 0.7 1;
   animation: quiver ease-in-out infinite alternate;
   animation-duration: inherit;
 }
 
-.shared .wire::before { inset-inline: calc(50% - 3px); border-width: 1px; background: none; box-shadow: none }
+.shared .wire::before { inset-inline: calc(50% - 3px); box-shadow: none }
 
 @keyframes quiver { from { scale: 0.35 1 } to { scale: 1 1 } }
 @keyframes appear { from { flex-basis: 0; opacity: 0 } }

@@ -46,6 +46,8 @@ path { fill: none; stroke-linecap: round; stroke-linejoin: round }
 .trace { stroke: var(--tone); stroke-width: 3.5 }
 .trace.planned { stroke-dasharray: 9 9 }
 .trace.planned.shared { stroke-width: 2 }
+.trace.tied { stroke-width: 3; stroke-dasharray: 0 9; opacity: 0.8 }
+.tie-label { fill: var(--ink); stroke: var(--night); stroke-width: 9; stroke-linejoin: round; paint-order: stroke; font-size: 17px; font-style: italic }
 .trace.broken { opacity: 0; stroke-width: 5; animation: shatter 1.3s ease-out }
 
 .ripple circle { fill: none; stroke: var(--tone) }

@@ -87,7 +87,7 @@ pub view Bolt(arc: Arc, ...g) {
 // What an arc would score, on a tag at its middle. An arc between rivals has none.
 pub view PointsTag(arc: Arc, ...g) {
   if arc.owner() is some(owner) {
-    <g class="tag {tone(owner)}" transform="translate({picture.midpoint(arc).text()})" ...>
+    <g class="tag {tone(owner)}" transform="translate({picture.tag_point(arc).text()})" ...>
       <rect x="-22" y="-14" width="44" height="28" rx="7"/>
       <text>"+{board.points(arc)}"</text>
     </g>
@@ -117,4 +117,10 @@ pub view Payout(arc: Arc) {
   <g class={tone(arc.owner())} transform="translate({picture.midpoint(arc).text()})">
     <text class="payout">"+{board.points(arc)}"</text>
   </g>
+}
+
+// An arc that would be in the web, but for the order that settles ties.
+pub view LostTie(arc: Arc) {
+  <Trace arc={arc} class.tied={true}/>
+  <text class="tie-label" transform="translate({picture.midpoint(arc).text()})">"tie"</text>
 }
