@@ -1,0 +1,55 @@
+// What's heard, and when. Nothing that's drawn depends on this file, apart from the Sound button.
+import storage
+import ./duel
+import ./hand
+import ./harp
+import ./speaker { Speaker }
+
+live muted = storage.slot("muted", false)
+pub live is_muted = @muted.value
+
+var is_awake = false
+var is_in_view = Window.is_visible()
+live is_audible = @is_awake and @is_in_view and not @is_muted
+
+pub fn wake() {
+  if @is_muted { return }
+  Speaker.wake()
+  @is_awake = true
+}
+
+pub fn toggle() {
+  @muted.set(not @is_muted)
+  wake()
+}
+
+task watch_tab {
+  loop {
+    await Window.wait_for(["visibilitychange"])
+    @is_in_view = Window.is_visible()
+  }
+}
+
+task sing_the_web {
+  run while @is_awake
+  restart on duel.board, @is_audible
+
+  Speaker.sing(if @is_audible { duel.board.arcs } else { [] })
+}
+
+// The arcs that a move would make are heard faintly, once the pointer has settled on it.
+task audition_the_preview {
+  run while @is_audible
+  restart on hand.preview
+
+  preview = hand.preview else return
+  await sleep(70ms)
+  Speaker.pluck(preview.board.arcs_missing_from(duel.board), 0.4)
+}
+
+task pluck_the_harp {
+  run while @is_audible
+  restart on harp.spotlit
+
+  if harp.spotlit is some(arc) { Speaker.pluck([arc], 1.0) }
+}

@@ -1,0 +1,48 @@
+// The page's way out to the loudspeaker, which a test can replace.
+import browser
+import ./synth { Synth }
+import ./web { Arc }
+
+pub port Speaker {
+  // A browser only allows sound after a click or a key press, so call this from each of those.
+  wake()
+
+  // Holds this chord until the next call. An empty one is silence.
+  sing(arcs: List<Arc>)
+  pluck(arcs: List<Arc>, force: F64)
+}
+
+var context: AudioContext? = none
+var synth: Synth? = none
+
+pub data WebAudio {}
+
+pub WebAudio is Speaker {
+  fn wake(self) {
+    if speaker.context is none and window.supports("AudioContext") {
+      opened = AudioContext()
+      speaker.context = opened
+      speaker.synth = Synth(opened)
+    }
+
+    resume()
+  }
+
+  fn sing(self, arcs: List<Arc>) {
+    if edit speaker.synth is some(synth) { synth.sing(arcs) }
+  }
+
+  fn pluck(self, arcs: List<Arc>, force: F64) {
+    if speaker.synth is some(synth) { synth.pluck(arcs, force) }
+  }
+}
+
+// A browser may suspend the sound, as for a phone call. If it won't resume, the duel goes on
+// without.
+action resume() {
+  overlap if running
+
+  if @context is some(context) and context.state != :running {
+    await context.resume() catch _ {}
+  }
+}
