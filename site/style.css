@@ -21,6 +21,8 @@ body {
   color: var(--ink);
 }
 
+dialog { border: 1px solid var(--rule); background: var(--panel); color: var(--ink) }
+
 /* Whatever has one of these classes is drawn in its owner's color. */
 .amber { --tone: var(--amber) }
 .blue { --tone: var(--blue) }

@@ -7,6 +7,7 @@ import ./harp
 import ./picture
 import ./scenery { Bolt, CoilFigure, Floor, LostTie, Payout, PointsTag, Ripple, Trace }
 import ./sockets { SocketButtons }
+import ./verdict { Banner }
 import ./web { Arc, Coil }
 
 const view_box: Text =
@@ -42,6 +43,7 @@ pub view Arena() {
       if hand.preview is some(preview) { <Forecast preview={preview}/> }
     </svg>
     <SocketButtons/>
+    if duel.game.is_over() { <Banner/> }
   </div>
 }
 

@@ -4,6 +4,7 @@ import ./gestures
 import ./hand
 import ./rivals
 import ./tone { tone }
+import ./verdict { Verdict }
 import ./wording
 
 fn prompt() -> Text {
@@ -35,7 +36,9 @@ pub view Commentary() {
   live played = duel.game.turns.size
 
   <section aria-label="Commentary">
-    if not duel.game.is_over() {
+    if duel.game.is_over() {
+      <Verdict/>
+    } else {
       <p class="prompt {tone(duel.game.to_move())}" role="status">{prompt()}</p>
     }
     <div class="log" role="log">

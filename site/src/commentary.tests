@@ -1,7 +1,8 @@
 import test_tabs { css, open_tab, role }
-import ./page_helpers { scores, socket, wait_for_reply }
+import ./page_helpers { Silent, scores, socket, wait_for_reply }
+import ./speaker { Speaker }
 
-with test_tabs
+with test_tabs, Speaker = Silent {}
 
 test "pointing at a socket shows the rewired web, and changes nothing" {
   tab = open_tab("/")

@@ -2,7 +2,7 @@
 import worker
 import ./board { Move }
 import ./game { Game }
-import ./openings
+import ./openings { Opening }
 import ./opponent
 import ./rivals { Rival }
 
@@ -10,11 +10,20 @@ import ./rivals { Rival }
 const thinking_time = 1400ms
 
 pub var rival = Rival.flicker
-pub var game = Game(openings.board(0))
+var opening: Opening = 0
+pub var game = Game(openings.board(@opening))
 
 pub live board = @game.board()
+pub live is_under_way = not @game.turns.is_empty() and not @game.is_over()
 pub live is_pages_turn = not @game.is_over() and @game.to_move() == :blue and @rival != :friend
 pub live is_persons_turn = not @game.is_over() and not @is_pages_turn
+
+// An opening is used again if nobody has played from it.
+pub fn start(against: Rival) {
+  if not @game.turns.is_empty() { @opening = openings.next(@opening) }
+  @rival = against
+  @game = Game(openings.board(@opening))
+}
 
 // Makes a person's move, if it's their turn and the move is allowed.
 pub fn play(move: Move) {

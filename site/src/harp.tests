@@ -1,7 +1,8 @@
 import test_tabs { css, open_tab }
-import ./page_helpers { socket }
+import ./page_helpers { Silent, socket }
+import ./speaker { Speaker }
 
-with test_tabs
+with test_tabs, Speaker = Silent {}
 
 test "the harp has each arc's note, shortest first, with equal arcs in socket order" {
   tab = open_tab("/")

@@ -1,4 +1,15 @@
-import test_tabs { BrowserTab, css, wait }
+import test_tabs { BrowserTab, css, role, wait }
+import ./speaker { Speaker }
+import ./web { Arc }
+
+// With this in place of Web Audio, a test can run in the simulated browser, which is much faster.
+pub data Silent {}
+
+pub Silent is Speaker {
+  fn wake(self) {}
+  fn sing(self, _arcs: List<Arc>) {}
+  fn pluck(self, _arcs: List<Arc>, _force: F64) {}
+}
 
 pub fn socket(number: Int) -> Text { css("#socket-{number}") }
 
@@ -14,4 +25,26 @@ pub fn scores(tab: BrowserTab) -> List<Text> { tab.texts(css(".score")) }
 pub fn shows_arcs(tab: BrowserTab, arcs: [Str]) -> Bool {
   tab.count(css(".bolt")) == arcs.size
     and arcs.all(arc => tab.count(css(".bolt[data-arc='{arc}']")) == 1)
+}
+
+pub fn start_duel(tab: BrowserTab, rival: Str) {
+  tab.click("New duel")
+  tab.click(role(:button, rival))
+}
+
+pub fn shift(tab: BrowserTab, from: Int, to: Int) {
+  tab.click(socket(from))
+  tab.click(socket(to))
+}
+
+// Plays all eight rounds of the first opening, between friends. Amber's 14–55 is worth 4
+// throughout, and Blue's arc is worth 4 when it ends at 78, and 5 when it ends at 85.
+pub fn play_friendly_duel(tab: BrowserTab) {
+  start_duel(tab, "A friend")
+  for _ in 0..4 {
+    shift(tab, 30, 21)
+    shift(tab, 78, 85)
+    shift(tab, 21, 30)
+    shift(tab, 85, 78)
+  }
 }

@@ -3,10 +3,10 @@ import ./opponent { Skill }
 import ./web { Player }
 
 pub table Rival | title: Str | skill: Skill?     | style: Str {
-  flicker       | "Flicker"  | some(:glancing)   | "Tries a dozen moves, and takes the best."
-  surge         | "Surge"    | some(:thorough)   | "Tries every move."
-  tempest       | "Tempest"  | some(:farsighted) | "Tries every move, and then your replies to the best."
-  friend        | "A friend" | none              | "Two people take turns at this screen."
+  flicker       | "Flicker"  | some(:glancing)   | "Easy. Tries a dozen moves."
+  surge         | "Surge"    | some(:thorough)   | "Harder. Tries every move."
+  tempest       | "Tempest"  | some(:farsighted) | "Hardest. Thinks about your reply too."
+  friend        | "A friend" | none              | "Take turns at this screen."
 }
 
 pub table name(rival: Rival, player: Player) -> Str {
@@ -16,7 +16,15 @@ pub table name(rival: Rival, player: Player) -> Str {
   _       | :blue  => rival.title
 }
 
+pub fn is_you(rival: Rival, player: Player) -> Bool { rival != :friend and player == :amber }
+
 // As in "your arcs" or "Surge’s arcs".
 pub fn possessive(rival: Rival, player: Player) -> Text {
-  if rival != :friend and player == :amber { "your" } else { "{name(rival, player)}’s" }
+  if is_you(rival, player) { "your" } else { "{name(rival, player)}’s" }
+}
+
+pub table stronger_than(rival: Rival) -> Rival? {
+  :flicker => some(:surge)
+  :surge   => some(:tempest)
+  else     => none
 }

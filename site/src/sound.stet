@@ -47,6 +47,18 @@ task audition_the_preview {
   Speaker.pluck(preview.board.arcs_missing_from(duel.board), 0.4)
 }
 
+// The winner's arcs run up from the lowest, after the last chord has been struck.
+task salute_the_winner {
+  run while duel.game.is_over()
+
+  await sleep(1200ms)
+  arcs = duel.board.arcs.filter(arc => arc.owner() == duel.game.leader())
+  for arc in arcs.sorted_by(arc => -arc.rank()) {
+    if @is_audible { Speaker.pluck([arc], 1.0) }
+    await sleep(140ms)
+  }
+}
+
 task pluck_the_harp {
   run while @is_audible
   restart on harp.spotlit

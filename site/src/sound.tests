@@ -1,15 +1,7 @@
 import test_tabs { css, open_tab, wait }
-import ./page_helpers { socket, wait_for_reply }
+import ./page_helpers { Silent, socket, wait_for_reply }
 import ./pitch
 import ./web { Arc }
-
-data Silent {}
-
-Silent is Speaker {
-  fn wake(self) {}
-  fn sing(self, _arcs: List<Arc>) {}
-  fn pluck(self, _arcs: List<Arc>, _force: F64) {}
-}
 
 with test_tabs, Speaker = Silent {}
 

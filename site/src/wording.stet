@@ -36,3 +36,13 @@ pub fn forecast(move: Move, after: Board, player: Player, rival: Rival) -> Text 
   other = player.rival()
   "{deed}: {name(rival, other)} scores {after.worth(other)}, and {possessive(rival, player)} arcs are worth {after.worth(player)}."
 }
+
+pub fn headline(game: Game, rival: Rival) -> Text {
+  winner = game.leader() else return "A draw"
+  if rivals.is_you(rival, winner) { "You win" } else { "{name(rival, winner)} wins" }
+}
+
+pub fn verdict(game: Game, rival: Rival) -> Text {
+  (amber, blue) = (game.score(:amber), game.score(:blue))
+  "{headline(game, rival)}, {max(amber, blue)} to {min(amber, blue)}"
+}

@@ -1,0 +1,19 @@
+h2 { font-size: 1.5rem; font-weight: 500 }
+p, span { color: var(--dim) }
+.rivals { display: grid; gap: 0.5rem }
+
+.rival {
+  display: grid;
+  grid-template-columns: 5.5rem 1fr;
+  align-items: center;
+  min-height: 3.75rem;
+  padding: 0.5rem 1rem;
+  border: 1px solid var(--rule);
+  border-radius: 0.75rem;
+  background: var(--night);
+  text-align: start;
+  white-space: normal;
+}
+
+.rival:hover { border-color: var(--blue) }
+.rival b { color: var(--blue); font: 500 1.25rem var(--font-heading) }

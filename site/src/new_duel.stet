@@ -1,0 +1,31 @@
+// The dialog in which a person chooses whom to play.
+import widgets/dialog
+import ./duel
+import ./hand
+import ./rivals { Rival }
+
+pub view NewDuel(on.close) {
+  <dialog.Dialog aria-labelledby="new-duel-title" on.close={on.close()}>
+    <h2 id="new-duel-title">"Choose your rival"</h2>
+    if duel.is_under_way { <p>"This gives up the duel that you’re playing."</p> }
+    <div class="rivals">
+      for rival in Rival.all {
+        <button
+          class="plain rival"
+          aria-label={rival.title}
+          aria-describedby="style-{rival.name}"
+          autofocus={rival == duel.rival}
+          on.click={
+            hand.put_back()
+            duel.start(rival)
+            on.close()
+          }
+        >
+          <b>{rival.title}</b>
+          <span id="style-{rival.name}">{rival.style}</span>
+        </button>
+      }
+    </div>
+    <footer><button on.click={on.close()}>"Cancel"</button></footer>
+  </dialog.Dialog>
+}
