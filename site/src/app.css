@@ -20,6 +20,7 @@ main {
 
 @media (max-width: 860px) {
   .page { max-width: 42rem; padding: 0.6rem 0.75rem 2rem }
-  h1 { font-size: 1.25rem }
+  header { flex-direction: column; gap: 0.1rem }
+  h1 { font-size: 1.4rem }
   main { grid-template: "scores" "stage" "talk" "chord" / minmax(0, 1fr); gap: 0.6rem }
 }

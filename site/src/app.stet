@@ -1,6 +1,6 @@
 import ./arena { Arena }
+import ./commands
 import ./commentary { Commentary, TieNotes }
-import ./hand
 import ./harp { Harp }
 import ./scoreboard { Scoreboard }
 import ./sound
@@ -13,8 +13,10 @@ view Page() {
   <div
     class="page"
     on.pointerup={sound.wake()}
-    on.keydown={sound.wake()}
-    on.keydown.escape={hand.put_back()}
+    on.keydown={
+      sound.wake()
+      commands.press(event)
+    }
   >
     <header><h1>"Duel of Singing Coils"</h1><Toolbar/></header>
     <main>

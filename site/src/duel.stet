@@ -15,6 +15,7 @@ pub var game = Game(openings.board(@opening))
 
 pub live board = @game.board()
 pub live is_under_way = not @game.turns.is_empty() and not @game.is_over()
+pub live can_undo = not @game.turns.is_empty()
 pub live is_pages_turn = not @game.is_over() and @game.to_move() == :blue and @rival != :friend
 pub live is_persons_turn = not @game.is_over() and not @is_pages_turn
 
@@ -28,6 +29,13 @@ pub fn start(against: Rival) {
 // Makes a person's move, if it's their turn and the move is allowed.
 pub fn play(move: Move) {
   if @is_persons_turn { _ = @game.play(move) }
+}
+
+// Goes back to before a person's last move, which takes back the page's reply to it too.
+pub fn undo() {
+  if not @can_undo { return }
+  is_after_reply = @rival != :friend and @game.to_move() == :amber
+  @game = @game.rewound_to(@game.turns.size - if is_after_reply { 2 } else { 1 })
 }
 
 task answer {

@@ -1,6 +1,7 @@
 // What a person is in the middle of doing: the coil that they've lifted, and where they're aiming.
 import ./board { Board, Move }
 import ./duel
+import ./opponent
 import ./stage { Socket }
 import ./ties { ties_in }
 
@@ -9,6 +10,9 @@ pub data Preview { move: Move, board: Board }
 
 pub var lifted: Socket? = none
 var aim: Socket? = none
+
+// The socket that a hint chose, which stays marked while the pointer makes its way there.
+pub var hinted: Socket? = none
 
 pub live preview: Preview? = if duel.is_persons_turn { try_out(@aim) } else { none }
 
@@ -30,6 +34,7 @@ task empty_hand {
 pub fn put_back() {
   @lifted = none
   @aim = none
+  @hinted = none
 }
 
 pub fn aim_at(socket: Socket?) { @aim = socket }
@@ -57,13 +62,23 @@ pub fn needs_preview(socket: Socket) -> Bool {
   duel.is_persons_turn and @aim != socket and try_out(socket) is not none
 }
 
+// Lines up the move that gains the most at once, and leaves it to the person to make.
+pub fn suggest() {
+  if not duel.is_persons_turn { return }
+  move = opponent.choose(duel.game, :thorough, duel.game.turns.size) else return
+  @lifted = move.source()
+  @aim = move.target()
+  @hinted = move.target()
+  Window.focus("socket-{move.target()}")
+}
+
 // Lifts one's own coil, puts it back, or plays to an empty socket.
 pub fn choose(socket: Socket) {
   if @lifted == socket {
     put_back()
   } else if can_lift(socket) {
+    put_back()
     @lifted = socket
-    @aim = none
   } else {
     duel.play(move_to(socket))
   }

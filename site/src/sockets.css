@@ -15,5 +15,6 @@ button {
   -webkit-tap-highlight-color: transparent;
 }
 
+button.hinted { border: 2px dashed var(--ink); border-radius: 40% }
 button.own { cursor: grab; touch-action: none }
 button:focus-visible { outline: 2px solid var(--ink); outline-offset: -2px; border-radius: 40% }

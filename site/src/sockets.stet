@@ -23,6 +23,7 @@ view SocketButton(socket: Socket) {
   <button
     id="socket-{socket}"
     class="plain"
+    class.hinted={hand.hinted == socket}
     class.own={hand.can_lift(socket)}
     style.left="{50.0 + 100.0 * @center.x / picture.width}%"
     style.top="{50.0 + 100.0 * @center.y / picture.height}%"

@@ -1,19 +1,32 @@
-// The buttons along the top of the page.
+// The buttons along the top of the page, and the dialogs that they open.
 import icons { Icon }
+import ./commands { Action }
+import ./duel
 import ./new_duel { NewDuel }
+import ./rules_sheet { RulesSheet }
 import ./sound
 
 pub view Toolbar() {
-  var is_choosing = false
-
   <div class="toolbar">
-    <button class="ghost" aria-pressed={not sound.is_muted} on.click={sound.toggle()}>
+    <Tool command={:hint} label="Hint" disabled={not duel.is_persons_turn}>
+      <Icon name={icons.lightbulb}/>
+    </Tool>
+    <Tool command={:undo} label="Undo" disabled={not duel.can_undo}>
+      <Icon name={icons.undo_2}/>
+    </Tool>
+    <Tool command={:sound} label="Sound" aria-pressed={not sound.is_muted}>
       <Icon name={if sound.is_muted { icons.volume_x } else { icons.volume_2 }}/>
-      <span>"Sound"</span>
-    </button>
-    <button class="ghost" on.click={@is_choosing = true}>
-      <Icon name={icons.swords}/><span>"New duel"</span>
-    </button>
+    </Tool>
+    <Tool command={:rules} label="Rules"><Icon name={icons.book_open}/></Tool>
+    <Tool command={:new_duel} label="New duel"><Icon name={icons.swords}/></Tool>
   </div>
-  if @is_choosing { <NewDuel on.close={@is_choosing = false}/> }
+  match commands.open_sheet {
+    some(:new_duel) => <NewDuel on.close={commands.close_sheet()}/>
+    some(:rules) => <RulesSheet on.close={commands.close_sheet()}/>
+    none => {}
+  }
+}
+
+view Tool(command: Action, label: Str, children: view(), ...button) {
+  <button class="ghost" on.click={commands.run(command)} ...>children()<span>{label}</span></button>
 }

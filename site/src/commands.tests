@@ -1,0 +1,70 @@
+import test_tabs { css, open_tab, role }
+import ./page_helpers { Silent, coils, scores, socket, start_duel, wait_for_reply }
+import ./speaker { Speaker }
+
+with test_tabs, Speaker = Silent {}
+
+test "Undo takes back a move, the page's reply and their points" {
+  tab = open_tab("/")
+  expect tab.is_disabled("Undo")
+  tab.press("u")
+  tab.click(socket(7))
+  wait_for_reply()
+  tab.click("Undo")
+  expect coils(tab, "amber") == ["14", "30", "55"] and coils(tab, "blue") == ["78", "62", "37"]
+  expect scores(tab) == ["0", "0"] and tab.is_disabled("Undo")
+}
+
+test "Undo while the page is thinking stops its reply" {
+  tab = open_tab("/")
+  tab.click(socket(7))
+  tab.press("u")
+  wait_for_reply()
+  expect tab.count(css(".turn")) == 0 and coils(tab, "blue") == ["78", "62", "37"]
+}
+
+test "between friends, Undo takes back one move" {
+  tab = open_tab("/")
+  start_duel(tab, "A friend")
+  tab.click(socket(7))
+  tab.click(socket(91))
+  tab.click("Undo")
+  expect tab.texts(css(".turn")) == ["Amber planted at 7. Blue scored 4."]
+}
+
+test "a hint lines up a move without making it, and Enter then makes it" {
+  tab = open_tab("/")
+  tab.click("Hint")
+  expect tab.count(css(".turn")) == 0 and tab.count(css(".hinted")) == 1
+  expect tab.has_text(css(".prompt"), "Flicker scores 0")
+  target = tab.texts(css(".ghost.coil"))[0]
+  tab.press("enter")
+  expect coils(tab, "amber").has(target) and scores(tab) == ["0", "0"]
+  expect tab.count(css(".hinted")) == 0 and tab.is_disabled("Hint")
+}
+
+test "following the hints beats Flicker, and Surge is offered next" {
+  tab = open_tab("/")
+  for _ in 0..8 {
+    tab.press("h")
+    tab.press("enter")
+    wait_for_reply()
+  }
+
+  expect tab.is_visible("You win, {scores(tab)[0]} to {scores(tab)[1]}")
+  tab.click("Face Surge")
+  expect tab.texts(css(".player h2")) == ["You", "Surge"] and scores(tab) == ["0", "0"]
+}
+
+test "keys open the dialogs and mute the sound, but not from inside a dialog" {
+  tab = open_tab("/")
+  tab.press("?")
+  expect tab.has_text(role(:dialog), "How to duel")
+  tab.press("m")
+  tab.click("Back to the stage")
+  expect tab.attribute("Sound", "aria-pressed") == "true"
+  tab.press("m")
+  expect tab.attribute("Sound", "aria-pressed") == "false"
+  tab.press("n")
+  expect tab.has_text(role(:dialog), "Choose your rival")
+}

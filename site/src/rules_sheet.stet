@@ -1,0 +1,44 @@
+// The dialog that explains the game.
+import widgets/dialog
+import widgets/shortcuts
+import ./board { coils_each }
+import ./commands { commands }
+import ./game { round_count }
+
+pub view RulesSheet(on.close) {
+  <dialog.Dialog aria-labelledby="rules-title" class="rules" on.close={on.close()}>
+    <h2 id="rules-title" tabindex="-1" autofocus>"How to duel"</h2>
+    <div class="parts">
+      <Part title="One web">
+        "The arcs always join every coil, yours and your rival’s, with the least total length. Any move can reroute them."
+      </Part>
+      <Part title="Plant or move">
+        "On your turn, plant a coil in an empty socket, or move one of yours to one. You can have {coils_each} on the stage."
+      </Part>
+      <Part title="Survive to score">
+        "Each time your rival has moved, every arc between two of your coils scores its length, to the nearest step. The higher score after {round_count} rounds wins."
+      </Part>
+      <Part title="Break and steal">
+        "Land closer to both ends of an arc than they are to each other, and the web runs through you instead. Long arcs pay best, and break most easily."
+      </Part>
+      <Part title="Ties">
+        "Between equal arcs, the one with the lowest socket number wins. If they share that socket, their other ends decide. The loser is drawn dotted."
+      </Part>
+      <Part title="The chord">
+        "Each arc sings, and the longer it is, the lower. The harp shows every note, so you miss nothing with the sound off."
+      </Part>
+    </div>
+    <details>
+      <summary>"Keys"</summary>
+      <p>
+        "Tab to the stage, aim with the arrow keys, and press Enter to plant, pick up or set down."
+      </p>
+      <shortcuts.Sheet commands={commands}/>
+    </details>
+    <footer><button class="primary" on.click={on.close()}>"Back to the stage"</button></footer>
+  </dialog.Dialog>
+}
+
+view Part(title: Str, children: view()) {
+  <div><h3>{title}</h3><p>children()</p></div>
+}
