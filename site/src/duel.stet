@@ -1,17 +1,22 @@
 // The duel in progress, and the page's turns in it.
+import storage
 import worker
 import ./board { Move }
 import ./game { Game }
 import ./openings { Opening }
 import ./opponent
 import ./rivals { Rival }
+import ./saved { Saved }
 
 // The page waits this long, so that a person can see and hear what their own move did.
 const thinking_time = 1400ms
 
-pub var rival = Rival.flicker
-var opening: Opening = 0
-pub var game = Game(openings.board(@opening))
+// This is only read as the page opens, so each tab plays its own duel, and the latest move is kept.
+live slot = storage.slot("duel", Saved {})
+
+pub var rival = @slot.value.rival
+var opening: Opening = @slot.value.opening
+pub var game = @slot.value.game()
 
 pub live board = @game.board()
 pub live is_under_way = not @game.turns.is_empty() and not @game.is_over()
@@ -24,18 +29,26 @@ pub fn start(against: Rival) {
   if not @game.turns.is_empty() { @opening = openings.next(@opening) }
   @rival = against
   @game = Game(openings.board(@opening))
+  save()
 }
 
 // Makes a person's move, if it's their turn and the move is allowed.
 pub fn play(move: Move) {
-  if @is_persons_turn { _ = @game.play(move) }
+  if @is_persons_turn { make(move) }
 }
+
+fn make(move: Move) {
+  if @game.play(move) { save() }
+}
+
+fn save() { @slot.set(Saved.of(@rival, @opening, @game)) }
 
 // Goes back to before a person's last move, which takes back the page's reply to it too.
 pub fn undo() {
   if not @can_undo { return }
   is_after_reply = @rival != :friend and @game.to_move() == :amber
   @game = @game.rewound_to(@game.turns.size - if is_after_reply { 2 } else { 1 })
+  save()
 }
 
 task answer {
@@ -49,5 +62,5 @@ task answer {
   // If no worker can be started, the page thinks on its own thread.
   choice = await worker.run(() => opponent.choose(position, skill, seed))
     else opponent.choose(position, skill, seed)
-  _ = @game.play(choice else panic("there's always a move until the duel is over"))
+  make(choice else panic("there's always a move until the duel is over"))
 }

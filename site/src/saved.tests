@@ -1,0 +1,62 @@
+import test_tabs { css, open_blank_tab, open_tab }
+import ./page_helpers { coils, scores, socket, start_duel, wait_for_reply }
+
+// These use the real speaker. A reload silences the chord, and a fake can't be called just then.
+with test_tabs
+
+test "a reload keeps the duel, and the page makes the reply that it owed" {
+  tab = open_tab("/")
+  start_duel(tab, "Surge")
+  tab.click(socket(7))
+  tab.reload()
+  expect coils(tab, "amber") == ["14", "30", "55", "7"] and scores(tab) == ["0", "4"]
+  wait_for_reply()
+  told = tab.texts(css(".turn"))
+  expect told.size == 2 and told[1].starts_with("Surge")
+  tab.reload()
+  expect tab.texts(css(".turn")) == told
+}
+
+test "a reload keeps a later opening, and doesn't bring back a move that was undone" {
+  tab = open_tab("/")
+  tab.click(socket(7))
+  start_duel(tab, "A friend")
+  tab.click(socket(1))
+  tab.click("Undo")
+  tab.reload()
+  expect coils(tab, "amber") == ["3", "22", "55"]
+}
+
+test "a saved duel is restored only as far as its moves are allowed" {
+  saved = Saved { rival: :friend, moves: [:plant(7), :shift(14, 1), :plant(2)] }
+  tab = open_blank_tab()
+  tab.store(:local, "duel", json.encode(saved))
+  tab.visit("/")
+  expect tab.texts(css(".turn")) == ["Amber planted at 7. Blue scored 4."]
+}
+
+test "a save that can't be read gives a fresh duel" {
+  tab = open_blank_tab()
+  tab.store(:local, "duel", each("not JSON", `{"opening":6}`, `{"moves":[{"plant":92}]}`))
+  tab.visit("/")
+  expect coils(tab, "amber") == ["14", "30", "55"]
+}
+
+test "the duel goes on, and can be muted, when nothing can be saved" {
+  tab = open_tab("/")
+  tab.set_storage_full(true)
+  tab.click(socket(7))
+  wait_for_reply()
+  expect tab.count(css(".turn")) == 2
+  tab.click("Sound")
+  expect tab.attribute("Sound", "aria-pressed") == "false"
+}
+
+test "two tabs play at once without moving in each other's duels" {
+  (first, second) = (open_tab("/"), open_tab("/"))
+  first.click(socket(7))
+  second.click(socket(59))
+  wait_for_reply()
+  expect coils(first, "amber").last() == "7" and first.count(css(".turn")) == 2
+  expect coils(second, "amber").last() == "59" and second.count(css(".turn")) == 2
+}
