@@ -4,6 +4,7 @@ p { margin: 0 }
 .prompt {
   display: flex;
   align-items: center;
+  justify-content: space-between;
   min-height: 4.1rem;
   padding: 0.4rem 0.85rem;
   border-radius: 0.75rem;

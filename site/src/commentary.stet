@@ -38,6 +38,11 @@ pub view Commentary() {
   <section aria-label="Commentary">
     if duel.game.is_over() {
       <Verdict/>
+    } else if duel.is_encore {
+      <p class="prompt shared">
+        "The whole duel, chord by chord."
+        <button autofocus on.click={duel.stop_encore()}>"Stop"</button>
+      </p>
     } else {
       <p class="prompt {tone(duel.game.to_move())}" role="status">{prompt()}</p>
     }

@@ -2,7 +2,7 @@
 import storage
 import worker
 import ./board { Move }
-import ./game { Game }
+import ./game { Game, turn_count }
 import ./openings { Opening }
 import ./opponent
 import ./rivals { Rival }
@@ -11,24 +11,35 @@ import ./saved { Saved }
 // The page waits this long, so that a person can see and hear what their own move did.
 const thinking_time = 1400ms
 
+// How long each chord is held in an encore.
+const beat = 900ms
+
 // This is only read as the page opens, so each tab plays its own duel, and the latest move is kept.
 live slot = storage.slot("duel", Saved {})
 
 pub var rival = @slot.value.rival
 var opening: Opening = @slot.value.opening
-pub var game = @slot.value.game()
+var played = @slot.value.game()
 
+// An encore plays a finished duel again by itself. This is how many of its turns have been shown.
+var encore_turns: Size? = none
+pub live is_encore = @encore_turns is not none
+
+// The duel as it's shown.
+pub live game = if @encore_turns is some(count) { @played.rewound_to(count) } else { @played }
 pub live board = @game.board()
-pub live is_under_way = not @game.turns.is_empty() and not @game.is_over()
-pub live can_undo = not @game.turns.is_empty()
-pub live is_pages_turn = not @game.is_over() and @game.to_move() == :blue and @rival != :friend
-pub live is_persons_turn = not @game.is_over() and not @is_pages_turn
+
+pub live is_under_way = not @played.turns.is_empty() and not @played.is_over()
+pub live can_undo = not @played.turns.is_empty() and not @is_encore
+pub live is_pages_turn = not @played.is_over() and @played.to_move() == :blue and @rival != :friend
+pub live is_persons_turn = not @played.is_over() and not @is_pages_turn
 
 // An opening is used again if nobody has played from it.
 pub fn start(against: Rival) {
-  if not @game.turns.is_empty() { @opening = openings.next(@opening) }
+  stop_encore()
+  if not @played.turns.is_empty() { @opening = openings.next(@opening) }
   @rival = against
-  @game = Game(openings.board(@opening))
+  @played = Game(openings.board(@opening))
   save()
 }
 
@@ -38,29 +49,45 @@ pub fn play(move: Move) {
 }
 
 fn make(move: Move) {
-  if @game.play(move) { save() }
+  if @played.play(move) { save() }
 }
 
-fn save() { @slot.set(Saved.of(@rival, @opening, @game)) }
+fn save() { @slot.set(Saved.of(@rival, @opening, @played)) }
 
 // Goes back to before a person's last move, which takes back the page's reply to it too.
 pub fn undo() {
   if not @can_undo { return }
-  is_after_reply = @rival != :friend and @game.to_move() == :amber
-  @game = @game.rewound_to(@game.turns.size - if is_after_reply { 2 } else { 1 })
+  is_after_reply = @rival != :friend and @played.to_move() == :amber
+  @played = @played.rewound_to(@played.turns.size - if is_after_reply { 2 } else { 1 })
   save()
 }
 
 task answer {
   run while @is_pages_turn
-  restart on @game
+  restart on @played
 
   skill = @rival.skill else return
   await sleep(thinking_time)
-  (position, seed) = (@game, Random.below(1_000_000_000))
+  (position, seed) = (@played, Random.below(1_000_000_000))
 
   // If no worker can be started, the page thinks on its own thread.
   choice = await worker.run(() => opponent.choose(position, skill, seed))
     else opponent.choose(position, skill, seed)
   make(choice else panic("there's always a move until the duel is over"))
+}
+
+pub action encore() {
+  restart if running
+
+  for count in 0..turn_count {
+    @encore_turns = count
+    await sleep(beat)
+  }
+
+  @encore_turns = none
+}
+
+pub fn stop_encore() {
+  encore.stop()
+  @encore_turns = none
 }

@@ -1,4 +1,4 @@
-import test_tabs { css, open_tab, role }
+import test_tabs { css, open_tab, role, wait }
 import ./page_helpers {
   Silent, coils, play_friendly_duel, scores, shift, socket, start_duel, wait_for_reply,
 }
@@ -71,4 +71,31 @@ test "Cancel keeps the duel that's under way" {
   expect tab.has_text(role(:dialog), "This gives up the duel")
   tab.click("Cancel")
   expect coils(tab, "amber") == ["14", "30", "55", "59"]
+}
+
+test "a finished duel plays itself back, takes no moves meanwhile, and ends where it was" {
+  tab = open_tab("/")
+  play_friendly_duel(tab)
+  tab.click("Play it back")
+  expect scores(tab) == ["0", "0"] and tab.is_disabled("Undo")
+  tab.click(socket(1))
+  tab.press("u")
+  wait(2s)
+  expect scores(tab) == ["4", "4"] and coils(tab, "amber") == ["14", "21", "55"]
+  wait(13s)
+  expect tab.is_visible("Blue wins, 36 to 32")
+}
+
+test "Stop ends a playback, and so does a new duel" {
+  tab = open_tab("/")
+  play_friendly_duel(tab)
+  tab.click("Play it back")
+  tab.click("Stop")
+  wait(2s)
+  expect tab.is_visible("Blue wins, 36 to 32")
+
+  tab.click("Play it back")
+  start_duel(tab, "A friend")
+  tab.click(socket(1))
+  expect tab.count(css(".turn")) == 1 and not tab.is_visible("Stop")
 }

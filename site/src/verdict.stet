@@ -15,6 +15,7 @@ pub view Verdict() {
         <button class="primary" on.click={duel.start(rival)}>"Face {rival.title}"</button>
       }
       <button class.primary={@next is none} on.click={duel.start(duel.rival)}>"Rematch"</button>
+      <button on.click={duel.encore()}>"Play it back"</button>
     </div>
   </div>
 }
