@@ -13,6 +13,9 @@
   --amber: #ffb547;
   --blue: #52c7ff;
   --shared: #a79fce;
+  --secondary: #262941;
+  --accent: #1b1d33;
+  --border: var(--rule);
   --font-heading: "Iowan Old Style", "Palatino Linotype", Palatino, Georgia, serif;
 }
 
@@ -21,6 +24,7 @@ body {
   color: var(--ink);
 }
 
+h1, h2, h3 { font-family: var(--font-heading); font-variant-numeric: lining-nums; letter-spacing: 0 }
 dialog { border: 1px solid var(--rule); background: var(--panel); color: var(--ink) }
 
 /* Whatever has one of these classes is drawn in its owner's color. */

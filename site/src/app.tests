@@ -1,5 +1,5 @@
-import test_tabs { css, open_tab }
-import ./page_helpers { coils, scores, shows_arcs, socket, wait_for_reply }
+import test_tabs { css, open_tab, wait }
+import ./page_helpers { coils, scores, shows_arcs, socket, start_duel, wait_for_reply }
 
 with test_tabs
 
@@ -20,7 +20,7 @@ test "a planted coil breaks the rival's arc before it can score" {
   expect shows_arcs(tab, ["37-59", "59-78", "30-37", "37-55", "55-62", "14-55"])
   expect scores(tab) == ["0", "0"]
   expect tab.texts(css(".worth")) == ["Arcs worth 4", "Arcs worth 0"]
-  expect tab.attribute(css(".amber .spare"), "aria-label") == "3 spare coils"
+  expect tab.texts(css(".spare")) == ["3 spare coils", "4 spare coils"]
 }
 
 test "an arc that's left alone scores for the rival" {
@@ -60,4 +60,27 @@ test "the page replies once, and clicks while it thinks do nothing" {
   expect reply != ["78", "62", "37"] and tab.texts(css(".to-move h2")) == ["You"]
   wait_for_reply()
   expect coils(tab, "blue") == reply and coils(tab, "amber") == ["14", "30", "55", "59"]
+}
+
+test "the page fits a small phone, even with every coil on the stage" {
+  tab = open_tab("/")
+  tab.resize(320, 640)
+  start_duel(tab, "A friend")
+  for number in [1, 91, 6, 86, 41, 51, 46, 3] { tab.click(socket(number)) }
+  wait(1s)
+  expect tab.count(css(".string")) == 13 and not tab.overflows_horizontally(css("html"))
+}
+
+test "a socket's button lies over its coil" {
+  tab = open_tab("/")
+  wait(1s)
+  (button, globe) = (tab.bounding_box(socket(14)), tab.bounding_boxes(css(".amber .crown"))[0])
+  expect (button.x + button.width / 2.0 - globe.x - globe.width / 2.0).abs() < 1.0
+  expect (button.y + button.height / 2.0 - globe.y - globe.height / 2.0).abs() < 1.0
+}
+
+test "clicking about at random breaks nothing" {
+  set_time_limit(120s)
+  tab = open_tab("/")
+  tab.run_random_steps(80)
 }

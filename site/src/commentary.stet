@@ -49,8 +49,8 @@ pub view Commentary() {
     <div class="log" role="log">
       if @played == 0 {
         <p class="primer">
-          "The arcs always take the shortest way to join every coil. An arc between two of yours scores its length, if it survives the reply. "
-          <b>"Try landing on the blue one."</b>
+          "The arcs always join every coil by the shortest route. An arc between two of your coils scores its length, if it survives the reply. "
+          <b>"Try planting a coil on the blue arc."</b>
         </p>
       }
       for index in max(@played - 2, 0)..@played {

@@ -1,6 +1,6 @@
 section { padding: 0.65rem 0.6rem 0.5rem; border: 1px solid var(--rule); border-radius: 0.75rem; background: var(--panel) }
 header { display: flex; align-items: baseline; justify-content: space-between; gap: 0.5rem; padding: 0 0.25rem }
-h2 { margin: 0; font-size: 1.1rem; font-weight: 500; white-space: nowrap }
+h2 { margin: 0; font-size: 1.25rem; font-weight: 500; white-space: nowrap }
 p { margin: 0; color: var(--dim); font-size: 0.8rem }
 
 ol { display: flex; justify-content: center; margin: 0.5rem 0 0; padding: 0; list-style: none }
@@ -11,7 +11,7 @@ li { flex: 0 1 3.2rem; min-width: 0; margin: 0; animation: appear 0.5s }
 .ends { display: grid; font-size: 0.72rem; line-height: 1.15; font-variant-numeric: tabular-nums }
 
 /* The strings hang from one bar, and each has its note at its foot. */
-.span { height: clamp(6rem, 100dvh - 38rem, 13rem); padding-bottom: 1.3rem; border-top: 2px solid #3a3e5e }
+.span { height: clamp(6rem, 100dvh - 38rem, 18rem); padding-bottom: 1.3rem; border-top: 2px solid #3a3e5e }
 .wire { position: relative; display: block; transition: height 0.4s }
 .note { position: absolute; inset: 100% 0 auto; padding-top: 0.2rem; font-size: 0.8rem }
 
@@ -30,6 +30,8 @@ li { flex: 0 1 3.2rem; min-width: 0; margin: 0; animation: appear 0.5s }
 }
 
 .shared .wire::before { inset-inline: calc(50% - 3px); box-shadow: none }
+
+@media (max-width: 860px) { .span { height: 8rem } }
 
 @keyframes quiver { from { scale: 0.35 1 } to { scale: 1 1 } }
 @keyframes appear { from { flex-basis: 0; opacity: 0 } }

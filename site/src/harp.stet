@@ -13,7 +13,7 @@ pub var spotlit: Arc? = none
 live arcs = duel.board.arcs.sorted_by(arc => arc.rank())
 
 // Strings are drawn to one scale, which only shrinks when an arc wouldn't fit.
-live longest = max(@arcs.last().map(arc => steps(arc)) else 0.0, 4.0)
+live longest = max(@arcs.last().map(arc => steps(arc)) else 0.0, 3.0)
 
 fn steps(arc: Arc) -> F64 { F64(arc.squared_length()).sqrt() }
 

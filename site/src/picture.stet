@@ -1,4 +1,5 @@
 // Where things are in the picture of the stage, whose origin is the middle socket.
+import math { tau }
 import random
 import ./stage { Socket }
 import ./web { Arc }
@@ -53,18 +54,36 @@ pub fn straight_path(arc: Arc) -> Text {
   "M {along(arc, gap, 0.0).text()} L {along(arc, 1.0 - gap, 0.0).text()}"
 }
 
-// A jagged path between the arc's coils. Each frame has its own, which is the same on every call.
-pub fn lightning_path(arc: Arc, frame: Int) -> Text {
+// The paths of a jagged arc, and of the small sparks that branch from it.
+pub data Lightning { trunk: Text, forks: Text }
+
+// Each frame of an arc has its own shape, which is the same on every call.
+pub fn lightning(arc: Arc, frame: Int) -> Lightning {
   var dice = random.stream(arc.rank(), frame)
   var offsets: List<F64> = [0.0, 0.0]
   var reach = min(length(arc) * 0.07, 17.0)
   while length(arc) / F64(offsets.size) > 11.0 {
     offsets = roughened(offsets, reach, edit dice)
-    reach *= 0.7
+    reach *= 0.74
   }
 
   points = List.filled_by(offsets.size, i => along(arc, F64(i) / F64(offsets.size - 1), offsets[i]))
-  "M {points.map(point => point.text()).join(" L ")}"
+  forks = dice.sample(points, points.size / 8).map(root => path_through(fork(root, edit dice)))
+  Lightning { trunk: path_through(points), forks: forks.join(" ") }
+}
+
+fn path_through(points: [Point]) -> Text { "M {points.map(point => point.text()).join(" L ")}" }
+
+fn fork(root: Point, edit dice: random.Rng) -> List<Point> {
+  var points: List<Point> = [root], tip = root
+  heading = tau * dice.float()
+  for _ in 0..4 {
+    angle = heading + 1.8 * (dice.float() - 0.5)
+    tip = Point { x: tip.x + 8.0 * angle.cos(), y: tip.y + 8.0 * angle.sin() }
+    points.push(tip)
+  }
+
+  points
 }
 
 // Puts a kink halfway between each offset and the next.

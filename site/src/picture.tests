@@ -7,6 +7,6 @@ test "the picture keeps the stage's distances" (a: Socket, b: Socket) {
 
 test "lightning runs from one of its coils to the other" (frame: u8) {
   arc = Arc { from: Coil { socket: 48, owner: :amber }, to: Coil { socket: 1, owner: :blue } }
-  path = lightning_path(arc, frame)
+  path = lightning(arc, frame).trunk
   expect path.starts_with("M -200.0 -346.4 L ") and path.ends_with(" L 160.0 0.0")
 }

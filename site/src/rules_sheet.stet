@@ -18,8 +18,8 @@ pub view RulesSheet(on.close) {
       <Part title="Survive to score">
         "Each time your rival has moved, every arc between two of your coils scores its length, to the nearest step. The higher score after {round_count} rounds wins."
       </Part>
-      <Part title="Break and steal">
-        "Land closer to both ends of an arc than they are to each other, and the web runs through you instead. Long arcs pay best, and break most easily."
+      <Part title="Break their arcs">
+        "Land closer to both ends of an arc than they are to each other, and it breaks. Long arcs pay best, and break most easily."
       </Part>
       <Part title="Ties">
         "Between equal arcs, the one with the lowest socket number wins. If they share that socket, their other ends decide. The loser is drawn dotted."

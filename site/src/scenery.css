@@ -26,6 +26,8 @@ path { fill: none; stroke-linecap: round; stroke-linejoin: round }
 .bolt { animation: strike 0.5s ease-out }
 .sheath { stroke: var(--tone); stroke-width: 8; opacity: 0.42 }
 .core { stroke: color-mix(in oklab, var(--tone) 35%, white); stroke-width: 2.6 }
+.fork { stroke: var(--tone); stroke-width: 1.3; opacity: 0.75 }
+.bolt.shared .fork { display: none }
 .bolt.shared .halo { opacity: 0.4 }
 .bolt.shared .sheath { stroke-width: 6; opacity: 0.26 }
 .bolt.shared .core { stroke: #cfc8f0; stroke-width: 1.6 }
@@ -36,7 +38,7 @@ path { fill: none; stroke-linecap: round; stroke-linejoin: round }
 .tag text { fill: var(--tone); font-size: 19px; font-weight: 700 }
 
 .bolt, .tag { transition: opacity 0.12s }
-.bolt.doomed { opacity: 0.22 }
+.bolt.doomed { opacity: 0.3 }
 .bolt.spotlit .sheath { stroke-width: 20; opacity: 0.5 }
 .bolt.spotlit .core { stroke: white; stroke-width: 4.5 }
 .tag.doomed { opacity: 0 }

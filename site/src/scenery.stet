@@ -75,10 +75,11 @@ pub view Bolt(arc: Arc, ...g) {
       transform="translate({picture.midpoint(arc).text()}) rotate({picture.degrees(arc)})"
     />
     for frame in 0..frame_count {
-      path = picture.lightning_path(arc, frame)
+      lightning = picture.lightning(arc, frame)
       <g class="frame" style.animation-delay="{-80 * frame - arc.rank() % 79}ms">
-        <path class="sheath" d={path}/>
-        <path class="core" d={path}/>
+        <path class="fork" d={lightning.forks}/>
+        <path class="sheath" d={lightning.trunk}/>
+        <path class="core" d={lightning.trunk}/>
       </g>
     }
   </g>

@@ -1,5 +1,4 @@
 // Each player's score, spare coils and points by round.
-import ./board { coils_each }
 import ./duel
 import ./game { round_count }
 import ./hand
@@ -11,9 +10,17 @@ pub view Scoreboard() {
   <section class="scoreboard" aria-label="Scores">
     <PlayerCard player={:amber}/>
     <PlayerCard player={:blue}/>
-    <ol class="rounds" aria-label="Points by round">
-      for round in 1..=round_count { <Round round={round}/> }
-    </ol>
+    <div class="rounds">
+      <div class="legend" aria-hidden="true">
+        <small>"Round"</small>
+        for player in Player.all {
+          <span class={tone(player)}>{rivals.name(duel.rival, player)}</span>
+        }
+      </div>
+      <ol aria-label="Points by round">
+        for round in 1..=round_count { <Round round={round}/> }
+      </ol>
+    </div>
   </section>
 }
 
@@ -34,8 +41,9 @@ view PlayerCard(player: Player) {
         <b class="planned">" → {planned}"</b>
       }
     </p>
-    <p class="spare" role="img" aria-label={@spare.with_noun("spare coil", "spare coils")}>
-      for i in 0..coils_each { <i class.used={i >= @spare}></i> }
+    <p class="spare">
+      for i in 0..@spare key i { <i></i> }
+      <span>{@spare.with_noun("spare coil", "spare coils")}</span>
     </p>
   </div>
 }

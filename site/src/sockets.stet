@@ -34,6 +34,7 @@ view SocketButton(socket: Socket) {
     on.pointermove={gestures.pointer_move(socket, event)}
     on.pointerup={gestures.pointer_up(socket, event)}
     on.pointercancel={gestures.pointer_cancel(event)}
+    on.lostpointercapture={gestures.pointer_cancel(event)}
     on.click={gestures.click(socket, event)}
     on.focus={gestures.focus(socket)}
     on.blur={gestures.blur(socket)}
