@@ -79,9 +79,9 @@ path { fill: none; stroke-linecap: round; stroke-linejoin: round }
 }
 
 @keyframes rise {
-  0% { scale: 0.4 }
+  0% { scale: 0.4; translate: 0 -30px }
   15%, 65% { opacity: 1; scale: 1 }
-  100% { translate: 0 -80px }
+  100% { translate: 0 -100px }
 }
 
 @keyframes spread { from { opacity: 0.8; scale: 0.1 } }

@@ -16,10 +16,10 @@ h2 { margin: 0; color: var(--tone); font-size: 1.6rem; font-weight: 500 }
   display: grid;
   place-items: center;
   margin: 0;
-  background: radial-gradient(closest-side, #07070fe6, transparent);
+  background: radial-gradient(50% 28%, #07070ff5 60%, transparent);
   color: var(--tone);
   font: 500 clamp(2.5rem, 7vw, 5.5rem) var(--font-heading);
-  text-shadow: 0 0 2rem var(--tone);
+  text-shadow: 0 0 2rem color-mix(in oklab, var(--tone) 60%, transparent);
   opacity: 0;
   pointer-events: none;
   animation: flash 3.2s 1.1s ease-out;
