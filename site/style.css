@@ -13,8 +13,8 @@
   --amber: #ffb547;
   --blue: #52c7ff;
   --shared: #a79fce;
-  --secondary: light-dark(#e4e5f1, #262941);
-  --accent: light-dark(#e4e5f1, #1b1d33);
+  --secondary: light-dark(#f4f4fa, #262941);
+  --accent: light-dark(#f4f4fa, #1b1d33);
   --border: var(--rule);
   --font-heading: "Iowan Old Style", "Palatino Linotype", Palatino, Georgia, serif;
 }

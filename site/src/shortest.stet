@@ -22,6 +22,24 @@ pub proof fn web_is_shortest(coils: [Coil], arcs: [Arc], other: [Arc], measure: 
   web_weighs_least(coils, arcs, other, measure)
 }
 
+// The same, for the true length in millionths of a step.
+pub proof fn web_is_shortest_by_ruler(coils: [Coil], arcs: [Arc], other: [Arc]) {
+  require is_web(coils, arcs) and connects(coils, other)
+  claim arcs.sum(millionths) <= other.sum(millionths)
+
+  web_is_shortest(coils, arcs, other, millionths)
+}
+
+fn millionths(arc: Arc) -> Int { (arc.squared_length() * 1_000_000_000_000).isqrt() }
+
+// Ranks follow the order that the page gives for ties.
+pub proof fn rank_is_the_stated_order(a: Arc, b: Arc) {
+  spec has_lower_numbers = a.low() < b.low() or (a.low() == b.low() and a.high() < b.high())
+  claim (a.rank() < b.rank())
+    == (a.squared_length() < b.squared_length()
+      or (a.squared_length() == b.squared_length() and has_lower_numbers))
+}
+
 // The web also comes first in the order for ties: no other network has a lower total of ranks.
 pub proof fn web_ranks_first(coils: [Coil], arcs: [Arc], other: [Arc]) {
   require is_web(coils, arcs) and connects(coils, other)
