@@ -32,8 +32,6 @@ pub fn Board.of(coils: [Coil]) -> Board? {
   claim if result is some(board) { board.coils == coils }
 
   for i, coil in coils {
-    invariant stand_apart(coils[..i])
-
     if coils[..i].any(earlier => earlier.socket == coil.socket) { return none }
   }
 

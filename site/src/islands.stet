@@ -55,20 +55,7 @@ pub proof fn web_has_fewest_long_arcs(
   contest = Contest { coils, root: coils[0], arcs, other }
   landings_are_long(contest, is_long, other.size)
   prove every i, arc in arcs { contest.has_landed(is_long, other.size, i) == is_long(arc) } by {
-    prove is_first_choice(coils, arcs, i)
     prove is_reached(coils[0], other, other.size, arc.to)
-    prove contest.share_island(is_long, arc.to, arc.to)
-  }
-
-  count_by_position(arcs, is_long, i => contest.has_landed(is_long, other.size, i))
-}
-
-proof fn count_by_position(arcs: [Arc], of_arc: fn(Arc) -> Bool, of_position: fn(Int) -> Bool) {
-  require every i, arc in arcs { of_position(i) == of_arc(arc) }
-  claim arcs.count(of_arc) == range_list(0, arcs.size).count(of_position)
-
-  if arcs.size > 0 {
-    count_by_position(arcs[..arcs.size - 1], of_arc, of_position)
   }
 }
 
@@ -86,6 +73,8 @@ proof fn landings_are_long(contest: Contest, is_long: fn(Arc) -> Bool, count: In
   landings_are_long(contest, is_long, last)
   if positions.first_where(i => contest.is_landing(is_long, last, i)) is some(landed) {
     landing_is_long(contest, is_long, last, landed)
+
+    // That long arc pays for only one island.
     prove every i in positions { i == landed or not contest.is_landing(is_long, last, i) } by {
       if i != landed {
         lands_once(contest, is_long, last, min(i, landed), max(i, landed))
@@ -95,12 +84,6 @@ proof fn landings_are_long(contest: Contest, is_long: fn(Arc) -> Bool, count: In
     count_differs_at(
       positions,
       landed,
-      i => contest.has_landed(is_long, count, i),
-      i => contest.has_landed(is_long, last, i),
-    )
-  } else {
-    count_same(
-      positions,
       i => contest.has_landed(is_long, count, i),
       i => contest.has_landed(is_long, last, i),
     )
@@ -114,9 +97,7 @@ proof fn landing_is_long(contest: Contest, is_long: fn(Arc) -> Bool, j: Int, i: 
   claim is_long(contest.other[j])
 
   landing = contest.other[j]
-  prove is_first_choice(contest.coils, contest.arcs, i)
   prove is_reached(contest.root, contest.other, j, landing.from)
-  prove not contest.share_island(is_long, landing.from, contest.arcs[i].to)
   if not is_long(landing) { short_arc_stays(contest, is_long, landing) }
 }
 
@@ -133,7 +114,6 @@ proof fn short_arc_stays(contest: Contest, is_long: fn(Arc) -> Bool, short: Arc)
     }
   } by {
     prove is_first_choice(contest.coils, arcs, i)
-    prove short.rank() < arc.rank()
   }
 }
 
@@ -143,5 +123,4 @@ proof fn lands_once(contest: Contest, is_long: fn(Arc) -> Bool, j: Int, earlier:
   claim not (contest.is_landing(is_long, j, earlier) and contest.is_landing(is_long, j, later))
 
   prove is_first_choice(contest.coils, contest.arcs, later)
-  prove is_reached(contest.root, contest.arcs, later, contest.arcs[earlier].to)
 }

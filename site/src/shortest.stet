@@ -61,8 +61,6 @@ proof fn web_weighs_least(coils: [Coil], arcs: [Arc], other: [Arc], weight: fn(A
   claim arcs.sum(weight) <= other.sum(weight)
 
   excess_is_least(coils, arcs, other, weight, 0)
-  sum_same(arcs, weight, arc => max(weight(arc), 0))
-  sum_same(other, weight, arc => max(weight(arc), 0))
 }
 
 // How much the arcs weigh beyond the limit.
@@ -91,6 +89,7 @@ proof fn excess_is_least(
   decreases max(excess(arcs, weight, limit), 0)
   claim excess(arcs, weight, limit) <= excess(other, weight, limit)
 
+  // Each excess is its count of long arcs plus the excess over the next limit.
   excess_step(arcs, weight, limit)
   excess_step(other, weight, limit)
   if arcs.count(arc => weight(arc) > limit) > 0 {

@@ -110,7 +110,6 @@ fn first_choice(joined: [Coil], waiting: [Coil]) -> (Int, Int) {
   var best = (0, 0)
   var best_rank = Arc { from: joined[0], to: waiting[0] }.rank()
   for i, from in joined {
-    invariant 0 <= best.0 < joined.size and 0 <= best.1 < waiting.size
     invariant best_rank == Arc { from: joined[best.0], to: waiting[best.1] }.rank()
     invariant every done in joined[..i] {
       every to in waiting { best_rank <= Arc { from: done, to }.rank() }
@@ -119,7 +118,6 @@ fn first_choice(joined: [Coil], waiting: [Coil]) -> (Int, Int) {
     spec earlier_best = best_rank
     for j, to in waiting {
       invariant 0 <= best.0 < joined.size and 0 <= best.1 < waiting.size
-      invariant best_rank == Arc { from: joined[best.0], to: waiting[best.1] }.rank()
       invariant best_rank <= earlier_best
       invariant every done in waiting[..j] { best_rank <= Arc { from, to: done }.rank() }
 
