@@ -99,3 +99,14 @@ test "Stop ends a playback, and so does a new duel" {
   tab.click(socket(1))
   expect tab.count(css(".turn")) == 1 and not tab.is_visible("Stop")
 }
+
+test "the round moves on once both have played, and the latest move is ringed" {
+  tab = open_tab("/")
+  start_duel(tab, "A friend")
+  shift(tab, 30, 46)
+  expect tab.texts(css("[aria-current] small")) == ["Round 1"]
+  expect tab.attribute(css(".ripple.amber"), "transform") == "translate(0.0 0.0)"
+  tab.click(socket(51))
+  expect tab.texts(css("[aria-current] small")) == ["Round 2"]
+  expect tab.attribute(css(".ripple.blue"), "transform") == "translate(400.0 0.0)"
+}

@@ -25,3 +25,10 @@ test "pointing at a string picks out its arc on the stage" {
   tab.hover(css("h1"))
   expect tab.count(css(".spotlit")) == 0
 }
+
+test "the strings are as long as their arcs, to one scale" {
+  tab = open_tab("/")
+  heights = tab.bounding_boxes(css(".wire")).map(box => box.height)
+  steps_each = heights.map(height => (4.0 * height / heights[4]).to_fixed(2))
+  expect steps_each == ["2.65", "2.65", "3.46", "4.00", "4.00"]
+}
