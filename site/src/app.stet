@@ -9,6 +9,10 @@ import ./toolbar { Toolbar }
 
 with Speaker = WebAudio {}
 
+// Every sound goes through these two functions, which are proved to be silent while it's muted.
+claim never uses Speaker.sing except [sound.sing]
+claim never uses Speaker.pluck except [sound.pluck]
+
 view Page() {
   <div
     class="page"

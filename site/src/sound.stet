@@ -4,6 +4,7 @@ import ./duel
 import ./hand
 import ./harp
 import ./speaker { Speaker }
+import ./web { Arc }
 
 live muted = storage.slot("muted", false)
 pub live is_muted = @muted.value
@@ -23,6 +24,19 @@ pub fn toggle() {
   wake()
 }
 
+// Holds this chord, or silence if nothing may be heard.
+fn sing(arcs: List<Arc>) {
+  claim before Speaker.sing(sung) { sung.is_empty() or not @is_muted }
+
+  Speaker.sing(if @is_audible { arcs } else { [] })
+}
+
+fn pluck(arcs: List<Arc>, force: F64) {
+  claim before Speaker.pluck(_, _) { not @is_muted }
+
+  if @is_audible { Speaker.pluck(arcs, force) }
+}
+
 task watch_tab {
   loop {
     await Window.wait_for(["visibilitychange"])
@@ -34,7 +48,7 @@ task sing_the_web {
   run while @is_awake
   restart on duel.board, @is_audible
 
-  Speaker.sing(if @is_audible { duel.board.arcs } else { [] })
+  sing(duel.board.arcs)
 }
 
 // The arcs that a move would make are heard faintly, once the pointer has settled on it.
@@ -44,7 +58,7 @@ task audition_the_preview {
 
   preview = hand.preview else return
   await sleep(70ms)
-  Speaker.pluck(preview.board.arcs_missing_from(duel.board), 0.4)
+  pluck(preview.board.arcs_missing_from(duel.board), 0.4)
 }
 
 // The winner's arcs run up from the lowest, after the last chord has been struck.
@@ -54,7 +68,7 @@ task salute_the_winner {
   await sleep(1200ms)
   arcs = duel.board.arcs.filter(arc => arc.owner() == duel.game.leader())
   for arc in arcs.sorted_by(arc => -arc.rank()) {
-    if @is_audible { Speaker.pluck([arc], 1.0) }
+    pluck([arc], 1.0)
     await sleep(140ms)
   }
 }
@@ -63,5 +77,5 @@ task pluck_the_harp {
   run while @is_audible
   restart on harp.spotlit
 
-  if harp.spotlit is some(arc) { Speaker.pluck([arc], 1.0) }
+  if harp.spotlit is some(arc) { pluck([arc], 1.0) }
 }

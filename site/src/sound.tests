@@ -1,5 +1,6 @@
-import test_tabs { css, open_tab, wait }
-import ./page_helpers { Silent, socket, wait_for_reply }
+import test_tabs { BrowserTab, css, open_tab, wait }
+import ./helpers { pairs }
+import ./page_helpers { Silent, play_friendly_duel, socket, wait_for_reply }
 import ./pitch
 import ./web { Arc }
 
@@ -10,6 +11,8 @@ fn notes(arcs: [Arc]) -> List<Text> {
 }
 
 fn chord() -> List<Text> { notes(Speaker.sing.calls.last()?.args.arcs else []) }
+
+fn plucks() -> List<List<Text>> { Speaker.pluck.calls.map(call => notes(call.args.arcs)) }
 
 test "the page is silent until it's touched, and then sings the harp's chord as it changes" {
   tab = open_tab("/")
@@ -28,7 +31,7 @@ test "a preview plucks its new arcs, and a harp string plucks its own" {
   tab.hover(socket(59))
   wait(1s)
   tab.hover("Arc 37–55: C4, length 3.46, shared")
-  expect Speaker.pluck.calls.map(call => notes(call.args.arcs)) == [["A4", "A4"], ["C4"]]
+  expect plucks() == [["A4", "A4"], ["C4"]]
 }
 
 test "muting silences the chord, hides nothing, and is remembered" {
@@ -53,4 +56,71 @@ test "a hidden tab is silent" {
   expect chord() == []
   tab.show()
   expect chord() == ["E4", "E4", "C4", "A3", "A3"]
+}
+
+// Does each thing that makes a sound: a preview, a harp string, moves, the salute and a playback.
+fn make_every_sound(tab: BrowserTab) {
+  tab.hover(socket(59))
+  wait(1s)
+  tab.hover("Arc 37–55: C4, length 3.46, shared")
+  play_friendly_duel(tab)
+  wait(3s)
+  tab.click("Play it back")
+  wait(20s)
+}
+
+test "the winner's arcs are plucked when the duel ends, and again after a playback" {
+  tab = open_tab("/")
+  tab.click(css("h1"))
+  make_every_sound(tab)
+  expect plucks() == [["A4", "A4"], ["C4"], ["A3"], ["A3"]]
+  expect pairs(Speaker.pluck.calls[2].args.arcs) == [(37, 78)]
+}
+
+test "while it's muted, no preview, string, move, salute or playback makes a sound" {
+  tab = open_tab("/")
+  tab.click(css("h1"))
+  tab.click("Sound")
+  sung_before = Speaker.sing.calls.size
+  make_every_sound(tab)
+  expect plucks() == [] and chord() == []
+  expect Speaker.sing.calls[sung_before..].all(call => call.args.arcs.is_empty())
+}
+
+test "muting stops a pluck that was about to sound" {
+  tab = open_tab("/")
+  play_friendly_duel(tab)
+  wait(1s)
+  tab.press("m")
+  wait(3s)
+
+  tab.press("m")
+  tab.click("Rematch")
+  tab.hover(socket(46))
+  tab.press("m")
+  wait(1s)
+  expect plucks() == []
+}
+
+test "muting one tab silences the others" {
+  (first, second) = (open_tab("/"), open_tab("/"))
+  first.click(css("h1"))
+  expect chord() != []
+  second.press("m")
+  first.hover(socket(59))
+  wait(1s)
+  expect first.attribute("Sound", "aria-pressed") == "false" and chord() == [] and plucks() == []
+}
+
+test "a playback sings each chord of the duel in turn" {
+  tab = open_tab("/")
+  play_friendly_duel(tab)
+  tab.click("Play it back")
+  wait(450ms)
+  for turns in 0..=16 {
+    // Only Blue's arc changes its length, in every other turn.
+    blue_note = if turns % 4 < 2 { "A3" } else { "G3" }
+    expect chord() == ["E4", "E4", "C4", "A3", blue_note] and tab.texts(css(".note")) == chord()
+    wait(900ms)
+  }
 }
