@@ -8,4 +8,7 @@ limits site
   only site/src/speaker, site/src/synth may use Media
   only site/src/speaker may use site/src/synth.stet
 
+  // So that muting hides nothing, no view or rule of the duel can ask whether the page is muted.
+  only site/src/app, site/src/commands, site/src/toolbar may use site/src/sound.stet
+
 ui site/
