@@ -29,6 +29,11 @@ pub type Board { pub readonly coils: List<Coil>, pub readonly arcs: List<Arc> }
 
 // Returns none unless there are coils, each in its own socket, and nobody has too many.
 pub fn Board.of(coils: [Coil]) -> Board? {
+  claim (result is not none)
+    == (coils.size > 0
+      and stand_apart(coils)
+      and every player: Player { coils.count(coil => coil.owner == player) <= coils_each })
+
   claim if result is some(board) { board.coils == coils }
 
   for i, coil in coils {
@@ -42,6 +47,10 @@ pub fn Board.of(coils: [Coil]) -> Board? {
 }
 
 pub fn Board.owner_at(self, socket: Socket) -> Player? {
+  claim every player: Player {
+    (result == player) == @coils.has(Coil { socket, owner: player })
+  }
+
   @coils.first_where(coil => coil.socket == socket)?.owner
 }
 

@@ -50,3 +50,9 @@ test "a board can't be empty, or have two coils in a socket" {
   expect Board.of([]) is none
   expect Board.of([Coil { socket: 9, owner: :amber }, Coil { socket: 9, owner: :blue }]) is none
 }
+
+test "a board can have seven coils of each player, but not eight of either" {
+  expect board_with([1, 2, 3, 4, 5, 6, 7], [85, 86, 87, 88, 89, 90, 91]).arcs.size == 13
+  owner = each(Player.amber, Player.blue)
+  expect Board.of(stage.sockets[..8].map(socket => Coil { socket, owner })) is none
+}

@@ -33,7 +33,21 @@ pub fn Game.new(opening: Board) -> Game { Game { opening, turns: [] } }
 
 pub fn Game.board(self) -> Board { @turns.last()?.board else @opening }
 
-pub fn Game.is_over(self) -> Bool { @turns.size == turn_count }
+pub fn Game.is_over(self) -> Bool {
+  // It ends when each player has had eight turns, and no sooner.
+  claim result == every player: Player { @turns.count(turn => turn.player == player) == 8 }
+
+  proof turns_are_shared(@turns)
+  @turns.size == turn_count
+}
+
+proof fn turns_are_shared(turns: [Turn]) {
+  require every i, turn in turns { (turn.player == :amber) == (i % 2 == 0) }
+  claim turns.count(turn => turn.player == :amber) == (turns.size + 1) / 2
+  claim turns.count(turn => turn.player == :blue) == turns.size / 2
+
+  if turns.size > 0 { turns_are_shared(turns[..turns.size - 1]) }
+}
 
 pub fn Game.to_move(self) -> Player {
   if @turns.size % 2 == 0 { :amber } else { :blue }
@@ -76,6 +90,12 @@ pub fn Game.score(self, player: Player) -> Int {
 
 // What the player scored in a round, or none if the rival hasn't moved in it yet.
 pub fn Game.round_score(self, player: Player, round: Int) -> Int? {
+  claim every i, turn in @turns {
+    if i / 2 + 1 == round and turn.player != player { result == turn.board.worth(player) }
+  }
+
+  claim (result is none) == every i, turn in @turns { i / 2 + 1 != round or turn.player == player }
+
   rivals_turn = if player == :amber { 2 * round - 1 } else { 2 * round - 2 }
   @turns.get(rivals_turn)?.payout()
 }

@@ -34,7 +34,10 @@ fn millionths(arc: Arc) -> Int { (arc.squared_length() * 1_000_000_000_000).isqr
 
 // Ranks follow the order that the page gives for ties.
 pub proof fn rank_is_the_stated_order(a: Arc, b: Arc) {
-  spec has_lower_numbers = a.low() < b.low() or (a.low() == b.low() and a.high() < b.high())
+  spec a_numbers = (min(a.from.socket, a.to.socket), max(a.from.socket, a.to.socket))
+  spec b_numbers = (min(b.from.socket, b.to.socket), max(b.from.socket, b.to.socket))
+  spec has_lower_numbers =
+    a_numbers.0 < b_numbers.0 or (a_numbers.0 == b_numbers.0 and a_numbers.1 < b_numbers.1)
   claim (a.rank() < b.rank())
     == (a.squared_length() < b.squared_length()
       or (a.squared_length() == b.squared_length() and has_lower_numbers))
