@@ -21,6 +21,9 @@ pub var rival = @slot.value.rival
 var opening: Opening = @slot.value.opening
 var played = @slot.value.game()
 
+// The proof that a saved duel comes back needs this.
+tested claim @played.opening == openings.board(@opening)
+
 // An encore plays a finished duel again by itself. This is how many of its turns have been shown.
 var encore_turns: Size? = none
 pub live is_encore = @encore_turns is not none

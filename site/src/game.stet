@@ -4,6 +4,7 @@
 // moved, so they always have to survive one reply. If both scored at the end of the round instead,
 // the player who moves last would nearly always win.
 import ./board { Board, Move }
+import ./only_web
 import ./web { Player }
 
 pub const round_count = 8
@@ -108,4 +109,18 @@ pub fn Game.leader(self) -> Player? {
 
   (amber, blue) = (@score(:amber), @score(:blue))
   if amber > blue { :amber } else if blue > amber { :blue } else { none }
+}
+
+// Two duels that begin with the same opening and `count` moves have the same turns so far, and so
+// the same webs and scores.
+pub proof fn moves_fix_turns(game: Game, other: Game, count: Int) {
+  require game.opening == other.opening and 0 <= count <= min(game.turns.size, other.turns.size)
+  require every i in 0..count { game.turns[i].move == other.turns[i].move }
+  decreases count
+  claim every i in 0..count { game.turns[i] == other.turns[i] }
+
+  if count == 0 { return }
+  moves_fix_turns(game, other, count - 1)
+  (board, other_board) = (game.turns[count - 1].board, other.turns[count - 1].board)
+  only_web.web_is_fixed(board.coils, board.arcs, other_board.arcs)
 }

@@ -1,5 +1,5 @@
-import test_tabs { css, open_blank_tab, open_tab }
-import ./page_helpers { coils, scores, socket, start_duel, wait_for_reply }
+import test_tabs { BrowserTab, css, open_blank_tab, open_tab, wait }
+import ./page_helpers { coils, play_friendly_duel, scores, socket, start_duel, wait_for_reply }
 
 // These use the real speaker. A reload silences the chord, and a fake can't be called just then.
 with test_tabs
@@ -59,4 +59,52 @@ test "two tabs play at once without moving in each other's duels" {
   wait_for_reply()
   expect coils(first, "amber").last() == "7" and first.count(css(".turn")) == 2
   expect coils(second, "amber").last() == "59" and second.count(css(".turn")) == 2
+}
+
+// While it's muted the page never starts Web Audio, so these can run in the simulated browser.
+fn open_muted() -> BrowserTab {
+  tab = open_blank_tab()
+  tab.store(:local, "muted", "true")
+  tab.visit("/")
+  tab
+}
+
+fn duel_shown(tab: BrowserTab) -> List<Text> {
+  tab.texts(css(".coil:not(.ghost), .player h2, .score, .spare, .rounds, .turn, .string, .verdict"))
+}
+
+fn expect_reload_changes_nothing(tab: BrowserTab) {
+  shown = duel_shown(tab)
+  tab.reload()
+  expect duel_shown(tab) == shown
+}
+
+test "against each rival, a reload after any kind of step shows the same duel" {
+  set_time_limit(120s)
+  rival = each(Rival.flicker, Rival.surge, Rival.tempest, Rival.friend)
+  tab = open_muted()
+  tab.click(socket(7))
+  start_duel(tab, rival.title)
+  expect_reload_changes_nothing(tab)
+  for _ in 0..3 {
+    tab.click("Hint")
+    tab.press("enter")
+    expect_reload_changes_nothing(tab)
+    wait_for_reply()
+    expect_reload_changes_nothing(tab)
+  }
+
+  tab.click("Undo")
+  expect_reload_changes_nothing(tab)
+  expect tab.count(css(".points b")) == if rival == :friend { 2 } else { 4 }
+}
+
+test "a reload keeps a finished duel, even in the middle of its playback" {
+  tab = open_muted()
+  play_friendly_duel(tab)
+  shown = duel_shown(tab)
+  tab.click("Play it back")
+  wait(3s)
+  tab.reload()
+  expect duel_shown(tab) == shown and tab.is_visible("Blue wins, 36 to 32")
 }
