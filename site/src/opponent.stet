@@ -16,22 +16,111 @@ const shortlist_size = 24
 // A move, and the board that it would leave.
 data Trial { move: Move, board: Board }
 
+// How far ahead the player's arcs would be in the fully rewired web. After the last move of the
+// duel, only the rival's arcs score.
+pub spec fn gain(game: Game, move: Move) -> Int {
+  player = game.to_move()
+  rewired = game.board().after(player, move) else return 0
+  own = if game.turns.size + 1 == turn_count { 0 } else { rewired.worth(player) }
+  own - rewired.worth(player.rival())
+}
+
 // The seed decides between moves that are equally good. It's none once the duel is over.
 pub fn choose(game: Game, skill: Skill, seed: Int) -> Move? {
+  claim (result is none) == game.is_over()
+
   // It never cheats.
   claim if result is some(move) { game.board().allows(game.to_move(), move) }
 
+  // Unless it looks further ahead, it plays the best of the moves that it tries.
+  claim if result is some(move) and (skill != :farsighted or game.turns.size + 1 == turn_count) {
+    every other in moves_to_try(game.board(), game.to_move(), skill, seed) {
+      gain(game, other) <= gain(game, move)
+    }
+  }
+
+  claim if result is some(move) and skill == :thorough {
+    every other: Move {
+      if game.board().allows(game.to_move(), other) { gain(game, other) <= gain(game, move) }
+    }
+  }
+
+  // A farsighted player takes, of the 24 moves that gain the most, one with the best outlook.
+  claim if result is some(move) and skill == :farsighted and game.turns.size + 1 < turn_count {
+    if best_first(game, skill, seed) returns trials {
+      any i, chosen in trials {
+        i < 24 and chosen.move == move and every j, other in trials {
+          j >= 24 or outlook(other.board, game.to_move()) <= outlook(chosen.board, game.to_move())
+        }
+      }
+    }
+  }
+
   if game.is_over() { return none }
+  var trials = best_first(game, skill, seed)
+  if skill != :farsighted or game.turns.size == turn_count - 1 { return trials.first()?.move }
+  trials.truncate(shortlist_size)
+  trials.max_by(trial => outlook(trial.board, game.to_move()))?.move
+}
+
+// The moves that a player of this skill tries, with the greatest gain first.
+fn best_first(game: Game, skill: Skill, seed: Int) -> List<Trial> {
+  spec tried = moves_to_try(game.board(), game.to_move(), skill, seed)
+  claim result.size == tried.size
+  claim every move in tried {
+    any trial in result { trial.move == move }
+  }
+
+  claim every trial in result {
+    game.board().after(game.to_move(), trial.move) == trial.board
+  }
+
+  claim every i, earlier in result {
+    every j, later in result { i >= j or gain(game, earlier.move) >= gain(game, later.move) }
+  }
+
   (board, player, is_last) = (game.board(), game.to_move(), game.turns.size == turn_count - 1)
+  var trials = try_each(board, player, moves_to_try(board, player, skill, seed))
+  trials.sort_by(trial => -margin(trial.board, player, is_last))
+  trials
+}
+
+fn moves_to_try(board: Board, player: Player, skill: Skill, seed: Int) -> List<Move> {
+  claim result.size > 0 and every move in result { board.allows(player, move) }
+  claim if skill != :glancing {
+    every move: Move { result.has(move) == board.allows(player, move) }
+  }
+
+  claim if skill == :glancing { result.size == min(12, allowed_moves(board, player).size) }
+
+  proof has_a_move(board, player)
   var moves = allowed_moves(board, player)
   var dice = random.new(seed)
   dice.shuffle(edit moves)
   if skill == :glancing { moves.truncate(glance_size) }
-  var trials = try_each(board, player, moves)
-  trials.sort_by(trial => -margin(trial.board, player, is_last))
-  if skill != :farsighted or is_last { return trials.first()?.move }
-  trials.truncate(shortlist_size)
-  trials.max_by(trial => outlook(trial.board, player))?.move
+  moves
+}
+
+// Fourteen coils can't fill the first fifteen sockets, and a player with no coil to move has one to
+// plant.
+proof fn has_a_move(board: Board, player: Player) {
+  claim any move: Move { board.allows(player, move) }
+
+  prove board.coils.size
+    == board.coils.count(coil => coil.owner == :amber)
+      + board.coils.count(coil => coil.owner == :blue)
+
+  spec numbers = range_list(1, 16)
+  spec taken = board.coils.map(coil => Int(coil.socket))
+  if numbers.first_where(number => not taken.has(number)) is some(empty) {
+    if board.coils.first_where(coil => coil.owner == player) is some(coil) {
+      prove board.allows(player, :shift(coil.socket, empty))
+    } else {
+      prove board.allows(player, :plant(empty))
+    }
+  } else {
+    pigeonhole(numbers, number => number, taken)
+  }
 }
 
 fn allowed_moves(board: Board, player: Player) -> List<Move> {
@@ -68,6 +157,8 @@ fn try_each(board: Board, player: Player, moves: [Move]) -> List<Trial> {
     trial.move == moves[i] and trial.board.coils == board.coils_after(player, trial.move)
   }
 
+  claim every trial in result { board.after(player, trial.move) == trial.board }
+
   moves.map(move => Trial {
     move,
     board: board.after(player, move) else panic("the move is allowed"),
@@ -82,8 +173,23 @@ fn margin(board: Board, player: Player, is_last: Bool) -> Int {
 // How the player stands after the most harmful reply. Points that will have been scored by then
 // count double, since the arcs that are left may yet be broken.
 fn outlook(board: Board, player: Player) -> Int {
+  claim every move: Move {
+    if board.after(player.rival(), move) is some(next) { result <= standing(board, next, player) }
+  }
+
+  claim any move: Move {
+    board.after(player.rival(), move) is some(next) and result == standing(board, next, player)
+  }
+
+  proof has_a_move(board, player.rival())
   replies = try_each(board, player.rival(), allowed_moves(board, player.rival()))
   worst =
     replies.map(reply => 2 * reply.board.worth(player) + margin(reply.board, player, false)).min()
   (worst else 0) - 2 * board.worth(player.rival())
+}
+
+spec fn standing(board: Board, replied: Board, player: Player) -> Int {
+  scored = replied.worth(player) - board.worth(player.rival())
+  left = replied.worth(player) - replied.worth(player.rival())
+  2 * scored + left
 }

@@ -16,11 +16,15 @@ fn play_out(opening: Opening, amber: Skill, blue: Skill) -> Game {
   game
 }
 
-// The boards that the player to move could leave, found without the opponent's help.
-fn every_outcome(game: Game) -> List<Board> {
+fn every_move() -> List<Move> {
   var moves = stage.sockets.map(to => Move.plant(to))
   for from in stage.sockets { moves.append(stage.sockets.map(to => Move.shift(from, to))) }
-  moves.filter_map(move => game.board().after(game.to_move(), move))
+  moves
+}
+
+// The boards that the player to move could leave, found without the opponent's help.
+fn every_outcome(game: Game) -> List<Board> {
+  every_move().filter_map(move => game.board().after(game.to_move(), move))
 }
 
 test "no move leaves a thorough player further ahead than its own" (opening: Opening) {
@@ -57,4 +61,61 @@ test "each skill beats the one below it, even when moving second" {
   set_time_limit(120s)
   expect play_out(0, :glancing, :thorough).leader() == :blue
   expect play_out(0, :thorough, :farsighted).leader() == :blue
+}
+
+fn blues_lead(board: Board) -> Int { board.worth(:blue) - board.worth(:amber) }
+
+// A position with Blue to move, and not for the last time.
+fn midgame(opening: Opening) -> Game {
+  play_out(opening, :glancing, :glancing).rewound_to(2 * opening + 1)
+}
+
+test "a glancing player plays the best of a dozen different moves" (opening: Opening, seed: Int) {
+  game = midgame(opening)
+  dozen = moves_to_try(game.board(), :blue, :glancing, seed)
+  expect Set.of(dozen).size == 12
+  leads = dozen.filter_map(move => game.board().after(:blue, move)).map(blues_lead)
+  expect blues_lead(after_choice(game, :glancing, seed).board()) == leads.max()
+}
+
+// A blind draw would be in the worse half every other time, and the best of twelve one time in
+// 4,096.
+test "a glancing player's move is in the better half of all its moves, but not always the best" {
+  game = midgame(each(0..6))
+  leads = every_outcome(game).map(blues_lead).sorted()
+  chosen = List.filled_by(20, seed => blues_lead(after_choice(game, :glancing, seed).board()))
+  expect chosen.all(lead => lead >= leads[leads.size / 2])
+  expect chosen.min() != leads.max()
+}
+
+// Twice the points that the round would bring, plus the lead that's left, after the worst reply.
+fn plain_outlook(game: Game) -> Int {
+  amber_scores = game.board().worth(:amber)
+  standings =
+    every_outcome(game).map(board => 2 * (board.worth(:blue) - amber_scores) + blues_lead(board))
+  standings.min() else panic("there's always a reply")
+}
+
+test "a farsighted player's move stands the worst reply as well as any on its shortlist" {
+  set_time_limit(120s)
+  game = midgame(each(0..3))
+  cutoff = every_outcome(game).map(blues_lead).sorted().reversed()[23]
+  chosen = after_choice(game, :farsighted, 0)
+  expect blues_lead(chosen.board()) >= cutoff
+
+  // The seed decides which of the moves right at the cutoff are on the list.
+  outlook_chosen = plain_outlook(chosen)
+  for move in every_move() {
+    var other = copy game
+    if other.play(move) and blues_lead(other.board()) > cutoff {
+      expect plain_outlook(other) <= outlook_chosen
+    }
+  }
+}
+
+test "there's a move for a player with no coils, and for one with no spare coils" {
+  skill = each(Skill.glancing, Skill.thorough)
+  expect choose(Game(board_with([], [46])), skill, 0) is some(:plant(_))
+  full = board_with([1, 2, 3, 4, 5, 6, 7], [8, 9, 10, 11, 12, 13, 14])
+  expect choose(Game(full), skill, 0) is some(:shift(_, _))
 }
