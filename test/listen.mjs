@@ -1,0 +1,137 @@
+#!/usr/bin/env node
+// Plays the built page in Chromium, and measures the sound that it makes. A page test can't do
+// this, since its own lines can't reach Web Audio.
+import assert from "node:assert/strict"
+import { after, test } from "node:test"
+import { openBrowser } from "./support/chromium.mjs"
+import { Clip, installTape, sampleRate } from "./support/tape.mjs"
+
+setTimeout(() => assert.fail("the script is stuck"), 300_000).unref()
+const browser = await openBrowser()
+after(() => browser.close())
+
+// Opens a duel between friends after these moves, each a socket or a pair, and wakes its sound.
+async function openDuel(moves, seconds) {
+  const saved = moves.map(move => (Array.isArray(move) ? { shift: move } : { plant: move }))
+  const tab = await browser.openTab(`
+    localStorage.clear()
+    localStorage.duel = '${JSON.stringify({ rival: "friend", moves: saved })}'
+    ;(${installTape})(${sampleRate}, ${seconds})
+  `)
+
+  const played = await tab.run(() => document.querySelectorAll(".points b").length)
+  assert.equal(played, moves.length)
+  await tab.click("h1")
+  return tab
+}
+
+const advance = (tab, seconds) => tab.run(seconds => tape.advance(seconds), seconds)
+
+async function finish(tab) {
+  const clip = new Clip(await tab.run(() => tape.finish()))
+  await tab.close()
+  return clip
+}
+
+// Each string's note and length, as the harp gives them.
+async function readHarp(tab) {
+  const titles = await tab.run(() => [...document.querySelectorAll(".string")].map(s => s.title))
+  return titles.map(title => {
+    const [, note, length] = title.match(/: (\w+), length ([\d.]+)/)
+    return { note, length: Number(length) }
+  })
+}
+
+function hertzOf(note) {
+  const semitonesAboveA = { C: -9, D: -7, E: -5, F: -4, G: -2, A: 0, B: 2 }[note[0]]
+  return 440 * 2 ** (note[1] - 4 + semitonesAboveA / 12)
+}
+
+// A semitone is 100 cents.
+const centsApart = (a, b) => Math.abs(1200 * Math.log2(a / b))
+
+// Each note sounds, and nothing does loudly but those notes and their overtones.
+function assertChord(clip, notes) {
+  const tones = clip.tones()
+  const loud = tones.filter(tone => tone.level > tones[0].level / 5).map(tone => tone.hertz)
+  assert.ok(tones[0].level > 0.003, "the chord is too quiet to hear")
+  for (const note of notes) {
+    assert.ok(loud.some(hertz => centsApart(hertz, hertzOf(note)) < 20), `${note} isn't heard`)
+  }
+
+  const overtones = notes.flatMap(note => [1, 2, 3, 4, 5].map(n => n * hertzOf(note)))
+  const strays = loud.filter(hertz => overtones.every(overtone => centsApart(hertz, overtone) >= 20))
+  assert.deepEqual(strays, [], `more than ${notes} is heard`)
+}
+
+const soundButton = ".toolbar [aria-pressed]"
+const undoButton = ".toolbar button:nth-child(2)"
+const openingChord = ["E4", "C4", "A3"]
+
+// These leave arcs from one step long to over seven.
+const farApart = [[14, 1], [78, 91], [30, 2], [62, 89], [55, 15], [37, 78]]
+
+test("each string sounds the harp's note, which is that of a string so long", async () => {
+  for (const moves of [[], farApart]) {
+    const tab = await openDuel(moves, 20)
+    const strings = await readHarp(tab)
+    await advance(tab, 4)
+    for (const [i, string] of strings.entries()) {
+      await tab.hover(`li:nth-child(${i + 1}) > .string`)
+      string.start = await advance(tab, 2.5)
+    }
+
+    const clip = await finish(tab)
+    assert.equal(strings.length, 5)
+    for (const { note, length, start } of strings) {
+      const heard = clip.cut(start, 0.3).tones()[0].hertz
+      assert.ok(centsApart(heard, hertzOf(note)) < 20, `${note} sounds at ${heard} Hz`)
+      assert.ok(centsApart(heard, 880 / length) < 120, `${length} steps sound at ${heard} Hz`)
+    }
+  }
+})
+
+test("the web hums its chord, and a move drops the notes of the arcs that it breaks", async () => {
+  const tab = await openDuel([], 9)
+  await advance(tab, 4)
+  await tab.click("#socket-46")
+  await advance(tab, 4)
+  const notes = (await readHarp(tab)).map(string => string.note)
+  const clip = await finish(tab)
+  assertChord(clip.cut(3, 1), openingChord)
+  assert.deepEqual(notes, ["C5", "C5", "E4", "E4", "A3", "A3"])
+  assertChord(clip.cut(7, 1), notes)
+})
+
+test("muting ends all sound, whatever is done next, and unmuting brings the chord back", async () => {
+  const tab = await openDuel([], 12)
+  await advance(tab, 1)
+  await tab.click(soundButton)
+  await advance(tab, 3)
+  await tab.hover("#socket-59")
+  await tab.hover(".string")
+  await tab.click("#socket-59")
+  await advance(tab, 1)
+  await tab.click(undoButton)
+  await advance(tab, 2)
+  await tab.click(soundButton)
+  await advance(tab, 4)
+  const clip = await finish(tab)
+  assert.ok(clip.cut(0, 1).peak() > 0.05, "it was silent before it was muted")
+
+  // The chord and its echo have two seconds to die away.
+  assert.ok(clip.cut(3, 3.9).peak() < 0.0001, "it sounds while it's muted")
+  assertChord(clip.cut(10, 1), openingChord)
+})
+
+test("the fullest chord doesn't clip, even with its strings plucked", async () => {
+  const tab = await openDuel([1, 91, 6, 86, 41, 51, 46, 3], 4)
+  assert.equal((await readHarp(tab)).length, 13)
+  for (let i = 1; i <= 13; i++) {
+    await tab.hover(`li:nth-child(${i}) > .string`)
+    await advance(tab, 0.05)
+  }
+
+  const peak = (await finish(tab)).peak()
+  assert.ok(peak > 0.05 && peak < 1, `the peak is ${peak}`)
+})
