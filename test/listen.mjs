@@ -66,6 +66,7 @@ function assertChord(clip, notes) {
 
 const soundButton = ".toolbar [aria-pressed]"
 const undoButton = ".toolbar button:nth-child(2)"
+const newDuelButton = ".toolbar button:last-child"
 const openingChord = ["E4", "C4", "A3"]
 
 // These leave arcs from one step long to over seven.
@@ -101,6 +102,22 @@ test("the web hums its chord, and a move drops the notes of the arcs that it bre
   assertChord(clip.cut(3, 1), openingChord)
   assert.deepEqual(notes, ["C5", "C5", "E4", "E4", "A3", "A3"])
   assertChord(clip.cut(7, 1), notes)
+})
+
+test("an arc that stays in place but changes hands takes its new owner's voice", async () => {
+  // Arc 22–55 is shared here, and is Amber's in the next opening. It sings B3, and only Amber's
+  // brassy voice has an overtone an octave up.
+  const tab = await openDuel([[30, 21], [62, 22]], 9)
+  await advance(tab, 4)
+  await tab.click(newDuelButton)
+  await tab.click("[aria-label='A friend']")
+  await advance(tab, 4)
+  const clip = await finish(tab)
+  const brassiness = part => part.level(hertzOf("B4")) / part.level(hertzOf("B3"))
+
+  // It's never quite nothing, since the flutter spreads the other notes' overtones.
+  assert.ok(brassiness(clip.cut(3, 0.25)) < 0.1, "the shared arc isn't soft")
+  assert.ok(brassiness(clip.cut(7, 0.25)) > 0.1, "Amber's arc isn't brassy")
 })
 
 test("muting ends all sound, whatever is done next, and unmuting brings the chord back", async () => {

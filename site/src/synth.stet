@@ -66,6 +66,9 @@ pub fn Synth.sing(edit self, arcs: [Arc]) {
   var voices = Map<Int, Voice>()
   for i, arc in arcs.sorted_by(arc => -arc.rank()) {
     voice = @voices.get(arc.rank()) else @start_voice(arc)
+
+    // After Undo or a new duel, an arc may be in the same place with another owner.
+    voice.tone.type = timbre(arc)
     voice.strike(now + strum_gap * F64(i), if @voices.has(arc.rank()) { 0.55 } else { 1.0 }, hum)
     voices[arc.rank()] = voice
   }
@@ -86,17 +89,20 @@ pub fn Synth.pluck(self, arcs: [Arc], force: F64) {
   }
 }
 
-// Amber's arcs are brassy, Blue's are hollow, and shared ones are soft. Each comes from its own
-// side of the stage. The voice is silent until it's struck.
-fn Synth.start_voice(self, arc: Arc) -> Voice {
-  hertz = pitch.hertz(pitch.note_of(arc))
-  tone = OscillatorNode(@context, frequency: hertz, detune: arc.rank() % 9 - 4)
-  tone.type = match arc.owner() {
+// Amber's arcs are brassy, Blue's are hollow, and shared ones are soft.
+fn timbre(arc: Arc) -> OscillatorType {
+  match arc.owner() {
     some(:amber) => :sawtooth
     some(:blue) => :square
     none => :triangle
   }
+}
 
+// Each arc comes from its own side of the stage. The voice is silent until it's struck.
+fn Synth.start_voice(self, arc: Arc) -> Voice {
+  hertz = pitch.hertz(pitch.note_of(arc))
+  tone = OscillatorNode(@context, frequency: hertz, detune: arc.rank() % 9 - 4)
+  tone.type = timbre(arc)
   filter = BiquadFilterNode(@context, type: :lowpass, frequency: 1400.0 + 2.0 * hertz, q: 3)
   volume = GainNode(@context, gain: 0)
   across = F64(Int(stage.spot(arc.low()).column) + stage.spot(arc.high()).column) / 24.0
