@@ -121,5 +121,12 @@ pub fn Board.worth(self, player: Player) -> Int {
 
 // The arcs of this board that the other one doesn't have.
 pub fn Board.arcs_missing_from(self, other: Board) -> List<Arc> {
+  // An arc that only points the other way is the same arc.
+  claim every arc: Arc {
+    result.has(arc)
+      == (@arcs.has(arc)
+        and every kept in other.arcs { (kept.low(), kept.high()) != (arc.low(), arc.high()) })
+  }
+
   @arcs.filter(arc => not other.arcs.any(kept => kept.rank() == arc.rank()))
 }

@@ -56,3 +56,10 @@ test "a board can have seven coils of each player, but not eight of either" {
   owner = each(Player.amber, Player.blue)
   expect Board.of(stage.sockets[..8].map(socket => Coil { socket, owner })) is none
 }
+
+test "an arc that's only listed the other way round isn't missing" {
+  before = board_with([41], [44, 47])
+  after = before.after(:amber, :shift(41, 51)) else panic("it's allowed")
+  expect pairs(before.arcs_missing_from(after)) == [(41, 44)]
+  expect pairs(after.arcs_missing_from(before)) == [(47, 51)]
+}
