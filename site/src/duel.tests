@@ -1,4 +1,5 @@
-import test_tabs { css, open_tab, role, wait }
+import json
+import test_tabs { css, open_blank_tab, open_tab, role, wait }
 import ./page_helpers {
   Silent, coils, play_friendly_duel, scores, shift, socket, start_duel, wait_for_reply,
 }
@@ -109,4 +110,13 @@ test "the round moves on once both have played, and the latest move is ringed" {
   tab.click(socket(51))
   expect tab.texts(css("[aria-current] small")) == ["Round 2"]
   expect tab.attribute(css(".ripple.blue"), "transform") == "translate(400.0 0.0)"
+}
+
+test "losing to the page is told as a loss, and no stronger rival is offered" {
+  tab = open_blank_tab()
+  moves: List<Move> = [:shift(30, 21), :shift(78, 85), :shift(21, 30), :shift(85, 78)]
+  tab.store(:local, "duel", json.encode(Saved { moves: moves + moves + moves + moves }))
+  tab.visit("/")
+  expect tab.texts(css(".verdict h2, .banner")) == ["Flicker wins", "Flicker wins, 36 to 32"]
+  expect tab.texts(css(".verdict button")) == ["Rematch", "Play it back"]
 }

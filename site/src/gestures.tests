@@ -90,3 +90,12 @@ test "the arrow keys and Enter lift a coil and move it" {
   expect coils(tab, "amber") == ["14", "30", "44"]
   expect tab.count(css(".arena [tabindex='0']")) == 1
 }
+
+test "the right arrow goes right, and stops at the edge of the stage" {
+  tab = open_tab("/")
+  tab.focus(socket(50))
+  for _ in 0..2 {
+    tab.press("right")
+    expect tab.is_focused(socket(51))
+  }
+}

@@ -44,6 +44,7 @@ test "Surge always gains the most, and doesn't look further" {
   seen = replies(open_duel("Surge"), 8)
   expect seen.all(reply => reply.lead == best_lead)
   expect seen.any(reply => reply.told != "Surge {safest_reply}")
+  expect seen.any(reply => reply != seen[0])
 }
 
 test "Tempest always finds the safest reply" {

@@ -1,6 +1,6 @@
 import test_tabs { BrowserTab, css, open_tab, wait }
 import ./helpers { pairs }
-import ./page_helpers { Silent, play_friendly_duel, socket, wait_for_reply }
+import ./page_helpers { Silent, play_friendly_duel, shift, socket, start_duel, wait_for_reply }
 import ./pitch
 import ./web { Arc }
 
@@ -75,6 +75,22 @@ test "the winner's arcs are plucked when the duel ends, and again after a playba
   make_every_sound(tab)
   expect plucks() == [["A4", "A4"], ["C4"], ["A3"], ["A3"]]
   expect pairs(Speaker.pluck.calls[2].args.arcs) == [(37, 78)]
+}
+
+test "the salute runs up through all the winner's arcs, from the lowest" {
+  tab = open_tab("/")
+  start_duel(tab, "A friend")
+  tab.click(socket(1))
+  shift(tab, 62, 71)
+  for _ in 0..3 {
+    for (from, to) in [(30, 21), (71, 62), (21, 30), (62, 71)] { shift(tab, from, to) }
+  }
+
+  shift(tab, 30, 21)
+  shift(tab, 71, 62)
+  wait(3s)
+  expect tab.has_text(css(".verdict"), "Amber wins")
+  expect Speaker.pluck.calls.flat_map(call => pairs(call.args.arcs)) == [(14, 55), (1, 14)]
 }
 
 test "while it's muted, no preview, string, move, salute or playback makes a sound" {
