@@ -55,8 +55,6 @@ pub proof fn web_bridges_first(coils: [Coil], arcs: [Arc], side: fn(Coil) -> Boo
   }
 
   if arcs.any(arc => side(arc.from) != side(arc.to) and arc.rank() <= bridge.rank()) { return }
-  prove is_reached(coils[0], arcs, arcs.size, bridge.from)
-    and is_reached(coils[0], arcs, arcs.size, bridge.to)
   prove Arc { from: bridge.to, to: bridge.from }.rank() == bridge.rank()
   from = arrival(coils[0], arcs, arcs.size, bridge.from)
   to = arrival(coils[0], arcs, arcs.size, bridge.to)
@@ -87,11 +85,8 @@ proof fn passed_over(coils: [Coil], arcs: [Arc], earlier: Int, later: Int) {
   spec direct = Arc { from: newest(coils[0], arcs, earlier), to: newest(coils[0], arcs, later) }
   claim every i in earlier..later { arcs[i].rank() <= direct.rank() }
 
-  prove is_first_choice(coils, arcs, later - 1)
   prove every i in earlier..later { arcs[i].rank() <= direct.rank() } by {
     prove is_first_choice(coils, arcs, i)
-    prove is_reached(coils[0], arcs, i, direct.from)
-      and not is_reached(coils[0], arcs, i, direct.to)
   }
 }
 

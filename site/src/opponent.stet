@@ -106,10 +106,6 @@ fn moves_to_try(board: Board, player: Player, skill: Skill, seed: Int) -> List<M
 proof fn has_a_move(board: Board, player: Player) {
   claim any move: Move { board.allows(player, move) }
 
-  prove board.coils.size
-    == board.coils.count(coil => coil.owner == :amber)
-      + board.coils.count(coil => coil.owner == :blue)
-
   spec numbers = range_list(1, 16)
   spec taken = board.coils.map(coil => Int(coil.socket))
   if numbers.first_where(number => not taken.has(number)) is some(empty) {
@@ -188,6 +184,7 @@ fn outlook(board: Board, player: Player) -> Int {
   (worst else 0) - 2 * board.worth(player.rival())
 }
 
+// What the player has gained on the rival once the reply is made, with scored points doubled.
 spec fn standing(board: Board, replied: Board, player: Player) -> Int {
   scored = replied.worth(player) - board.worth(player.rival())
   left = replied.worth(player) - replied.worth(player.rival())

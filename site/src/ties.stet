@@ -30,18 +30,7 @@ pub fn ties_in(board: Board) -> List<Tie> {
       }
     }
 
-    spec earlier = ties
-    losers = stand_ins(board, winner)
-    for next, loser in losers {
-      invariant every rank, tie in ties { rank == tie.loser.rank() and is_real(board, tie) }
-      invariant every rank: Int {
-        if earlier.has(rank) { ties.has(rank) }
-      }
-
-      invariant every done in losers[..next] { ties.has(done.rank()) }
-
-      ties[loser.rank()] = Tie { winner, loser }
-    }
+    for loser in stand_ins(board, winner) { ties[loser.rank()] = Tie { winner, loser } }
   }
 
   ties.values().sorted_by(tie => tie.loser.rank())
@@ -74,19 +63,18 @@ fn stand_ins(board: Board, cut: Arc) -> List<Arc> {
   claim every arc in result { cut.rank() < arc.rank() }
 
   far_side = cut_off_by(board, cut)
+
+  // The web has the first arc across the gap, and the cut arc is its only one.
   prove every arc: Arc {
     if could_replace(board, cut, arc) { cut.rank() < arc.rank() }
   } by {
     only_web.web_bridges_first(board.coils, board.arcs, coil => far_side.has(coil), arc)
-    prove cut.rank() <= arc.rank()
   }
 
   near_side = board.coils.filter(coil => not far_side.has(coil))
   bridges = near_side.flat_map(from => far_side.map(to => Arc { from, to }))
   prove every arc: Arc {
     if near_side.has(arc.from) and far_side.has(arc.to) { bridges.has(arc) }
-  } by {
-    prove far_side.map(to => Arc { from: arc.from, to }).has(arc)
   }
 
   bridges.filter(arc => arc != cut and arc.squared_length() == cut.squared_length())
@@ -100,22 +88,17 @@ fn cut_off_by(board: Board, cut: Arc) -> List<Coil> {
   // The cut arc is the only one between these coils and the rest.
   claim every arc in board.arcs { (result.has(arc.from) != result.has(arc.to)) == (arc == cut) }
 
+  // No coil on the far side had been reached when the web took the cut arc.
   spec place = board.arcs.find(cut) else 0
   prove is_first_choice(board.coils, board.arcs, place)
   var coils: List<Coil> = [cut.to]
   for at, arc in board.arcs {
-    invariant coils.has(cut.to)
     invariant every coil in coils { not is_reached(board.coils[0], board.arcs, place, coil) }
     invariant every coil in coils {
       coil == cut.to
         or any i, done in board.arcs { i < at and done.to == coil and coils.has(done.from) }
     }
 
-    invariant every i, done in board.arcs {
-      if i < at and coils.has(done.from) { coils.has(done.to) }
-    }
-
-    prove is_first_choice(board.coils, board.arcs, at)
     if coils.has(arc.from) { coils.push(arc.to) }
   }
 
