@@ -108,3 +108,12 @@ test "a reload keeps a finished duel, even in the middle of its playback" {
   tab.reload()
   expect duel_shown(tab) == shown and tab.is_visible("Blue wins, 36 to 32")
 }
+
+test "a reload keeps this tab's duel, after another tab has started a new one" {
+  (first, second) = (open_muted(), open_muted())
+  start_duel(first, "A friend")
+  for number in [1, 91, 2] { first.click(socket(number)) }
+  start_duel(second, "Surge")
+  first.reload()
+  expect coils(first, "amber") == ["14", "30", "55", "1", "2"]
+}
