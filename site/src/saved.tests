@@ -1,3 +1,4 @@
+import random
 import test_tabs { BrowserTab, css, open_blank_tab, open_tab, wait }
 import ./page_helpers { coils, play_friendly_duel, scores, socket, start_duel, wait_for_reply }
 
@@ -116,4 +117,28 @@ test "a reload keeps this tab's duel, after another tab has started a new one" {
   start_duel(second, "Surge")
   first.reload()
   expect coils(first, "amber") == ["14", "30", "55", "1", "2"]
+}
+
+test "whatever three tabs do, a reload keeps each one's duel, and a new tab gets the latest" {
+  set_time_limit(120s)
+  var dice = random.new(each(0..4))
+  tabs = List.filled_by(3, _ => open_muted())
+  var latest = duel_shown(tabs[0])
+  for _ in 0..12 {
+    tab = tabs[dice.below(tabs.size)]
+    match dice.below(4) {
+      0 => start_duel(tab, Rival.all[dice.below(Rival.all.size)].title)
+      1 if tab.is_enabled("Undo") => tab.click("Undo")
+      else => {
+        tab.click("Hint")
+        tab.press("enter")
+        wait_for_reply()
+      }
+    }
+
+    latest = duel_shown(tab)
+    expect_reload_changes_nothing(tabs[dice.below(tabs.size)])
+  }
+
+  expect duel_shown(open_muted()) == latest
 }
