@@ -14,12 +14,19 @@ const thinking_time = 1400ms
 // How long each chord is held in an encore.
 const beat = 900ms
 
-// This is only read as the page opens, so each tab plays its own duel, and the latest move is kept.
-live slot = storage.slot("duel", Saved {})
+// Each tab keeps its own duel through a reload. That's saved as the page opens, which is too soon
+// to warn of lost changes.
+live own_slot = storage.slot("duel", Saved {}, area: :session, shows_notice: false)
 
-pub var rival = @slot.value.rival
-var opening: Opening = @slot.value.opening
-var played = @slot.value.game()
+// A new tab starts from the duel that changed last.
+live latest_slot = storage.slot("duel", Saved {})
+
+// This is only read as the page opens.
+live restored = @own_slot.found else @latest_slot.value
+
+pub var rival = @restored.rival
+var opening: Opening = @restored.opening
+var played = @restored.game()
 
 // The proof that a saved duel comes back needs this.
 tested claim @played.opening == openings.board(@opening)
@@ -55,7 +62,14 @@ fn make(move: Move) {
   if @played.play(move) { save() }
 }
 
-fn save() { @slot.set(Saved.of(@rival, @opening, @played)) }
+fn save() {
+  saved = Saved.of(@rival, @opening, @played)
+  @own_slot.set(saved)
+  @latest_slot.set(saved)
+}
+
+// The duel that a tab opens with is its own, even before anyone has moved in it.
+task adopt_the_duel { @own_slot.set(Saved.of(@rival, @opening, @played)) }
 
 // Goes back to before a person's last move, which takes back the page's reply to it too.
 pub fn undo() {

@@ -53,6 +53,15 @@ test "the duel goes on, and can be muted, when nothing can be saved" {
   expect tab.attribute("Sound", "aria-pressed") == "false"
 }
 
+test "a person is told that nothing can be saved, but not before they've moved" {
+  tab = open_blank_tab()
+  tab.set_storage_full(true)
+  tab.visit("/")
+  expect not tab.has_text(css("body"), "couldn't be saved")
+  tab.click(socket(7))
+  expect tab.has_text(css("body"), "couldn't be saved")
+}
+
 test "two tabs play at once without moving in each other's duels" {
   (first, second) = (open_tab("/"), open_tab("/"))
   first.click(socket(7))
