@@ -1,4 +1,4 @@
-import test_tabs { css, open_tab, role }
+import test_tabs { BrowserTab, css, open_tab, role }
 import ./page_helpers { Silent, coils, scores, socket, start_duel, wait_for_reply }
 import ./speaker { Speaker }
 
@@ -67,4 +67,32 @@ test "keys open the dialogs and mute the sound, but not from inside a dialog" {
   expect tab.attribute("Sound", "aria-pressed") == "false"
   tab.press("n")
   expect tab.has_text(role(:dialog), "Choose your rival")
+}
+
+fn open_after_two_rounds() -> BrowserTab {
+  tab = open_tab("/")
+  start_duel(tab, "A friend")
+  for number in [1, 91, 2, 90] { tab.click(socket(number)) }
+  tab
+}
+
+fn turns_played(tab: BrowserTab) -> Int { tab.count(css(".points b")) }
+
+fn hold(tab: BrowserTab, key: Str, repeats: Int) {
+  tab.key_down(key)
+  for _ in 0..repeats { tab.key_repeat(key) }
+  tab.key_up(key)
+}
+
+test "N, pressed for its neighbor H and followed by Enter, keeps the duel" {
+  tab = open_after_two_rounds()
+  tab.press("n")
+  tab.press("enter")
+  expect turns_played(tab) == 4
+}
+
+test "holding U takes back one move" {
+  tab = open_after_two_rounds()
+  hold(tab, "u", 5)
+  expect turns_played(tab) == 3
 }
