@@ -96,3 +96,29 @@ test "holding U takes back one move" {
   hold(tab, "u", 5)
   expect turns_played(tab) == 3
 }
+
+test "no shortcut that's followed by Enter or Space costs more than one move" {
+  tab = open_after_two_rounds()
+  tab.press(commands[each(0..commands.size)].keys)
+  tab.press(each("enter", "space"))
+  expect turns_played(tab) >= 3
+}
+
+fn expect_holding_adds_nothing(tab: BrowserTab, key: Str) {
+  tab.key_down(key)
+  shown = tab.screen()
+  for _ in 0..3 {
+    tab.key_repeat(key)
+    expect tab.screen() == shown
+  }
+}
+
+test "a shortcut that's held acts once" {
+  expect_holding_adds_nothing(open_after_two_rounds(), commands[each(0..commands.size)].keys)
+}
+
+test "Enter that's held on a button acts once" {
+  tab = open_after_two_rounds()
+  tab.focus(each("Hint", "Undo", "Sound", "Rules", "New duel", "Socket 30, Amber’s coil"))
+  expect_holding_adds_nothing(tab, "enter")
+}
