@@ -21,8 +21,9 @@ pub var open_sheet: Sheet? = none
 
 pub fn close_sheet() { @open_sheet = none }
 
+// A key that's held acts once, or U would take back the whole duel.
 pub fn press(event: KeyEvent) {
-  if @listener.press(event, commands) is some(action) { run(action) }
+  if @listener.press(event, commands) is some(action) and not event.repeat { run(action) }
 }
 
 pub fn run(action: Action) {

@@ -78,12 +78,6 @@ fn open_after_two_rounds() -> BrowserTab {
 
 fn turns_played(tab: BrowserTab) -> Int { tab.count(css(".points b")) }
 
-fn hold(tab: BrowserTab, key: Str, repeats: Int) {
-  tab.key_down(key)
-  for _ in 0..repeats { tab.key_repeat(key) }
-  tab.key_up(key)
-}
-
 test "N, pressed for its neighbor H and followed by Enter, keeps the duel" {
   tab = open_after_two_rounds()
   tab.press("n")
@@ -91,9 +85,17 @@ test "N, pressed for its neighbor H and followed by Enter, keeps the duel" {
   expect turns_played(tab) == 4
 }
 
+test "with no duel to lose, the dialog opens on the last rival" {
+  tab = open_tab("/")
+  start_duel(tab, "Surge")
+  tab.press("n")
+  expect tab.is_focused(role(:button, "Surge"))
+}
+
 test "holding U takes back one move" {
   tab = open_after_two_rounds()
-  hold(tab, "u", 5)
+  tab.key_down("u")
+  for _ in 0..5 { tab.key_repeat("u") }
   expect turns_played(tab) == 3
 }
 

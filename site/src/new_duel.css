@@ -1,4 +1,4 @@
-h2 { font-size: 1.5rem; font-weight: 500 }
+h2 { font-size: 1.5rem; font-weight: 500; outline: none }
 p, span { color: var(--dim) }
 .rivals { display: grid; gap: 0.5rem }
 

@@ -6,7 +6,8 @@ import ./rivals { Rival }
 
 pub view NewDuel(on.close) {
   <dialog.Dialog aria-labelledby="new-duel-title" on.close={on.close()}>
-    <h2 id="new-duel-title">"Choose your rival"</h2>
+    // While there's a duel to lose, the focus starts here, where a stray Enter does nothing.
+    <h2 id="new-duel-title" tabindex="-1" autofocus={duel.is_under_way}>"Choose your rival"</h2>
     if duel.is_under_way { <p>"This gives up the duel that you’re playing."</p> }
     <div class="rivals">
       for rival in Rival.all {
@@ -14,7 +15,7 @@ pub view NewDuel(on.close) {
           class="plain rival"
           aria-label={rival.title}
           aria-describedby="style-{rival.name}"
-          autofocus={rival == duel.rival}
+          autofocus={rival == duel.rival and not duel.is_under_way}
           on.click={
             hand.put_back()
             duel.start(rival)
