@@ -141,6 +141,14 @@ test("muting ends all sound, whatever is done next, and unmuting brings the chor
   assertChord(clip.cut(10, 1), openingChord)
 })
 
+test("muting cuts off the chord at once", async () => {
+  const tab = await openDuel([], 3)
+  await advance(tab, 0.5)
+  await tab.click(soundButton)
+  const peak = (await finish(tab)).cut(0.6, 2).peak()
+  assert.ok(peak < 0.0001, `the peak is ${peak}`)
+})
+
 test("the fullest chord doesn't clip, even with its strings plucked", async () => {
   const tab = await openDuel([1, 91, 6, 86, 41, 51, 46, 3], 4)
   assert.equal((await readHarp(tab)).length, 13)

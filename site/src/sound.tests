@@ -49,6 +49,12 @@ test "muting silences the chord, hides nothing, and is remembered" {
   expect chord() == tab.texts(css(".note"))
 }
 
+test "clicking Sound before anything else makes no sound" {
+  tab = open_tab("/")
+  tab.click("Sound")
+  expect Speaker.sing.calls.all(call => call.args.arcs.is_empty())
+}
+
 test "a hidden tab is silent" {
   tab = open_tab("/")
   tab.click(css("h1"))
