@@ -135,9 +135,7 @@ test("muting ends all sound, whatever is done next, and unmuting brings the chor
   await advance(tab, 4)
   const clip = await finish(tab)
   assert.ok(clip.cut(0, 1).peak() > 0.05, "it was silent before it was muted")
-
-  // The chord and its echo have two seconds to die away.
-  assert.ok(clip.cut(3, 3.9).peak() < 0.0001, "it sounds while it's muted")
+  assert.ok(clip.cut(1.1, 5.8).peak() < 0.0001, "it sounds while it's muted")
   assertChord(clip.cut(10, 1), openingChord)
 })
 
@@ -148,6 +146,28 @@ test("muting cuts off the chord at once", async () => {
   const peak = (await finish(tab)).cut(0.6, 2).peak()
   assert.ok(peak < 0.0001, `the peak is ${peak}`)
 })
+
+const sounds = {
+  "a strum": tab => tab.click("#socket-59"),
+  "a preview": tab => tab.hover("#socket-59"),
+  "a harp string": tab => tab.hover(".string"),
+}
+
+for (const [sound, make] of Object.entries(sounds)) {
+  test(`muting cuts off ${sound} and its echo, however far it has got`, async () => {
+    for (const seconds of [0.05, 0.4]) {
+      const tab = await openDuel([], 7)
+      await advance(tab, 4)
+      await make(tab)
+      const start = await advance(tab, seconds)
+      await tab.click(soundButton)
+      const clip = await finish(tab)
+      assert.ok(clip.cut(start, seconds).peak() > clip.cut(3.5, 0.5).peak(), "it never sounded")
+      const peak = clip.cut(start + seconds + 0.1, 2).peak()
+      assert.ok(peak < 0.0001, `the peak is ${peak}`)
+    }
+  })
+}
 
 test("the fullest chord doesn't clip, even with its strings plucked", async () => {
   const tab = await openDuel([1, 91, 6, 86, 41, 51, 46, 3], 4)

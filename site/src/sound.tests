@@ -109,6 +109,21 @@ test "while it's muted, no preview, string, move, salute or playback makes a sou
   expect Speaker.sing.calls[sung_before..].all(call => call.args.arcs.is_empty())
 }
 
+test "a page that's muted first of all, by mouse, finger or key, never makes a sound" {
+  tab = open_tab("/")
+  match each(0..3) {
+    0 => tab.click("Sound")
+    1 => tab.tap("Sound")
+    else => tab.press("m")
+  }
+
+  tab.click(socket(59))
+  wait_for_reply()
+  expect plucks() == [] and Speaker.sing.calls.all(call => call.args.arcs.is_empty())
+  tab.click("Sound")
+  expect chord() == tab.texts(css(".note"))
+}
+
 test "muting stops a pluck that was about to sound" {
   tab = open_tab("/")
   play_friendly_duel(tab)
