@@ -7,7 +7,7 @@ pub port Speaker {
   // A browser only allows sound after a click or a key press, so call this from each of those.
   wake()
 
-  // Holds this chord until the next call. An empty one is silence.
+  // Holds this chord until the next call. An empty one is silence, even of plucks.
   sing(arcs: List<Arc>)
   pluck(arcs: List<Arc>, force: F64)
 }

@@ -17,6 +17,7 @@ data Voice { tone: OscillatorNode, volume: GainNode, loudness: F64 }
 pub type Synth {
   context: BaseAudioContext,
   mix: GainNode,
+  output: GainNode,
   noise: AudioBuffer,
   voices: Map<Int, Voice>,
 }
@@ -24,8 +25,9 @@ pub type Synth {
 pub fn Synth.new(context: BaseAudioContext) -> Synth {
   mix = GainNode(context, gain: 0.8)
   limiter = DynamicsCompressorNode(context, threshold: -14, ratio: 12)
+  output = GainNode(context)
   noise = fading_noise(context, 1.8)
-  mix.connect(limiter).connect(context.destination)
+  mix.connect(limiter).connect(output).connect(context.destination)
 
   // Fading noise is also what a hall's echo looks like.
   mix
@@ -37,7 +39,7 @@ pub fn Synth.new(context: BaseAudioContext) -> Synth {
   flutter = OscillatorNode(context, frequency: 55, type: :sawtooth)
   flutter.connect(GainNode(context, gain: 0.22)).connect(mix.gain)
   flutter.start()
-  Synth { context, mix, noise, voices: Map() }
+  Synth { context, mix, output, noise, voices: Map() }
 }
 
 fn fading_noise(context: BaseAudioContext, seconds: F64) -> AudioBuffer {
@@ -59,6 +61,9 @@ fn fading_noise(context: BaseAudioContext, seconds: F64) -> AudioBuffer {
 // the lowest up, with the new ones loudest.
 pub fn Synth.sing(edit self, arcs: [Arc]) {
   now = @context.current_time
+
+  // Silence also cuts off the plucks and the echo, just gently enough not to click.
+  @output.gain.set_target_at_time(if arcs.is_empty() { 0.0 } else { 1.0 }, now, 0.008)
   for rank, voice in @voices {
     if not arcs.any(arc => arc.rank() == rank) { voice.fall_away(now) }
   }

@@ -14,7 +14,14 @@ pub view Toolbar() {
     <Tool command={:undo} label="Undo" disabled={not duel.can_undo}>
       <Icon name={icons.undo_2}/>
     </Tool>
-    <Tool command={:sound} label="Sound" aria-pressed={not sound.is_muted}>
+
+    // A press anywhere else wakes the sound, which here would be heard just before it was muted.
+    <Tool
+      command={:sound}
+      label="Sound"
+      aria-pressed={not sound.is_muted}
+      on.pointerup={event.stop_propagation()}
+    >
       <Icon name={if sound.is_muted { icons.volume_x } else { icons.volume_2 }}/>
     </Tool>
     <Tool command={:rules} label="Rules"><Icon name={icons.book_open}/></Tool>
