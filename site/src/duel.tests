@@ -74,6 +74,17 @@ test "Cancel keeps the duel that's under way" {
   expect coils(tab, "amber") == ["14", "30", "55", "59"]
 }
 
+test "a duel that ends behind the New duel dialog isn't lost to a stray Enter" {
+  tab = open_blank_tab()
+  moves: List<Move> = [:shift(30, 21), :shift(78, 85), :shift(21, 30), :shift(85, 78)]
+  tab.store(:local, "duel", json.encode(Saved { moves: moves + moves + moves + moves[..3] }))
+  tab.visit("/")
+  tab.press("n")
+  wait_for_reply()
+  tab.press("enter")
+  expect tab.count(css(".verdict")) == 1
+}
+
 test "a finished duel plays itself back, takes no moves meanwhile, and ends where it was" {
   tab = open_tab("/")
   play_friendly_duel(tab)

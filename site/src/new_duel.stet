@@ -5,9 +5,12 @@ import ./hand
 import ./rivals { Rival }
 
 pub view NewDuel(on.close) {
+  // This is fixed as the dialog opens, so that the page's last move can't shift the focus.
+  var has_duel_to_lose = duel.is_under_way
+
   <dialog.Dialog aria-labelledby="new-duel-title" on.close={on.close()}>
     // While there's a duel to lose, the focus starts here, where a stray Enter does nothing.
-    <h2 id="new-duel-title" tabindex="-1" autofocus={duel.is_under_way}>"Choose your rival"</h2>
+    <h2 id="new-duel-title" tabindex="-1" autofocus={@has_duel_to_lose}>"Choose your rival"</h2>
     if duel.is_under_way { <p>"This gives up the duel that you’re playing."</p> }
     <div class="rivals">
       for rival in Rival.all {
@@ -15,7 +18,7 @@ pub view NewDuel(on.close) {
           class="plain rival"
           aria-label={rival.title}
           aria-describedby="style-{rival.name}"
-          autofocus={rival == duel.rival and not duel.is_under_way}
+          autofocus={rival == duel.rival and not @has_duel_to_lose}
           on.click={
             hand.put_back()
             duel.start(rival)
