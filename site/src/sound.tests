@@ -34,6 +34,17 @@ test "a preview plucks its new arcs, and a harp string plucks its own" {
   expect plucks() == [["A4", "A4"], ["C4"]]
 }
 
+test "a string that went while it had the focus isn't plucked or picked out afterward" {
+  tab = open_tab("/")
+  tab.click(socket(59))
+  tab.focus("Arc 37–59: A4, length 2.00, shared")
+  expect plucks() == [["A4"]]
+  for key in ["u", "m", "m"] { tab.press(key) }
+  expect plucks() == [["A4"]]
+  tab.click(socket(59))
+  expect tab.count(css(".spotlit")) == 0
+}
+
 test "muting silences the chord, hides nothing, and is remembered" {
   tab = open_tab("/")
   tab.click(socket(59))
