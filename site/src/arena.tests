@@ -26,6 +26,13 @@ fn draw_move(game: Game, edit dice: random.Rng) -> Move {
   :shift(own[dice.below(own.size)].socket, to)
 }
 
+fn make_move(tab: BrowserTab, move: Move) {
+  match move {
+    :plant(to) => tab.click(socket(to))
+    :shift(from, to) => shift(tab, from, to)
+  }
+}
+
 fn selector(kind: Str, arc: Arc) -> Text {
   "{kind}.{tone(arc.owner())}[data-arc='{arc.low()}-{arc.high()}']"
 }
@@ -75,17 +82,36 @@ test "the stage, the scores and the harp follow the rules through a whole duel" 
   start_duel(tab, "A friend")
   while not game.is_over() {
     move = draw_move(game, edit dice)
-    match move {
-      :plant(to) => tab.click(socket(to))
-      :shift(from, to) => shift(tab, from, to)
-    }
-
+    make_move(tab, move)
     expect game.play(move)
     expect_shown(tab, game)
     tie_count += tab.count(css(".tied"))
   }
 
   expect tab.count(css(".bolt")) == 13 and tie_count > 0
+}
+
+test "an arc is picked out just while its string has the focus, however the web changes" {
+  set_time_limit(120s)
+  var dice = random.new(each(0..2))
+  var game = Game(openings.board(0))
+  tab = open_tab("/")
+  start_duel(tab, "A friend")
+  for _ in 0..4 {
+    earlier = game.board().arcs.map(arc => arc.rank())
+    move = draw_move(game, edit dice)
+    expect game.play(move)
+    make_move(tab, move)
+    for arc in game.board().arcs {
+      tab.focus(css("[aria-label^='Arc {arc.low()}–{arc.high()}:']"))
+      tab.press("u")
+      lit = if earlier.has(arc.rank()) { 1 } else { 0 }
+      expect tab.count(css(".spotlit")) == lit
+      expect tab.count(css(".spotlit[data-arc='{arc.low()}-{arc.high()}']")) == lit
+      make_move(tab, move)
+      expect tab.count(css(".spotlit")) == 0
+    }
+  }
 }
 
 test "a tie between long arcs is shown too" {
