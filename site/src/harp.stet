@@ -7,10 +7,18 @@ import ./tone { tone }
 import ./web { Arc }
 import ./wording
 
-// The arc whose string is being pointed at, which the stage picks out.
-pub var spotlit: Arc? = none
-
 live arcs = duel.board.arcs.sorted_by(arc => arc.rank())
+
+// The rank of the string that's being pointed at, and its arc, which the stage picks out.
+var pointed: Int? = none
+pub live spotlit: Arc? = @arcs.first_where(arc => arc.rank() == @pointed)
+
+// A string that's removed is never told that the pointer or the focus has left it.
+task forget_a_lost_string {
+  run while @pointed is not none and @spotlit is none
+
+  @pointed = none
+}
 
 // Strings are drawn to one scale, which only shrinks when an arc wouldn't fit.
 live longest = max(@arcs.last().map(arc => steps(arc)) else 0.0, 3.0)
@@ -45,10 +53,10 @@ view HarpString(arc: Arc) {
     class="plain string {tone(arc.owner())}"
     aria-label={description(arc)}
     title={description(arc)}
-    on.pointerenter={@spotlit = arc}
-    on.pointerleave={@spotlit = none}
-    on.focus={@spotlit = arc}
-    on.blur={@spotlit = none}
+    on.pointerenter={@pointed = arc.rank()}
+    on.pointerleave={@pointed = none}
+    on.focus={@pointed = arc.rank()}
+    on.blur={@pointed = none}
   >
     <span class="ends"><span>"{arc.low()}"</span><span>"{arc.high()}"</span></span>
     <span class="span">

@@ -75,7 +75,7 @@ task salute_the_winner {
 
 task pluck_the_harp {
   run while @is_audible
-  restart on harp.spotlit
+  restart on harp.spotlit?.rank()
 
   if harp.spotlit is some(arc) { pluck([arc], 1.0) }
 }
