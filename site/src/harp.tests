@@ -1,4 +1,4 @@
-import test_tabs { css, open_tab }
+import test_tabs { css, open_tab, role, wait }
 import ./page_helpers { Silent, socket }
 import ./speaker { Speaker }
 
@@ -24,6 +24,18 @@ test "pointing at a string picks out its arc on the stage" {
   expect tab.attribute(css(".spotlit"), "data-arc") == "37-55"
   tab.hover(css("h1"))
   expect tab.count(css(".spotlit")) == 0
+}
+
+test "a string's length can be read from the keyboard, as it can with the pointer" {
+  tab = open_tab("/")
+  if each(true, false) {
+    tab.press_in(socket(46), "tab")
+  } else {
+    tab.hover(css("li:first-child > .string"))
+  }
+
+  wait(1s)
+  expect tab.texts(role(:tooltip)) == ["Arc 30–37: E4, length 2.65, shared"]
 }
 
 test "the strings are as long as their arcs, to one scale" {
