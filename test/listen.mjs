@@ -35,9 +35,9 @@ async function finish(tab) {
 
 // Each string's note and length, as the harp gives them.
 async function readHarp(tab) {
-  const titles = await tab.run(() => [...document.querySelectorAll(".string")].map(s => s.title))
-  return titles.map(title => {
-    const [, note, length] = title.match(/: (\w+), length ([\d.]+)/)
+  const tips = await tab.run(() => [...document.querySelectorAll(".string")].map(s => s.dataset.tip))
+  return tips.map(tip => {
+    const [, note, length] = tip.match(/: (\w+), length ([\d.]+)/)
     return { note, length: Number(length) }
   })
 }

@@ -1,4 +1,5 @@
 // The chord, drawn as a harp with a string for each arc, so that it can be read with the sound off.
+import widgets/tooltips
 import ./board
 import ./duel
 import ./pitch
@@ -45,6 +46,7 @@ pub view Harp() {
     <ol>
       for arc in @arcs key arc.rank() { <li><HarpString arc={arc}/></li> }
     </ol>
+    <tooltips.Tooltips/>
   </section>
 }
 
@@ -52,7 +54,8 @@ view HarpString(arc: Arc) {
   <button
     class="plain string {tone(arc.owner())}"
     aria-label={description(arc)}
-    title={description(arc)}
+    data-tip={description(arc)}
+    data-tip-side="top"
     on.pointerenter={@pointed = arc.rank()}
     on.pointerleave={@pointed = none}
     on.focus={@pointed = arc.rank()}
