@@ -1,5 +1,6 @@
 // The note that an arc sings. As with a string, twice the length is an octave lower. Each pitch is
-// then moved to the nearest white key, so that any web makes a chord worth hearing.
+// then moved to the nearest white key, so that any web makes a chord worth hearing. Three lengths
+// fall all but halfway between B and C, and take the C, which no arc would sing otherwise.
 import ./web { Arc }
 
 // A key of the piano, by its MIDI number. 69 is the A at 440 Hz.
