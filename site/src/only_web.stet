@@ -47,6 +47,17 @@ pub proof fn order_is_ignored(coils: [Coil], arcs: [Arc], reordered: [Coil], oth
 }
 
 // However the coils are divided in two, the web has the arc across the gap that ranks first.
+pub proof fn every_gap_is_bridged_first(coils: [Coil], arcs: [Arc], side: [Coil], bridge: Arc) {
+  require is_web(coils, arcs) and coils.has(bridge.from) and coils.has(bridge.to)
+  require side.has(bridge.from) != side.has(bridge.to)
+  claim any arc in arcs {
+    side.has(arc.from) != side.has(arc.to) and arc.rank() <= bridge.rank()
+  }
+
+  web_bridges_first(coils, arcs, coil => side.has(coil), bridge)
+}
+
+// The same, for a side that's given by a test. This is only proved for those that are passed to it.
 pub proof fn web_bridges_first(coils: [Coil], arcs: [Arc], side: fn(Coil) -> Bool, bridge: Arc) {
   require is_web(coils, arcs) and coils.has(bridge.from) and coils.has(bridge.to)
   require side(bridge.from) != side(bridge.to)

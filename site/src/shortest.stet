@@ -7,27 +7,29 @@ import ./web { Arc, Coil, connects, is_web }
 
 // An arc's true length is a square root, which a proof can't add up. So this is proved for every
 // way to measure that never makes a longer arc count for less. That includes the true length, in
-// any unit however fine.
-pub proof fn web_is_shortest(coils: [Coil], arcs: [Arc], other: [Arc], measure: fn(Arc) -> Int) {
+// any unit however fine. `scale` gives the measure of each squared length. It's a list, since a
+// proof about a function only covers the functions that are passed to it.
+pub proof fn web_is_shortest(coils: [Coil], arcs: [Arc], other: [Arc], scale: [Int]) {
   require is_web(coils, arcs) and connects(coils, other)
-  require every arc: Arc { measure(arc) >= 0 }
-  require every a: Arc {
-    every b: Arc {
-      if a.squared_length() <= b.squared_length() { measure(a) <= measure(b) }
-    }
+  require scale.size == 176 and scale[0] >= 0
+  require every i, shorter in scale {
+    every j, longer in scale { i > j or shorter <= longer }
   }
 
-  claim arcs.sum(measure) <= other.sum(measure)
+  claim arcs.sum(arc => measure(scale, arc)) <= other.sum(arc => measure(scale, arc))
 
-  web_weighs_least(coils, arcs, other, measure)
+  web_weighs_least(coils, arcs, other, arc => measure(scale, arc))
 }
+
+// No squared length is over 175, so a whole scale has them all.
+spec fn measure(scale: [Int], arc: Arc) -> Int { scale.get(arc.squared_length()) else 0 }
 
 // The same, for the true length in millionths of a step.
 pub proof fn web_is_shortest_by_ruler(coils: [Coil], arcs: [Arc], other: [Arc]) {
   require is_web(coils, arcs) and connects(coils, other)
   claim arcs.sum(millionths) <= other.sum(millionths)
 
-  web_is_shortest(coils, arcs, other, millionths)
+  web_weighs_least(coils, arcs, other, millionths)
 }
 
 fn millionths(arc: Arc) -> Int { (arc.squared_length() * 1_000_000_000_000).isqrt() }
