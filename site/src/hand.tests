@@ -1,7 +1,14 @@
 // A player can trust the preview: it's there when they aim, and it's what a key plays.
+import json
+import random
 import test_tabs { BrowserTab, css, open_tab }
+import ./game { Game }
 import ./page_helpers { Silent, socket, start_duel }
+import ./rivals { Rival }
+import ./saved { Saved }
 import ./speaker { Speaker }
+import ./stage
+import ./wording
 
 with test_tabs, Speaker = Silent {}
 
@@ -42,4 +49,76 @@ test "with nothing previewed, a key previews the focused socket, and a second pr
   expect prompt(tab) == "Plant at 46: Blue scores 4, and Amber’s arcs are worth 6."
   tab.press(key)
   expect told(tab) == ["Amber planted at 46. Blue scored 4."]
+}
+
+fn saved_game(tab: BrowserTab) -> Game {
+  json.decode<Saved>(tab.stored(:session, "duel") else panic("no duel is saved")).game()
+}
+
+fn marked(tab: BrowserTab, selector: Str) -> Socket? {
+  Socket.of(try (try tab.texts(css(selector)).first()).to_int())
+}
+
+fn focused(tab: BrowserTab) -> Socket {
+  id = tab.attribute(css(".arena :focus"), "id") else ""
+  Socket(id.replace("socket-", "").to_int() else panic("the focus isn't on the stage"))
+}
+
+fn move_of(from: Socket?, to: Socket) -> Move {
+  if from is some(source) { :shift(source, to) } else { :plant(to) }
+}
+
+// The move that the stage shows, of which the prompt has to tell what it does to the present web.
+fn previewed(tab: BrowserTab, rival: Rival) -> Move? {
+  move = move_of(marked(tab, ".lifted"), try marked(tab, ".ghost.coil"))
+  now = saved_game(tab)
+  after = now.board().after(now.to_move(), move) else panic("the preview isn't allowed")
+  expect prompt(tab) == wording.forecast(move, after, now.to_move(), rival)
+  move
+}
+
+fn if_allowed(now: Game, move: Move) -> Move? {
+  if now.board().after(now.to_move(), move) is none { none } else { move }
+}
+
+fn pick<T: Copy>(choices: [T], edit dice: random.Rng) -> T { choices[dice.below(choices.size)] }
+
+const arrows: List<Text> = ["left", "right", "up", "down"]
+const play_keys: List<Text> = ["enter", "space", "shift+enter"]
+
+fn aim_somehow(tab: BrowserTab, now: Game, edit dice: random.Rng) {
+  coil = pick(now.board().coils, edit dice)
+  match dice.below(8) {
+    0 | 1 => tab.hover(socket(pick(stage.sockets, edit dice)))
+    2 => tab.hover(css("h1"))
+    3 => tab.press(pick(arrows, edit dice))
+    4 => tab.press("h")
+    5 => tab.click(socket(coil.socket))
+    6 => tab.focus(socket(coil.socket))
+    else => tab.press("escape")
+  }
+}
+
+test "however a player aims, a key plays the previewed move and no other, through a whole duel" {
+  set_time_limit(120s)
+  var dice = random.new(each(0..4))
+  tab = open_duel("A friend")
+  tab.focus(socket(46))
+  var expected = saved_game(tab)
+  while not expected.is_over() {
+    for _ in 0..dice.below(4) { aim_somehow(tab, expected, edit dice) }
+    expect saved_game(tab) == expected
+
+    (shown, held, at) = (previewed(tab, :friend), marked(tab, ".lifted"), focused(tab))
+    tab.press(pick(play_keys, edit dice))
+    if shown is some(move) {
+      expect expected.play(move)
+    } else if expected.board().owner_at(at) == expected.to_move() {
+      expect marked(tab, ".lifted") == if held == at { none } else { some(at) }
+    } else {
+      expect previewed(tab, :friend) == if_allowed(expected, move_of(held, at))
+    }
+
+    expect saved_game(tab) == expected
+  }
 }
