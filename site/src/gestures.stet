@@ -1,4 +1,5 @@
 // Turns clicks, drags, taps and keys on the stage's buttons into what the hand does.
+import ./duel
 import ./hand
 import ./picture { Point }
 import ./stage { Direction, Socket }
@@ -73,9 +74,10 @@ pub fn pointer_leave(event: PointerEvent) {
 }
 
 pub fn click(socket: Socket, event: PointerEvent) {
-  is_by_key = event.click_count == 0
-  if @has_dragged and not is_by_key { return }
-  if @is_touching and not is_by_key and hand.needs_preview(socket) {
+  // A screen reader may click with no pointer, which like a finger hasn't aimed first.
+  has_pointer = event.click_count > 0
+  if @has_dragged and has_pointer { return }
+  if (@is_touching or not has_pointer) and hand.needs_preview(socket) {
     hand.aim_at(socket)
   } else {
     hand.choose(socket)
@@ -100,9 +102,20 @@ table arrow_direction(key: Str) -> Direction? {
 }
 
 pub fn key_down(socket: Socket, event: KeyEvent) {
-  direction = arrow_direction(event.key) else return
+  // A key never plays a move that isn't being previewed.
+  claim never uses duel.play except [hand.confirm]
+
   if event.alt or event.ctrl or event.meta { return }
+  if arrow_direction(event.key) is some(direction) {
+    @is_touching = false
+    Window.focus("socket-{stage.neighbor(socket, direction) else socket}")
+  } else if event.key is "Enter" | " " {
+    @is_touching = false
+    if not event.repeat { hand.confirm(socket) }
+  } else {
+    return
+  }
+
+  // The browser would scroll, or click the socket that has the focus.
   event.prevent_default()
-  @is_touching = false
-  Window.focus("socket-{stage.neighbor(socket, direction) else socket}")
 }

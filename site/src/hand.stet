@@ -74,12 +74,24 @@ pub fn suggest() {
 
 // Lifts one's own coil, puts it back, or plays to an empty socket.
 pub fn choose(socket: Socket) {
-  if @lifted == socket {
-    put_back()
+  if can_lift(socket) { lift_or_put_back(socket) } else { duel.play(move_to(socket)) }
+}
+
+// Plays the move that's previewed, wherever it is. With none, it only lines one up at this socket.
+pub fn confirm(socket: Socket) {
+  claim before duel.play(move) { move == old @preview?.move }
+
+  if @preview is some(preview) {
+    duel.play(preview.move)
   } else if can_lift(socket) {
-    put_back()
-    @lifted = socket
-  } else {
-    duel.play(move_to(socket))
+    lift_or_put_back(socket)
+  } else if needs_preview(socket) {
+    aim_at(socket)
   }
+}
+
+fn lift_or_put_back(socket: Socket) {
+  was_lifted = @lifted == socket
+  put_back()
+  if not was_lifted { @lifted = socket }
 }

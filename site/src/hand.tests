@@ -51,6 +51,34 @@ test "with nothing previewed, a key previews the focused socket, and a second pr
   expect told(tab) == ["Amber planted at 46. Blue scored 4."]
 }
 
+test "a key that's held previews a move, and doesn't go on to play it" {
+  key = each("enter", "space")
+  tab = open_duel("A friend")
+  tab.press_in(socket(46), "escape")
+  tab.key_down(key)
+  tab.key_repeat(key)
+  tab.key_up(key)
+  expect told(tab) == [] and tab.texts(css(".ghost.coil")) == ["46"]
+}
+
+test "a click with no pointer, as Ctrl+Space makes, previews its socket before it plays there" {
+  tab = open_duel("A friend")
+  tab.focus(socket(46))
+  tab.hover(socket(1))
+  tab.press("ctrl+space")
+  expect told(tab) == [] and tab.texts(css(".ghost.coil")) == ["46"]
+  tab.press("ctrl+space")
+  expect told(tab) == ["Amber planted at 46. Blue scored 4."]
+}
+
+test "on the toolbar or the harp, a key leaves the previewed move unplayed" {
+  tab = open_duel("A friend")
+  tab.focus(each("Sound", css("li:first-child > .string")))
+  tab.hover(socket(1))
+  tab.press(each("enter", "space"))
+  expect told(tab) == [] and tab.texts(css(".ghost.coil")) == ["1"]
+}
+
 fn saved_game(tab: BrowserTab) -> Game {
   json.decode<Saved>(tab.stored(:session, "duel") else panic("no duel is saved")).game()
 }

@@ -31,7 +31,7 @@ pub view RulesSheet(on.close) {
     <details>
       <summary>"Keys"</summary>
       <p>
-        "Tab to the stage, aim with the arrow keys, and press Enter to plant, pick up or set down."
+        "Tab to the stage, aim with the arrow keys, and press Enter or Space to play the move that’s shown. When none is, they pick up or put back a coil, or show the move."
       </p>
       <shortcuts.Sheet commands={commands}/>
     </details>
