@@ -1,9 +1,9 @@
 // A player can trust the preview: it's there when they aim, and it's what a key plays.
 import json
 import random
-import test_tabs { BrowserTab, css, open_tab }
+import test_tabs { BrowserTab, css, open_blank_tab, open_tab }
 import ./game { Game }
-import ./page_helpers { Silent, socket, start_duel }
+import ./page_helpers { Silent, socket, start_duel, wait_for_reply }
 import ./rivals { Rival }
 import ./saved { Saved }
 import ./speaker { Speaker }
@@ -149,4 +149,51 @@ test "however a player aims, a key plays the previewed move and no other, throug
 
     expect saved_game(tab) == expected
   }
+}
+
+const forecast_at_1 = "Plant at 1: Surge scores 4, and your arcs are worth 2."
+
+// Plants at 59 with the mouse, and leaves Surge thinking.
+fn open_while_thinking() -> BrowserTab {
+  tab = open_duel("Surge")
+  tab.click(socket(59))
+  tab
+}
+
+fn arrow_from_59_to_1(tab: BrowserTab) {
+  for key in ["up", "left"] {
+    for _ in 0..6 { tab.press(key) }
+  }
+}
+
+test "the socket that's aimed at while the page thinks is previewed once it has replied" {
+  tab = open_while_thinking()
+  if each(true, false) { tab.hover(socket(1)) } else { arrow_from_59_to_1(tab) }
+  expect prompt(tab) == "Surge is thinking…"
+  wait_for_reply()
+  expect saved_game(tab).turns[1].move.target() is 3 | 9
+  expect prompt(tab) == forecast_at_1
+}
+
+test "a click that's begun while the page thinks plays nothing when it's let go after the reply" {
+  tab = open_while_thinking()
+  tab.hover(socket(1))
+  tab.pointer_down()
+  wait_for_reply()
+  tab.pointer_up()
+  expect saved_game(tab).turns.size == 2 and prompt(tab) == forecast_at_1
+}
+
+test "taps while the page thinks neither play nor preview, so the next tap only previews" {
+  tab = open_blank_tab()
+  tab.add_touch_screen()
+  tab.visit("/")
+  start_duel(tab, "Surge")
+  for number in [59, 59, 1, 1] { tab.tap(socket(number)) }
+  wait_for_reply()
+  expect saved_game(tab).turns.size == 2 and tab.count(css(".ghost.coil")) == 0
+  tab.tap(socket(1))
+  expect saved_game(tab).turns.size == 2 and prompt(tab) == "{forecast_at_1} Tap again to play it."
+  tab.tap(socket(1))
+  expect told(tab)[1] == "You planted at 1. Surge scored 4."
 }
