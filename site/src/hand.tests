@@ -197,3 +197,58 @@ test "taps while the page thinks neither play nor preview, so the next tap only 
   tab.tap(socket(1))
   expect told(tab)[1] == "You planted at 1. Surge scored 4."
 }
+
+// Takes drawn steps, and returns where the mouse or the arrow keys were last left aiming.
+fn fidget(tab: BrowserTab, edit dice: random.Rng) -> Socket? {
+  // A coil's socket isn't allowed, unless the reply leaves it empty.
+  taken = saved_game(tab).board().coils.map(coil => coil.socket)
+  var aimed: Socket? = none, is_by_mouse = false
+  for _ in 0..=dice.below(4) {
+    number = if dice.below(4) == 0 {
+      pick(taken, edit dice)
+    } else {
+      pick(stage.sockets, edit dice)
+    }
+
+    match dice.below(6) {
+      0 | 1 => {
+        if dice.below(2) == 0 { tab.hover(socket(number)) } else { tab.click(socket(number)) }
+        aimed = number
+        is_by_mouse = true
+      }
+      2 => {
+        tab.hover(css("h1"))
+        if is_by_mouse { aimed = none }
+      }
+      3 | 4 => {
+        tab.press(pick(arrows, edit dice))
+        aimed = focused(tab)
+        is_by_mouse = false
+      }
+      else => tab.press(pick(play_keys, edit dice))
+    }
+  }
+
+  aimed
+}
+
+test "whatever is done while the page thinks, the last aim is previewed and nothing is played" {
+  set_time_limit(120s)
+  var dice = random.new(each(0..6))
+  tab = open_duel("Flicker")
+  for round in 1..=5 {
+    for key in ["h", "enter"] { tab.press(key) }
+    aimed = fidget(tab, edit dice)
+    held = pick(["enter", "space"], edit dice)
+    tab.key_down(held)
+    expect prompt(tab) == "Flicker is thinking…"
+    wait_for_reply()
+    tab.key_repeat(held)
+    tab.key_up(held)
+
+    now = saved_game(tab)
+    expect now.turns.size == 2 * round
+    expect previewed(tab, :flicker)
+      == if aimed is some(to) { if_allowed(now, :plant(to)) } else { none }
+  }
+}
