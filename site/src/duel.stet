@@ -39,6 +39,9 @@ pub live is_encore = @encore_turns is not none
 pub live game = if @encore_turns is some(count) { @played.rewound_to(count) } else { @played }
 pub live board = @game.board()
 
+// The turns that people took, without the page's replies.
+pub live persons_turns = @game.turns.filter(turn => turn.player == :amber or @rival == :friend)
+
 pub live is_under_way = not @played.turns.is_empty() and not @played.is_over()
 pub live can_undo = not @played.turns.is_empty() and not @is_encore
 pub live is_pages_turn = not @played.is_over() and @played.to_move() == :blue and @rival != :friend

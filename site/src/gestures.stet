@@ -13,6 +13,9 @@ var pressing: Int? = none
 // The browser sends a click after a drag too, which mustn't count as a second move.
 var has_dragged = false
 
+// A press that began while the page was thinking plays nothing, even if it ends after the reply.
+var is_early = false
+
 // A finger can't hover, so its first tap on a socket previews the move, and its second makes it.
 var is_touching = false
 pub live needs_second_tap = @is_touching and not @has_dragged
@@ -29,12 +32,19 @@ fn position(socket: Socket, event: PointerEvent) -> Point {
   }
 }
 
-pub fn pointer_down(event: PointerEvent) {
+pub fn pointer_down(socket: Socket, event: PointerEvent) {
   is_second_finger = @pressing is not none and @pressing != event.id and @has_dragged
   if event.button != 0 or is_second_finger { return }
   @pressing = event.id
   @has_dragged = false
+  @is_early = duel.is_pages_turn
   @is_touching = event.touch
+  if not event.touch {
+    hand.aim_at(socket, :mouse)
+  } else if hand.aimer is :mouse | :keys {
+    // A first tap only previews, even where something else was aiming.
+    hand.aim_at(none, :finger)
+  }
 }
 
 pub fn pointer_move(socket: Socket, event: PointerEvent) {
@@ -42,18 +52,20 @@ pub fn pointer_move(socket: Socket, event: PointerEvent) {
     drag(socket, position(socket, event))
   } else if @pressing is none and not event.touch {
     @is_touching = false
-    hand.aim_at(socket)
+    hand.aim_at(socket, :mouse)
   }
 }
 
 fn drag(origin: Socket, point: Point) {
   if not @has_dragged and point.distance_to(picture.center(origin)) > drag_distance {
     @has_dragged = true
-    hand.lift(origin)
+    if not @is_early { hand.lift(origin) }
   }
 
   if @has_dragged {
-    hand.aim_at(if hand.lifted == origin { picture.socket_at(point) } else { none })
+    is_aiming = hand.lifted == origin or (@is_early and not @is_touching)
+    target = if is_aiming { picture.socket_at(point) } else { none }
+    hand.aim_at(target, if @is_touching { :finger } else { :mouse })
   }
 }
 
@@ -70,15 +82,26 @@ pub fn pointer_cancel(event: PointerEvent) {
 }
 
 pub fn pointer_leave(event: PointerEvent) {
-  if not event.touch { hand.aim_at(none) }
+  if not event.touch and hand.aimer == :mouse { hand.aim_at(none, :mouse) }
+}
+
+// The stage is a hexagon, so the corners of the box that holds its buttons are off it too.
+pub fn pointer_move_in_box(event: PointerEvent) {
+  if not event.target_is_self { return }
+  point = Point {
+    x: (event.x / event.width - 0.5) * picture.width,
+    y: (event.y / event.height - 0.5) * picture.height,
+  }
+
+  if picture.socket_at(point) is none { pointer_leave(event) }
 }
 
 pub fn click(socket: Socket, event: PointerEvent) {
   // A screen reader may click with no pointer, which like a finger hasn't aimed first.
   has_pointer = event.click_count > 0
-  if @has_dragged and has_pointer { return }
+  if has_pointer and (@has_dragged or @is_early) { return }
   if (@is_touching or not has_pointer) and hand.needs_preview(socket) {
-    hand.aim_at(socket)
+    hand.aim_at(socket, if has_pointer { :finger } else { :keys })
   } else {
     hand.choose(socket)
   }
@@ -86,11 +109,13 @@ pub fn click(socket: Socket, event: PointerEvent) {
 
 pub fn focus(socket: Socket) {
   @cursor = socket
-  if not @is_touching { hand.aim_at(socket) }
+
+  // A click or a hint brings the focus to where it has already aimed.
+  if not @is_touching and hand.aim != socket { hand.aim_at(socket, :keys) }
 }
 
 pub fn blur(socket: Socket) {
-  if hand.preview?.move.target() == socket { hand.aim_at(none) }
+  if hand.aim == socket and hand.aimer != :mouse { hand.aim_at(none, :keys) }
 }
 
 table arrow_direction(key: Str) -> Direction? {
@@ -108,7 +133,9 @@ pub fn key_down(socket: Socket, event: KeyEvent) {
   if event.alt or event.ctrl or event.meta { return }
   if arrow_direction(event.key) is some(direction) {
     @is_touching = false
-    Window.focus("socket-{stage.neighbor(socket, direction) else socket}")
+    reached = stage.neighbor(socket, direction) else socket
+    hand.aim_at(reached, :keys)
+    Window.focus("socket-{reached}")
   } else if event.key is "Enter" | " " {
     @is_touching = false
     if not event.repeat { hand.confirm(socket) }

@@ -8,8 +8,13 @@ import ./ties { ties_in }
 // A move that's being considered, and the board that it would leave.
 pub data Preview { move: Move, board: Board }
 
+pub type Aimer = mouse | keys | finger | hint
+
 pub var lifted: Socket? = none
-var aim: Socket? = none
+
+// The socket that's aimed at, even while the page thinks, and what aimed last.
+pub var aim: Socket? = none
+pub var aimer = Aimer.mouse
 
 // The socket that a hint chose, which stays marked while the pointer makes its way there.
 pub var hinted: Socket? = none
@@ -24,9 +29,10 @@ fn try_out(socket: Socket?) -> Preview? {
   Preview { move, board: try duel.board.after(duel.game.to_move(), move) }
 }
 
-// A coil that was lifted may not be there once the board has changed.
+// A coil that was lifted may not be there once the board has changed. None can be lifted while the
+// page thinks, so its reply leaves the hand alone, and the aim is then previewed on the new web.
 task empty_hand {
-  restart on duel.game
+  restart on duel.persons_turns
 
   put_back()
 }
@@ -37,7 +43,10 @@ pub fn put_back() {
   @hinted = none
 }
 
-pub fn aim_at(socket: Socket?) { @aim = socket }
+pub fn aim_at(socket: Socket?, source: Aimer) {
+  @aim = socket
+  @aimer = source
+}
 
 fn move_to(socket: Socket) -> Move {
   if @lifted is some(from) { :shift(from, socket) } else { :plant(socket) }
@@ -67,7 +76,7 @@ pub fn suggest() {
   if not duel.is_persons_turn { return }
   move = opponent.choose(duel.game, :thorough, duel.game.turns.size) else return
   @lifted = move.source()
-  @aim = move.target()
+  aim_at(move.target(), :hint)
   @hinted = move.target()
   Window.focus("socket-{move.target()}")
 }
@@ -86,7 +95,7 @@ pub fn confirm(socket: Socket) {
   } else if can_lift(socket) {
     lift_or_put_back(socket)
   } else if needs_preview(socket) {
-    aim_at(socket)
+    aim_at(socket, :keys)
   }
 }
 

@@ -1,7 +1,7 @@
 // A player can trust the preview: it's there when they aim, and it's what a key plays.
 import json
 import random
-import test_tabs { BrowserTab, css, open_blank_tab, open_tab }
+import test_tabs { BrowserTab, css, open_blank_tab, open_tab, role }
 import ./game { Game }
 import ./page_helpers { Silent, socket, start_duel, wait_for_reply }
 import ./rivals { Rival }
@@ -196,6 +196,51 @@ test "taps while the page thinks neither play nor preview, so the next tap only 
   expect saved_game(tab).turns.size == 2 and prompt(tab) == "{forecast_at_1} Tap again to play it."
   tab.tap(socket(1))
   expect told(tab)[1] == "You planted at 1. Surge scored 4."
+}
+
+test "a drag that's begun while the page thinks moves no coil, and aims where the mouse ends up" {
+  is_dragged_early = each(true, false)
+  tab = open_while_thinking()
+  tab.hover(socket(30))
+  tab.pointer_down()
+  if not is_dragged_early { wait_for_reply() }
+  tab.hover(socket(1))
+  if is_dragged_early { wait_for_reply() }
+  tab.pointer_up()
+  expect saved_game(tab).turns.size == 2 and prompt(tab) == forecast_at_1
+}
+
+test "the first tap after the reply only previews, even where the mouse or the keys had aimed" {
+  tab = open_while_thinking()
+  if each(true, false) { tab.hover(socket(1)) } else { arrow_from_59_to_1(tab) }
+  wait_for_reply()
+  tab.tap(socket(1))
+  expect saved_game(tab).turns.size == 2 and prompt(tab) == "{forecast_at_1} Tap again to play it."
+}
+
+test "a mouse that rests in a corner beside the stage has left it" {
+  tab = open_while_thinking()
+  tab.hover(socket(1))
+  tab.point_at(role(:group, "The stage"), 20.0, 20.0)
+  wait_for_reply()
+  expect previewed(tab, :surge) is none
+}
+
+test "the keys' aim goes when the focus leaves the stage, but the mouse's stays" {
+  is_by_mouse = each(true, false)
+  tab = open_while_thinking()
+  if is_by_mouse { tab.click(socket(1)) } else { arrow_from_59_to_1(tab) }
+  tab.press("tab")
+  wait_for_reply()
+  expect previewed(tab, :surge) == if is_by_mouse { some(Move.plant(1)) } else { none }
+}
+
+test "Undo drops the aim, before the reply or after it" {
+  tab = open_while_thinking()
+  tab.hover(socket(1))
+  if each(true, false) { wait_for_reply() }
+  tab.press("u")
+  expect told(tab) == [] and previewed(tab, :surge) is none
 }
 
 // Takes drawn steps, and returns where the mouse or the arrow keys were last left aiming.

@@ -7,7 +7,12 @@ import ./rivals
 import ./stage { Socket }
 
 pub view SocketButtons() {
-  <div role="group" aria-label="The stage" on.pointerleave={gestures.pointer_leave(event)}>
+  <div
+    role="group"
+    aria-label="The stage"
+    on.pointermove={gestures.pointer_move_in_box(event)}
+    on.pointerleave={gestures.pointer_leave(event)}
+  >
     for socket in stage.sockets { <SocketButton socket={socket}/> }
   </div>
 }
@@ -30,7 +35,7 @@ view SocketButton(socket: Socket) {
     aria-label={label(socket)}
     aria-pressed={if hand.can_lift(socket) { some(hand.lifted == socket) } else { none }}
     tabindex={if gestures.cursor == socket { 0 } else { -1 }}
-    on.pointerdown={gestures.pointer_down(event)}
+    on.pointerdown={gestures.pointer_down(socket, event)}
     on.pointermove={gestures.pointer_move(socket, event)}
     on.pointerup={gestures.pointer_up(socket, event)}
     on.pointercancel={gestures.pointer_cancel(event)}
