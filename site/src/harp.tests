@@ -1,5 +1,5 @@
-import test_tabs { css, open_tab, role, wait }
-import ./page_helpers { Silent, socket }
+import test_tabs { BrowserTab, css, open_tab, role, wait }
+import ./page_helpers { Silent, socket, start_duel }
 import ./speaker { Speaker }
 
 with test_tabs, Speaker = Silent {}
@@ -43,4 +43,49 @@ test "the strings are as long as their arcs, to one scale" {
   heights = tab.bounding_boxes(css(".wire")).map(box => box.height)
   steps_each = heights.map(height => (4.0 * height / heights[4]).to_fixed(2))
   expect steps_each == ["2.65", "2.65", "3.46", "4.00", "4.00"]
+}
+
+fn open_muted_duel() -> BrowserTab {
+  tab = open_tab("/")
+  tab.click("Sound")
+  start_duel(tab, "A friend")
+  tab
+}
+
+// The ends and the note that are drawn for each match, as in "37–78 A3".
+fn drawn(tab: BrowserTab, selector: Str) -> List<Text> {
+  ends = tab.texts(css("{selector} .ends span"))
+  notes = tab.texts(css("{selector} b"))
+  List.filled_by(notes.size, i => "{ends[2 * i]}–{ends[2 * i + 1]} {notes[i]}")
+}
+
+// What a screen reader is told of each arc on the harp, in order.
+fn spoken(tab: BrowserTab) -> List<Text> {
+  List.filled_by(
+    tab.count(css(".string")),
+    i => tab.name_of(css("li:nth-child({i + 1}) > .string")),
+  ) + tab.texts(css(".new-arc .sr-only"))
+}
+
+test "with the sound off, the harp shows which arcs a preview keeps, breaks and makes" {
+  tab = open_muted_duel()
+  unmarked = spoken(tab)
+  tab.hover(socket(59))
+  expect drawn(tab, ".new-arc") == ["37–59 A4", "59–78 A4"]
+  expect drawn(tab, ".string.breaking") == ["37–78 A3"]
+  expect drawn(tab, ".string:not(.breaking)") == ["30–37 E4", "55–62 E4", "37–55 C4", "14–55 A3"]
+  expect tab.is_visible("5 arcs join 6 coils · length 16.8")
+  expect spoken(tab) == [
+    "Arc 30–37: E4, length 2.65, shared, would stay",
+    "Arc 55–62: E4, length 2.65, shared, would stay",
+    "Arc 37–55: C4, length 3.46, shared, would stay",
+    "Arc 14–55: A3, length 4.00, worth 4 to Amber’s side, would stay",
+    "Arc 37–78: A3, length 4.00, worth 4 to Blue’s side, would break",
+    "Arc 37–59: A4, length 2.00, shared, would be new",
+    "Arc 59–78: A4, length 2.00, shared, would be new",
+  ]
+
+  tab.hover(css("h1"))
+  expect unmarked.size == 5 and spoken(tab) == unmarked
+  expect tab.count(css(".breaking, .new-arc")) == 0
 }
