@@ -2,10 +2,10 @@
 // compares it with the proved rules.
 import random
 import test_tabs { BrowserTab, css, open_tab }
-import ./board { Move }
+import ./board
 import ./game { Game }
 import ./openings
-import ./page_helpers { Silent, coils, scores, shift, socket, start_duel }
+import ./page_helpers { Silent, coils, draw_move, make_move, scores, shift, socket, start_duel }
 import ./picture { Point }
 import ./pitch
 import ./speaker { Speaker }
@@ -15,23 +15,6 @@ import ./tone { tone }
 import ./web { Player }
 
 with test_tabs, Speaker = Silent {}
-
-// Plants while there's a spare coil, so that the stage fills up.
-fn draw_move(game: Game, edit dice: random.Rng) -> Move {
-  (now, player) = (game.board(), game.to_move())
-  empty = stage.sockets.filter(number => now.owner_at(number) is none)
-  to = empty[dice.below(empty.size)]
-  if now.spare_coils(player) > 0 { return :plant(to) }
-  own = now.coils.filter(coil => coil.owner == player)
-  :shift(own[dice.below(own.size)].socket, to)
-}
-
-fn make_move(tab: BrowserTab, move: Move) {
-  match move {
-    :plant(to) => tab.click(socket(to))
-    :shift(from, to) => shift(tab, from, to)
-  }
-}
 
 fn selector(kind: Str, arc: Arc) -> Text {
   "{kind}.{tone(arc.owner())}[data-arc='{arc.low()}-{arc.high()}']"

@@ -1,5 +1,8 @@
+import random
 import test_tabs { BrowserTab, css, open_tab, role, wait }
-import ./page_helpers { Silent, socket, start_duel }
+import ./game { Game }
+import ./openings
+import ./page_helpers { Silent, draw_move, socket, start_duel }
 import ./speaker { Speaker }
 
 with test_tabs, Speaker = Silent {}
@@ -88,4 +91,42 @@ test "with the sound off, the harp shows which arcs a preview keeps, breaks and 
   tab.hover(css("h1"))
   expect unmarked.size == 5 and spoken(tab) == unmarked
   expect tab.count(css(".breaking, .new-arc")) == 0
+}
+
+fn as_drawn(web: [Arc]) -> List<Text> {
+  web
+    .sorted_by(arc => arc.rank())
+    .map(arc => "{arc.low()}–{arc.high()} {pitch.name(pitch.note_of(arc))}")
+}
+
+test "every note that a preview sounds is on the harp, which marks the whole change to the web" {
+  set_time_limit(120s)
+  var dice = random.new(each(0..3))
+  var game = Game(openings.board(0))
+  tab = open_tab("/")
+  start_duel(tab, "A friend")
+  while not game.is_over() {
+    (move, present) = (draw_move(game, edit dice), as_drawn(game.board().arcs))
+    expect game.play(move)
+    next = as_drawn(game.board().arcs)
+    if move.source() is some(from) { tab.click(socket(from)) }
+    (heading, plucked) = (tab.texts(css(".chord header")), Speaker.pluck.calls.size)
+    tab.hover(socket(move.target()))
+    wait(200ms)
+
+    heard = Speaker.pluck.calls[plucked..].flat_map(call => as_drawn(call.args.arcs))
+    expect heard == next.filter(arc => not present.has(arc))
+    expect drawn(tab, ".new-arc") == heard
+    expect drawn(tab, ".string") == present and tab.texts(css(".chord header")) == heading
+    expect drawn(tab, ".string.breaking") == present.filter(arc => not next.has(arc))
+
+    words = spoken(tab)
+    for i, arc in present + heard {
+      fate = if i >= present.size { "be new" } else if next.has(arc) { "stay" } else { "break" }
+      expect words[i].starts_with("Arc {arc.replace(" ", ": ")},")
+      expect words[i].ends_with(", would {fate}")
+    }
+
+    tab.click(socket(move.target()))
+  }
 }

@@ -1,5 +1,9 @@
+import random
 import test_tabs { BrowserTab, css, role, wait }
+import ./board { Move }
+import ./game { Game }
 import ./speaker { Speaker }
+import ./stage
 import ./web { Arc }
 
 // With this in place of Web Audio, a test can run in the simulated browser, which is much faster.
@@ -46,5 +50,22 @@ pub fn play_friendly_duel(tab: BrowserTab) {
     shift(tab, 78, 85)
     shift(tab, 21, 30)
     shift(tab, 85, 78)
+  }
+}
+
+// Plants while there's a spare coil, so that the stage fills up.
+pub fn draw_move(game: Game, edit dice: random.Rng) -> Move {
+  (now, player) = (game.board(), game.to_move())
+  empty = stage.sockets.filter(number => now.owner_at(number) is none)
+  to = empty[dice.below(empty.size)]
+  if now.spare_coils(player) > 0 { return :plant(to) }
+  own = now.coils.filter(coil => coil.owner == player)
+  :shift(own[dice.below(own.size)].socket, to)
+}
+
+pub fn make_move(tab: BrowserTab, move: Move) {
+  match move {
+    :plant(to) => tab.click(socket(to))
+    :shift(from, to) => shift(tab, from, to)
   }
 }
