@@ -8,17 +8,10 @@ import ./picture
 import ./scenery { Bolt, CoilFigure, Floor, LostTie, Payout, PointsTag, Ripple, Trace }
 import ./sockets { SocketButtons }
 import ./verdict { Banner }
-import ./web { Arc, Coil }
+import ./web { Coil }
 
 const view_box: Text =
   "{-picture.width / 2.0} {-picture.height / 2.0} {picture.width} {picture.height}"
-
-// The arcs that would go if the move that's being aimed were made.
-live doomed: List<Arc> = if hand.preview is some(preview) {
-  duel.board.arcs_missing_from(preview.board)
-} else {
-  []
-}
 
 pub view Arena() {
   <div class="arena">
@@ -26,7 +19,7 @@ pub view Arena() {
       <Floor/>
       for tie in hand.ties key tie.loser.rank() { <LostTie arc={tie.loser}/> }
       for arc in duel.board.arcs key arc.rank() {
-        <Bolt arc={arc} class.doomed={@doomed.has(arc)} class.spotlit={harp.spotlit == arc}/>
+        <Bolt arc={arc} class.doomed={hand.doomed.has(arc)} class.spotlit={harp.spotlit == arc}/>
       }
 
       // A coil keeps its place in the list when it moves, so it slides to its new socket.
@@ -34,7 +27,7 @@ pub view Arena() {
         <CoilFigure coil={coil} class.lifted={hand.lifted == coil.socket}/>
       }
       for arc in duel.board.arcs key arc.rank() {
-        <PointsTag arc={arc} class.doomed={@doomed.has(arc)}/>
+        <PointsTag arc={arc} class.doomed={hand.doomed.has(arc)}/>
       }
       if duel.game.turns.last() is some(turn) {
         played = duel.game.turns.size
@@ -60,12 +53,10 @@ view Aftermath(before: Board, turn: Turn) {
 
 // Shows the coil where it's aimed, and the arcs that would form.
 view Forecast(preview: Preview) {
-  live fresh = preview.board.arcs_missing_from(duel.board)
-
-  for arc in @fresh key arc.rank() { <Trace arc={arc} class.planned={true}/> }
+  for arc in hand.fresh key arc.rank() { <Trace arc={arc} class.planned={true}/> }
   <CoilFigure
     coil={Coil { socket: preview.move.target(), owner: duel.game.to_move() }}
     class.ghost={true}
   />
-  for arc in @fresh key arc.rank() { <PointsTag arc={arc} class.planned={true}/> }
+  for arc in hand.fresh key arc.rank() { <PointsTag arc={arc} class.planned={true}/> }
 }

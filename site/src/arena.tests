@@ -9,10 +9,9 @@ import ./page_helpers { Silent, coils, draw_move, make_move, scores, shift, sock
 import ./picture { Point }
 import ./pitch
 import ./speaker { Speaker }
-import ./stage
 import ./ties { ties_in }
 import ./tone { tone }
-import ./web { Player }
+import ./web { Arc, Player }
 
 with test_tabs, Speaker = Silent {}
 

@@ -4,6 +4,7 @@ import ./duel
 import ./opponent
 import ./stage { Socket }
 import ./ties { ties_in }
+import ./web { Arc }
 
 // A move that's being considered, and the board that it would leave.
 pub data Preview { move: Move, board: Board }
@@ -20,6 +21,11 @@ pub var aimer = Aimer.mouse
 pub var hinted: Socket? = none
 
 pub live preview: Preview? = if duel.is_persons_turn { try_out(@aim) } else { none }
+
+// The arcs that the previewed move would break, and those that it would make. The stage, the harp
+// and the sound all go by these.
+pub live doomed: List<Arc> = duel.board.arcs_missing_from(@preview?.board else duel.board)
+pub live fresh: List<Arc> = (@preview?.board else duel.board).arcs_missing_from(duel.board)
 
 // The ties are those of the move that's being previewed, so that none comes as a surprise.
 pub live ties = ties_in(@preview?.board else duel.board)

@@ -11,7 +11,7 @@ li { flex: 0 1 3.2rem; min-width: 0; margin: 0; animation: appear 0.5s }
 .ends { display: grid; font-size: 0.72rem; line-height: 1.15; font-variant-numeric: tabular-nums }
 
 /* The strings hang from one bar, and each has its note at its foot. */
-.span { height: clamp(6rem, 100dvh - 38rem, 18rem); padding-bottom: 1.3rem; border-top: 2px solid #3a3e5e }
+.span { height: clamp(6rem, 100dvh - 41.4rem, 18rem); padding-bottom: 1.3rem; border-top: 2px solid #3a3e5e }
 .wire { position: relative; display: block; transition: height 0.4s }
 .note { position: absolute; inset: 100% 0 auto; padding-top: 0.2rem; font-size: 0.8rem }
 
@@ -30,6 +30,16 @@ li { flex: 0 1 3.2rem; min-width: 0; margin: 0; animation: appear 0.5s }
 }
 
 .shared .wire::before { inset-inline: calc(50% - 3px); box-shadow: none }
+
+/* A string that a move would break is faint, and crossed off at the bar. */
+.breaking .wire::before { opacity: 0.3; box-shadow: none }
+.breaking .wire::after { content: "×"; position: absolute; inset: -0.65rem 0 auto; color: var(--ink); font-size: 1.4rem; line-height: 1.4rem }
+
+/* New arcs are dashed, as on the stage. Their row keeps its height when it's empty, so that nothing moves. */
+.new-arcs { display: flex; align-items: center; justify-content: center; gap: 0.4rem; height: 3.1rem; margin-top: 0.3rem }
+.new-arcs ol { flex: 0 1 auto; gap: 0.15rem; min-width: 0; margin: 0 }
+.new-arc { flex: 0 1 auto; width: 2.4rem; padding: 0.1rem 0; border: 1px dashed; border-radius: 0.4rem; color: var(--tone); text-align: center; animation: none }
+.new-arc b { display: block; font-size: 0.8rem; line-height: 1.2 }
 
 @media (max-width: 860px) { .span { height: 8rem } }
 

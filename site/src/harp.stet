@@ -2,6 +2,7 @@
 import widgets/tooltips
 import ./board
 import ./duel
+import ./hand
 import ./pitch
 import ./rivals
 import ./tone { tone }
@@ -32,7 +33,13 @@ fn description(arc: Arc) -> Text {
     none => "shared"
   }
 
-  "Arc {wording.arc_name(arc)}: {pitch.name(pitch.note_of(arc))}, length {steps(arc).to_fixed(2)}, {worth}"
+  "Arc {wording.arc_name(arc)}: {pitch.name(pitch.note_of(arc))}, length {steps(arc).to_fixed(2)}, {worth}{fate(arc)}"
+}
+
+fn fate(arc: Arc) -> Str {
+  if hand.preview is none { return "" }
+  if hand.fresh.has(arc) { return ", would be new" }
+  if hand.doomed.has(arc) { ", would break" } else { ", would stay" }
 }
 
 pub view Harp() {
@@ -46,6 +53,14 @@ pub view Harp() {
     <ol>
       for arc in @arcs key arc.rank() { <li><HarpString arc={arc}/></li> }
     </ol>
+    <div class="new-arcs">
+      if not hand.fresh.is_empty() {
+        <p aria-hidden="true">"New"</p>
+        <ol aria-label="The arcs that this move would make">
+          for arc in hand.fresh.sorted_by(arc => arc.rank()) key arc.rank() { <NewArc arc={arc}/> }
+        </ol>
+      }
+    </div>
     <tooltips.Tooltips/>
   </section>
 }
@@ -53,6 +68,7 @@ pub view Harp() {
 view HarpString(arc: Arc) {
   <button
     class="plain string {tone(arc.owner())}"
+    class.breaking={hand.doomed.has(arc)}
     aria-label={description(arc)}
     data-tip={description(arc)}
     data-tip-side="top"
@@ -72,4 +88,15 @@ view HarpString(arc: Arc) {
       </span>
     </span>
   </button>
+}
+
+// It's no button, since a preview ends when the pointer or the focus leaves the stage.
+view NewArc(arc: Arc) {
+  <li class="new-arc {tone(arc.owner())}">
+    <span class="sr-only">{description(arc)}</span>
+    <span class="ends" aria-hidden="true">
+      <span>"{arc.low()}"</span><span>"{arc.high()}"</span>
+    </span>
+    <b aria-hidden="true">{pitch.name(pitch.note_of(arc))}</b>
+  </li>
 }

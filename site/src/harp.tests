@@ -1,8 +1,11 @@
+import json
 import random
-import test_tabs { BrowserTab, css, open_tab, role, wait }
+import test_tabs { BrowserTab, css, open_blank_tab, open_tab, role, wait }
+import ./board { Move }
 import ./game { Game }
 import ./openings
 import ./page_helpers { Silent, draw_move, socket, start_duel }
+import ./saved { Saved }
 import ./speaker { Speaker }
 
 with test_tabs, Speaker = Silent {}
@@ -129,4 +132,48 @@ test "every note that a preview sounds is on the harp, which marks the whole cha
 
     tab.click(socket(move.target()))
   }
+}
+
+// Each end and note has its own room, inside the harp and the window.
+fn expect_legible(tab: BrowserTab) {
+  wait(1s)
+  frame = tab.bounding_box(css(".chord section"))
+  labels = tab.bounding_boxes(css(".chord section :is(h2, p, .ends, b)"))
+  for i, label in labels {
+    expect frame.x <= label.x and label.x + label.width <= frame.x + frame.width
+    expect frame.y <= label.y and label.y + label.height <= frame.y + frame.height
+    expect labels[..i].all(other => not other.overlaps(label))
+  }
+
+  expect not tab.overflows_horizontally(css("html, .ends, .chord section b"))
+}
+
+test "a phone has room for thirteen strings, six of them breaking, and six new arcs" {
+  tab = open_muted_duel()
+  tab.resize(390, 800)
+  for number in [45, 46, 35, 57, 47, 36, 56, 58, 35] { tab.click(socket(number)) }
+  tab.hover(socket(44))
+  expect drawn(tab, ".string").size == 13
+  expect drawn(tab, ".string.breaking")
+    == ["35–36 A5", "35–45 A5", "35–46 A5", "45–55 A5", "55–62 E4", "14–35 C4"]
+  expect drawn(tab, ".new-arc")
+    == ["36–46 A5", "44–45 A5", "44–55 A5", "45–46 A5", "44–62 E4", "14–44 D4"]
+  expect_legible(tab)
+}
+
+// Nine is the most that a search could find.
+test "a small phone has room for nine new arcs" {
+  moves: List<Move> = [
+    :shift(14, 36), :shift(37, 71), :shift(30, 31), :shift(62, 48), :shift(55, 80), :shift(78, 84),
+    :plant(74), :plant(45), :plant(50), :plant(42), :plant(8), :plant(57), :plant(13), :plant(9),
+  ]
+
+  tab = open_blank_tab()
+  tab.store(:local, "duel", json.encode(Saved { rival: :friend, moves }))
+  tab.resize(320, 640)
+  tab.visit("/")
+  tab.click(socket(36))
+  tab.hover(socket(64))
+  expect drawn(tab, ".new-arc").size == 9
+  expect_legible(tab)
 }

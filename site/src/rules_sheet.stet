@@ -25,7 +25,7 @@ pub view RulesSheet(on.close) {
         "Between equal arcs, the one with the lowest socket number wins. If they share that socket, their other ends decide. The loser is drawn dotted."
       </Part>
       <Part title="The chord">
-        "Each arc sings, and the longer it is, the lower. The harp shows every note, so you miss nothing with the sound off."
+        "Each arc sings, and the longer it is, the lower. The harp shows every note, so you miss nothing with the sound off. As you aim, it crosses off the strings that would break, and lists the new ones below."
       </Part>
     </div>
     <details>

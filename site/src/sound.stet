@@ -56,9 +56,9 @@ task audition_the_preview {
   run while @is_audible
   restart on hand.preview
 
-  preview = hand.preview else return
+  if hand.preview is none { return }
   await sleep(70ms)
-  pluck(preview.board.arcs_missing_from(duel.board), 0.4)
+  pluck(hand.fresh, 0.4)
 }
 
 // The winner's arcs run up from the lowest, after the last chord has been struck.

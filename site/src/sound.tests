@@ -30,7 +30,7 @@ test "a preview plucks its new arcs, and a harp string plucks its own" {
   tab.click(css("h1"))
   tab.hover(socket(59))
   wait(1s)
-  tab.hover("Arc 37–55: C4, length 3.46, shared")
+  tab.hover("Arc 37–55: C4, length 3.46, shared, would stay")
   expect plucks() == [["A4", "A4"], ["C4"]]
 }
 
@@ -79,7 +79,7 @@ test "a hidden tab is silent" {
 fn make_every_sound(tab: BrowserTab) {
   tab.hover(socket(59))
   wait(1s)
-  tab.hover("Arc 37–55: C4, length 3.46, shared")
+  tab.hover("Arc 37–55: C4, length 3.46, shared, would stay")
   play_friendly_duel(tab)
   wait(3s)
   tab.click("Play it back")

@@ -10,7 +10,7 @@ with test_tabs, Speaker = Silent {}
 // What the stage shows by a shape or a color, and not in words.
 const marks: List<Text> = [
   ".amber", ".blue", ".shared", ".doomed", ".planned", ".ghost", ".lifted", ".hinted", ".spotlit",
-  ".tied", ".broken", ".ripple", ".to-move",
+  ".tied", ".broken", ".breaking", ".new-arc", ".ripple", ".to-move",
 ]
 
 // Every element that shows, what a screen reader is told, and the marks.
@@ -55,7 +55,7 @@ test "muting hides nothing of a preview, a tie, a string or a hint" {
   twins.wait(1s)
   expect twins.muted.count(css(".doomed.bolt")) == 1
 
-  twins.both(tab => tab.hover("Arc 37–55: C4, length 3.46, shared"))
+  twins.both(tab => tab.hover("Arc 37–55: C4, length 3.46, shared, would stay"))
   expect twins.muted.count(css(".spotlit")) == 1
 
   twins.both(tab => tab.click("Hint"))
