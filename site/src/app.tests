@@ -1,5 +1,8 @@
-import test_tabs { css, open_tab, wait }
+import json
+import test_tabs { BrowserTab, css, open_blank_tab, open_tab, wait }
+import ./board { Move }
 import ./page_helpers { coils, scores, shows_arcs, socket, start_duel, wait_for_reply }
+import ./saved { Saved }
 
 with test_tabs
 
@@ -83,4 +86,24 @@ test "clicking about at random breaks nothing" {
   set_time_limit(120s)
   tab = open_tab("/")
   tab.run_random_steps(80)
+}
+
+// These leave Amber to move in a huddle, where a preview can make or undo many ties.
+fn open_huddle(width: Int, height: Int) -> BrowserTab {
+  moves = [45, 46, 35, 57, 47, 36, 56, 58].map(number => Move.plant(number))
+  tab = open_blank_tab()
+  tab.store(:local, "duel", json.encode(Saved { rival: :friend, moves }))
+  tab.resize(width, height)
+  tab.visit("/")
+  tab
+}
+
+test "the stage stays put when a preview with fewer ties comes, on a page that's scrolled down" {
+  tab = open_huddle(390, 800)
+  tab.click(socket(56))
+  tab.scroll_by(socket(56), 0.0, 2000.0)
+  wait(1s)
+  place = tab.bounding_box(css(".arena"))
+  tab.hover(socket(91))
+  expect tab.bounding_box(css(".arena")) == place
 }
