@@ -1,5 +1,5 @@
 import json
-import test_tabs { BrowserTab, css, open_blank_tab, open_tab, wait }
+import test_tabs { BoundingBox, BrowserTab, css, open_blank_tab, open_tab, wait }
 import ./board { Move }
 import ./page_helpers { coils, scores, shows_arcs, socket, start_duel, wait_for_reply }
 import ./saved { Saved }
@@ -106,4 +106,23 @@ test "the stage stays put when a preview with fewer ties comes, on a page that's
   place = tab.bounding_box(css(".arena"))
   tab.hover(socket(91))
   expect tab.bounding_box(css(".arena")) == place
+}
+
+// A page that gets shorter is scrolled by the browser, if it was at its end.
+test "as previews come and go, the stage keeps its place and the page never gets shorter" {
+  set_time_limit(120s)
+  (width, height) = each((320, 640), (390, 800), (1280, 650))
+  tab = open_huddle(width, height)
+  var page = tab.bounding_box(css(".page"))
+  start = tab.bounding_box(css(".arena"))
+  depth = start.y - page.y
+
+  // A tap on one of Amber's coils lifts it, and ends the preview.
+  for number in [56, 91, 48, 14, 67, 3, 35, 44, 35] {
+    tab.tap(socket(number))
+    (now, place) = (tab.bounding_box(css(".page")), tab.bounding_box(css(".arena")))
+    expect now.height >= page.height
+    expect place == BoundingBox { ..start, y: now.y + depth }
+    page = now
+  }
 }
