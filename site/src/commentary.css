@@ -6,12 +6,15 @@ p { margin: 0 }
   align-items: center;
   justify-content: space-between;
   min-height: 4.1rem;
-  padding: 0.4rem 0.85rem;
+  padding: 0 0.85rem;
   border-radius: 0.75rem;
   background: color-mix(in oklab, var(--tone) 13%, var(--night));
   font-size: 1rem;
   line-height: 1.35;
 }
+
+/* On the narrowest phones, the prompt can take three lines. */
+@media (max-width: 374px) { .prompt { line-height: 1.2 } }
 
 .log { display: grid; align-content: start; gap: 0.3rem; min-height: 5.4rem; padding: 0.65rem 0.2rem 0; color: var(--dim); line-height: 1.35 }
 .primer b { color: var(--blue); font-weight: inherit }
@@ -30,5 +33,6 @@ p { margin: 0 }
 }
 
 .ties { text-wrap: wrap; min-height: 2.6rem; padding: 0.5rem 0.2rem 0; color: var(--dim); font-size: 0.8rem; line-height: 1.35 }
+.tie, .room { display: inline-block; min-width: 16.2ch }
 .tie { color: var(--ink); white-space: nowrap }
 .tie b { color: var(--tone) }
