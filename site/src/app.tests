@@ -126,3 +126,35 @@ test "as previews come and go, the stage keeps its place and the page never gets
     page = now
   }
 }
+
+fn open_sideways(width: Int, height: Int, saved: Saved) -> BrowserTab {
+  tab = open_blank_tab()
+  tab.add_touch_screen()
+  tab.store(:local, "duel", json.encode(saved))
+  tab.resize(width, height)
+  tab.visit("/")
+  tab
+}
+
+// The page hasn't been scrolled, and the stage, both scores and the prompt are in the window.
+fn expect_in_view(tab: BrowserTab, width: Int, height: Int) {
+  expect tab.bounding_box(css(".page")).y == 0.0
+  parts = tab.bounding_boxes(css(".arena, .player, .prompt"))
+  expect parts.size == 4
+  for box in parts + tab.bounding_boxes(css(".arena button")) {
+    expect 0.0 <= box.x and box.x + box.width <= F64(width)
+    expect 0.0 <= box.y and box.y + box.height <= F64(height)
+  }
+
+  for i, part in parts { expect parts[..i].all(other => not other.overlaps(part)) }
+  expect not tab.overflows_horizontally(css("html, .player, .prompt"))
+}
+
+test "a phone held sideways shows a first tap's preview whole" {
+  (width, height) = each((800, 390), (667, 375))
+  tab = open_sideways(width, height, Saved {})
+  tab.tap(socket(59))
+  expect tab.texts(css(".prompt"))
+    == ["Plant at 59: Flicker scores 0, and your arcs are worth 4. Tap again to play it."]
+  expect_in_view(tab, width, height)
+}
