@@ -158,3 +158,30 @@ test "a phone held sideways shows a first tap's preview whole" {
     == ["Plant at 59: Flicker scores 0, and your arcs are worth 4. Tap again to play it."]
   expect_in_view(tab, width, height)
 }
+
+test "phones of every size, held sideways, have room for the longest name, scores and prompt" {
+  set_time_limit(120s)
+  (width, height) = each((568, 320), (667, 375), (740, 300), (800, 390), (956, 440))
+  opening: List<Move> = [:shift(14, 1), :shift(37, 91), :shift(30, 6), :shift(62, 86)]
+  waiting: List<Move> = [:shift(55, 41), :shift(78, 51), :shift(41, 55), :shift(51, 78)]
+  tab = open_sideways(width, height, Saved { rival: :tempest, moves: opening + waiting + waiting })
+  tab.tap(socket(55))
+  expect_in_view(tab, width, height)
+  (place, page) = (tab.bounding_box(css(".arena")), tab.bounding_box(css(".page")))
+  tab.tap(socket(41))
+  expect tab.has_text(css(".prompt"), "Move 55 to 41: Tempest scores")
+  expect_in_view(tab, width, height)
+  expect tab.bounding_box(css(".arena")) == place and tab.bounding_box(css(".page")) == page
+}
+
+test "a desktop has the scores beside the stage, and an upright phone has them above it" {
+  tab = open_tab("/")
+  for (width, height) in [(1280, 800), (1280, 480), (390, 800), (390, 380)] {
+    tab.resize(width, height)
+    parts = tab.bounding_boxes(css(".page > header, .scores, .arena"))
+    (header, cards, arena) = (parts[0], parts[1], parts[2])
+    expect arena.y >= header.y + header.height
+    expect (cards.x >= arena.x + arena.width) == (width == 1280)
+    expect (arena.y >= cards.y + cards.height) == (width == 390)
+  }
+}
