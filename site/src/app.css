@@ -24,3 +24,24 @@ main {
   h1 { font-size: 1.4rem }
   main { grid-template: "scores" "stage" "talk" "chord" / minmax(0, 1fr); gap: 0.6rem }
 }
+
+/* On a phone that's held sideways, even the title goes beside the stage, to leave it the whole height. */
+@media (min-width: 560px) and (max-width: 1000px) and (max-height: 500px) {
+  .page {
+    display: grid;
+    grid-template:
+      "stage title" auto
+      "stage scores" auto
+      "stage talk" 1fr
+      "chord chord" auto
+      / min(54%, (100svh - 0.6rem) * 920 / 820) minmax(0, 1fr);
+    gap: 0.3rem 0.6rem;
+    max-width: none;
+    padding: 0.3rem 0.5rem 1rem;
+  }
+
+  .page > header { grid-area: title; flex-direction: column; gap: 0 }
+  h1 { font-size: 1.1rem; line-height: 1.2 }
+  main { display: contents }
+  .stage { width: 100% }
+}

@@ -36,3 +36,8 @@ p { margin: 0 }
 .tie, .room { display: inline-block; min-width: 16.2ch }
 .tie { color: var(--ink); white-space: nowrap }
 .tie b { color: var(--tone) }
+
+@media (min-width: 560px) and (max-width: 1000px) and (max-height: 500px) {
+  .prompt { padding: 0 0.6rem; font-size: 0.875rem; line-height: 1.15 }
+  .log { font-size: 0.875rem }
+}
