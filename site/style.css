@@ -5,7 +5,6 @@
 :root {
   color-scheme: dark;
   background: var(--night);
-  scrollbar-gutter: stable; /* A preview's ties can bring a scroll bar, which mustn't shift the stage. */
   --night: #07070f;
   --panel: #10111f;
   --rule: #262941;

@@ -1,4 +1,5 @@
-.page { max-width: 96rem; margin: auto; padding: 0.8rem 1.5rem }
+/* A preview's ties can bring a scroll bar. The stage is placed by vw, which that doesn't change. */
+.page { max-width: 96rem; margin-left: max(0px, 50vw - 48rem); padding: 0.8rem 1.5rem }
 header { display: flex; align-items: center; justify-content: space-between; gap: 0.5rem }
 h1 { margin: 0; font-size: 1.7rem; font-weight: 500 }
 
@@ -8,7 +9,7 @@ main {
     "stage scores" auto
     "stage talk" auto
     "stage chord" 1fr
-    / minmax(0, 1fr) 25rem;
+    / calc(min(100vw, 96rem) - 30rem) minmax(0, 1fr);
   gap: 0.75rem 2rem;
   margin-top: 0.75rem;
 }
@@ -19,7 +20,7 @@ main {
 .stage { grid-area: stage; place-self: start center; width: min(100%, max(26rem, (100dvh - 5.5rem) * 920 / 820)) }
 
 @media (max-width: 860px) {
-  .page { max-width: 42rem; padding: 0.6rem 0.75rem 2rem }
+  .page { max-width: 42rem; margin: auto; padding: 0.6rem 0.75rem 2rem }
   header { flex-direction: column; gap: 0.1rem }
   h1 { font-size: 1.4rem }
   main { grid-template: "scores" "stage" "talk" "chord" / minmax(0, 1fr); gap: 0.6rem }
