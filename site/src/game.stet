@@ -1,8 +1,8 @@
 // A whole duel: whose turn it is, what each player has scored, and who has won.
 //
-// In each round Amber moves and then Blue does. A player's arcs score as soon as the rival has
-// moved, so they always have to survive one reply. If both scored at the end of the round instead,
-// the player who moves last would nearly always win.
+// In each round the starter moves and then the other player does. A player's arcs score as soon as
+// the rival has moved, so they always have to survive one reply. If both scored at the end of the
+// round instead, the player who moves last would nearly always win.
 import ./board { Board, Move }
 import ./only_web
 import ./web { Player }
@@ -16,10 +16,14 @@ pub data Turn { player: Player, move: Move, board: Board }
 // What the other player scores when this turn ends.
 pub fn Turn.payout(self) -> Int { @board.worth(@player.rival()) }
 
-pub type Game { pub readonly opening: Board, pub readonly turns: List<Turn> }
+pub type Game {
+  pub readonly opening: Board,
+  pub readonly starter: Player,
+  pub readonly turns: List<Turn>,
+}
   claim @turns.size <= turn_count
-  // The players alternate, starting with Amber.
-  claim every i, turn in @turns { (turn.player == :amber) == (i % 2 == 0) }
+  // The players alternate, and the starter moves first in every round.
+  claim every i, turn in @turns { (turn.player == @starter) == (i % 2 == 0) }
   // Each board comes from the one before it by an allowed move.
   claim every i, turn in @turns {
     follows(if i == 0 { @opening } else { @turns[i - 1].board }, turn)
@@ -30,7 +34,9 @@ spec fn follows(before: Board, turn: Turn) -> Bool {
     and turn.board.coils == before.coils_after(turn.player, turn.move)
 }
 
-pub fn Game.new(opening: Board) -> Game { Game { opening, turns: [] } }
+pub fn Game.new(opening: Board, starter: Player = :amber) -> Game {
+  Game { opening, starter, turns: [] }
+}
 
 pub fn Game.board(self) -> Board { @turns.last()?.board else @opening }
 
@@ -38,20 +44,20 @@ pub fn Game.is_over(self) -> Bool {
   // It ends when each player has had eight turns, and no sooner.
   claim result == every player: Player { @turns.count(turn => turn.player == player) == 8 }
 
-  proof turns_are_shared(@turns)
+  proof turns_are_shared(@turns, @starter)
   @turns.size == turn_count
 }
 
-proof fn turns_are_shared(turns: [Turn]) {
-  require every i, turn in turns { (turn.player == :amber) == (i % 2 == 0) }
-  claim turns.count(turn => turn.player == :amber) == (turns.size + 1) / 2
-  claim turns.count(turn => turn.player == :blue) == turns.size / 2
+proof fn turns_are_shared(turns: [Turn], starter: Player) {
+  require every i, turn in turns { (turn.player == starter) == (i % 2 == 0) }
+  claim turns.count(turn => turn.player == starter) == (turns.size + 1) / 2
+  claim turns.count(turn => turn.player == starter.rival()) == turns.size / 2
 
-  if turns.size > 0 { turns_are_shared(turns[..turns.size - 1]) }
+  if turns.size > 0 { turns_are_shared(turns[..turns.size - 1], starter) }
 }
 
 pub fn Game.to_move(self) -> Player {
-  if @turns.size % 2 == 0 { :amber } else { :blue }
+  if @turns.size % 2 == 0 { @starter } else { @starter.rival() }
 }
 
 // Counts from 1, and stays at the last round once the duel is over.
@@ -67,6 +73,7 @@ pub fn Game.play(edit self, move: Move) -> Bool {
   }
 
   claim if not result { identical(self, old self) }
+  claim @opening == old @opening and @starter == old @starter
 
   if @is_over() { return false }
   player = @to_move()
@@ -78,8 +85,9 @@ pub fn Game.play(edit self, move: Move) -> Bool {
 // The duel as it stood after its first `count` turns.
 pub fn Game.rewound_to(self, count: Size) -> Game {
   claim result.opening == @opening and result.turns == @turns[..min(count, @turns.size)]
+  claim result.starter == @starter
 
-  Game { opening: @opening, turns: @turns[..min(count, @turns.size)] }
+  Game { opening: @opening, starter: @starter, turns: @turns[..min(count, @turns.size)] }
 }
 
 pub fn Game.score(self, player: Player) -> Int {
@@ -97,7 +105,7 @@ pub fn Game.round_score(self, player: Player, round: Int) -> Int? {
 
   claim (result is none) == every i, turn in @turns { i / 2 + 1 != round or turn.player == player }
 
-  rivals_turn = if player == :amber { 2 * round - 1 } else { 2 * round - 2 }
+  rivals_turn = if player == @starter { 2 * round - 1 } else { 2 * round - 2 }
   @turns.get(rivals_turn)?.payout()
 }
 
@@ -111,10 +119,11 @@ pub fn Game.leader(self) -> Player? {
   if amber > blue { :amber } else if blue > amber { :blue } else { none }
 }
 
-// Two duels that begin with the same opening and `count` moves have the same turns so far, and so
-// the same webs and scores.
+// Two duels that begin with the same opening, starter and `count` moves have the same turns so far,
+// and so the same webs and scores.
 pub proof fn moves_fix_turns(game: Game, other: Game, count: Int) {
   require game.opening == other.opening and 0 <= count <= min(game.turns.size, other.turns.size)
+  require game.starter == other.starter
   require every i in 0..count { game.turns[i].move == other.turns[i].move }
   decreases count
   claim every i in 0..count { game.turns[i] == other.turns[i] }

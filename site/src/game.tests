@@ -1,8 +1,8 @@
 import ./helpers { board_with }
 
 // Amber's 41–44 is worth 3, and Blue's 47–51 is worth 4.
-fn played(moves: [Move]) -> Game {
-  var game = Game(board_with([41, 44], [47, 51]))
+fn played(moves: [Move], starter: Player = :amber) -> Game {
+  var game = Game(board_with([41, 44], [47, 51]), starter)
   for move in moves { expect game.play(move) }
   game
 }
@@ -36,8 +36,8 @@ test "the duel ends after eight rounds" {
   expect game.leader() == :blue
 }
 
-test "the rounds add up to the score" (moves: List<Move>, player: Player) {
-  var game = played([])
+test "the rounds add up to the score" (moves: List<Move>, player: Player, starter: Player) {
+  var game = played([], starter)
   for move in moves { _ = game.play(move) }
   var total = 0
   for round in 1..=round_count { total += game.round_score(player, round) else 0 }
@@ -46,4 +46,29 @@ test "the rounds add up to the score" (moves: List<Move>, player: Player) {
 
 test "rewinding takes back the points too" {
   expect played([:plant(1), :plant(2), :plant(3)]).rewound_to(1) == played([:plant(1)])
+}
+
+test "when Blue begins, Amber scores first in each round, and makes the last move" {
+  one_move = played([:shift(47, 46)], starter: :blue)
+  expect one_move.round_score(:amber, 1) == 3 and one_move.round_score(:blue, 1) is none
+  expect one_move.to_move() == :amber and one_move.round() == 1
+
+  there_and_back: List<Move> = [:shift(47, 46), :shift(44, 43), :shift(46, 47), :shift(43, 44)]
+  game = played(there_and_back + there_and_back + there_and_back + there_and_back, starter: :blue)
+  expect game.is_over() and game.turns.last()?.player == :amber
+  expect (game.round_score(:amber, 8), game.round_score(:blue, 8)) == (some(2), some(4))
+  expect game.rewound_to(0).to_move() == :blue
+}
+
+test "a duel that Blue begins is one that Amber begins, with the colors swapped" (
+  moves: List<Move>,
+) {
+  var game = played([]), swapped = Game(board_with([47, 51], [41, 44]), :blue)
+  for move in moves { expect game.play(move) == swapped.play(move) }
+  for player in Player.all {
+    expect game.score(player) == swapped.score(player.rival())
+    for round in 1..=round_count {
+      expect game.round_score(player, round) == swapped.round_score(player.rival(), round)
+    }
+  }
 }

@@ -7,8 +7,8 @@ fn after_choice(game: Game, skill: Skill, seed: Int) -> Game {
   next
 }
 
-fn play_out(opening: Opening, amber: Skill, blue: Skill) -> Game {
-  var game = Game(openings.board(opening))
+fn play_out(opening: Opening, amber: Skill, blue: Skill, starter: Player = :amber) -> Game {
+  var game = Game(openings.board(opening), starter)
   while not game.is_over() {
     game = after_choice(game, if game.to_move() == :amber { amber } else { blue }, game.turns.size)
   }
@@ -50,10 +50,11 @@ test "the seed varies the play, and the same seed repeats it" {
 }
 
 test "the last move is spent on denying points" {
-  game = play_out(1, :glancing, :glancing).rewound_to(turn_count - 1)
-  least = every_outcome(game).map(board => board.worth(:amber)).min()
+  starter = each(Player.amber, Player.blue)
+  game = play_out(1, :glancing, :glancing, starter).rewound_to(turn_count - 1)
+  least = every_outcome(game).map(board => board.worth(starter)).min()
   for skill in [Skill.thorough, :farsighted] {
-    expect after_choice(game, skill, 0).board().worth(:amber) == least
+    expect after_choice(game, skill, 0).board().worth(starter) == least
   }
 }
 
@@ -61,6 +62,12 @@ test "each skill beats the one below it, even when moving second" {
   set_time_limit(120s)
   expect play_out(0, :glancing, :thorough).leader() == :blue
   expect play_out(0, :thorough, :farsighted).leader() == :blue
+}
+
+test "each skill beats the one below it when Blue begins" {
+  set_time_limit(120s)
+  expect play_out(0, :glancing, :thorough, starter: :blue).leader() == :blue
+  expect play_out(0, :thorough, :farsighted, starter: :blue).leader() == :blue
 }
 
 fn blues_lead(board: Board) -> Int { board.worth(:blue) - board.worth(:amber) }
