@@ -1,4 +1,4 @@
-import ./board { Board }
+import ./board { Board, Move }
 import ./stage { Socket }
 import ./web { Arc, Coil }
 
@@ -11,3 +11,18 @@ pub fn board_with(amber: [Socket], blue: [Socket]) -> Board {
 pub fn pairs(arcs: [Arc]) -> List<(Socket, Socket)> {
   arcs.map(arc => (arc.low(), arc.high())).sorted()
 }
+
+fn four_times(moves: [Move]) -> List<Move> { moves + moves + moves + moves }
+
+// From the first opening, Blue takes this 36 to 32.
+pub fn sample_duel() -> List<Move> {
+  four_times([:shift(30, 21), :shift(78, 85), :shift(21, 30), :shift(85, 78)])
+}
+
+// Blue begins this one, and Amber takes it 36 to 32.
+pub fn return_duel() -> List<Move> {
+  four_times([:shift(62, 71), :shift(14, 7), :shift(71, 62), :shift(7, 14)])
+}
+
+// Amber's last move breaks Blue's arc, which makes that 36 to 28.
+pub fn winning_return_duel() -> List<Move> { return_duel()[..15] + [Move.plant(59)] }

@@ -1,0 +1,105 @@
+// What's being played, and against whom: a single duel, or a match of two.
+import ./board { Move }
+import ./game { Game, turn_count }
+import ./openings { Opening }
+import ./rivals { Rival }
+import ./web { Player }
+
+pub type Contest {
+  pub readonly rival: Rival,
+  pub readonly opening: Opening,
+  // A single duel has none. Tabs that have taken up one match have the same.
+  pub readonly match_id: Text?,
+  pub readonly first: Game,
+  pub readonly second: Game?,
+}
+  // Amber begins the first duel. Blue begins the second, from the same opening, once that's over.
+  claim @first.starter == :amber and @first.opening == openings.board(@opening)
+  claim if @second is some(game) {
+    game.starter == :blue
+      and game.opening == @first.opening
+      and @match_id is not none
+      and @first.turns.size == turn_count
+  }
+
+pub fn Contest.new(rival: Rival, opening: Opening, match_id: Text? = none) -> Contest {
+  Contest { rival, opening, match_id, first: Game(openings.board(opening)), second: none }
+}
+
+pub fn Contest.is_match(self) -> Bool { @match_id is not none }
+
+// The present duel.
+pub fn Contest.game(self) -> Game { @second else @first }
+
+pub fn Contest.is_between_duels(self) -> Bool {
+  @is_match() and @first.is_over() and @second is none
+}
+
+pub fn Contest.is_over(self) -> Bool {
+  claim result == (@first.is_over() and (not @is_match() or @second?.is_over() == true))
+
+  @game().is_over() and not @is_between_duels()
+}
+
+// The page plays Blue, unless a friend does.
+pub fn Contest.is_person(self, player: Player) -> Bool { player == :amber or @rival == :friend }
+
+// Returns false, and changes nothing, if the move isn't allowed in the present duel.
+pub fn Contest.play(edit self, move: Move) -> Bool {
+  claim result == old (not @game().is_over() and @game().board().allows(@game().to_move(), move))
+  claim if old @second is not none { @first == old @first } else { @second is none }
+  claim if not result { self == old self }
+
+  if edit @second is some(game) { game.play(move) } else { @first.play(move) }
+}
+
+pub fn Contest.begin_second(edit self) {
+  claim if old @is_between_duels() { @second?.turns.size == 0 } else { self == old self }
+  claim @first == old @first
+
+  if @is_between_duels() { @second = Game(@first.opening, :blue) }
+}
+
+// How many turns of the present duel Undo would leave, or none if it can do nothing.
+pub fn Contest.undo_point(self) -> Size? {
+  if @is_match() and @is_over() { return none }
+  @game().turns.find_last_where(turn => @is_person(turn.player))
+}
+
+// Goes back to before a person's last move, which takes back the page's reply to it too.
+pub fn Contest.undo(edit self) {
+  // A finished match is final.
+  claim if old (@is_match() and @is_over()) { self == old self }
+
+  // It never returns to the first duel, and never takes back the page's opening move.
+  claim if old @second is some(before) {
+    @first == old @first
+      and @second is some(after)
+      and (@rival == :friend or after.turns.first() == before.turns.first())
+  }
+
+  count = @undo_point() else return
+  earlier = @game().rewound_to(count)
+  if @second is none { @first = earlier } else { @second = earlier }
+}
+
+// The player's points over the duels so far.
+pub fn Contest.total(self, player: Player) -> Int {
+  claim result == @first.score(player) + (@second?.score(player) else 0)
+
+  @duels().sum(game => game.score(player))
+}
+
+pub fn Contest.duels(self) -> List<Game> {
+  if @second is some(game) { [@first, game] } else { [@first] }
+}
+
+// It's none if the totals are level.
+pub fn Contest.leader(self) -> Player? {
+  claim every player: Player {
+    (result == player) == (@total(player) > @total(player.rival()))
+  }
+
+  (amber, blue) = (@total(:amber), @total(:blue))
+  if amber > blue { :amber } else if blue > amber { :blue } else { none }
+}
