@@ -26,6 +26,21 @@ pub fn Contest.new(rival: Rival, opening: Opening, match_id: Text? = none) -> Co
   Contest { rival, opening, match_id, first: Game(openings.board(opening)), second: none }
 }
 
+// A second duel is left out unless it follows the finished first duel of a match.
+pub fn Contest.resumed(
+  rival: Rival,
+  opening: Opening,
+  match_id: Text?,
+  first: Game,
+  second: Game?,
+) -> Contest {
+  proved require first.starter == :amber and first.opening == openings.board(opening)
+  proved require if second is some(game) { game.starter == :blue and game.opening == first.opening }
+
+  has_second = match_id is not none and first.is_over()
+  Contest { rival, opening, match_id, first, second: if has_second { second } else { none } }
+}
+
 pub fn Contest.is_match(self) -> Bool { @match_id is not none }
 
 // The present duel.
@@ -81,6 +96,19 @@ pub fn Contest.undo(edit self) {
   count = @undo_point() else return
   earlier = @game().rewound_to(count)
   if @second is none { @first = earlier } else { @second = earlier }
+}
+
+// A step is a turn, or the start of the second duel.
+pub fn Contest.step_count(self) -> Size {
+  @first.turns.size + if @second is some(game) { 1 + game.turns.size } else { 0 }
+}
+
+// The contest as it stood after its first `steps` steps.
+pub fn Contest.rewound_to(self, steps: Size) -> Contest {
+  claim result.step_count() == min(steps, @step_count())
+
+  second = if steps > turn_count { @second?.rewound_to(steps - turn_count - 1) } else { none }
+  Contest { ..self, first: @first.rewound_to(steps), second }
 }
 
 // The player's points over the duels so far.

@@ -68,3 +68,12 @@ test "a finished match has no Undo" {
   contest.undo()
   expect contest == finished
 }
+
+test "rewinding passes through the end of the first duel, and the start of the second" {
+  contest = in_second_duel(:friend, return_duel())
+  expect contest.step_count() == 33 and contest.rewound_to(33) == contest
+  expect contest.rewound_to(0) == Contest(:friend, 0, "a match")
+  expect contest.rewound_to(16) == between_duels(:friend)
+  expect contest.rewound_to(17) == in_second_duel(:friend, [])
+  expect contest.rewound_to(20) == in_second_duel(:friend, return_duel()[..3])
+}

@@ -1,9 +1,9 @@
-// The duel in progress, and the page's turns in it.
+// The duel or the match in progress, and the page's turns in it.
 import storage
 import worker
 import ./board { Move }
-import ./game { Game, turn_count }
-import ./openings { Opening }
+import ./contest { Contest }
+import ./openings
 import ./opponent
 import ./rivals { Rival }
 import ./saved { Saved }
@@ -24,35 +24,32 @@ live latest_slot = storage.slot("duel", Saved {})
 // This is only read as the page opens.
 live restored = @own_slot.found else @latest_slot.value
 
-pub var rival = @restored.rival
-var opening: Opening = @restored.opening
-var played = @restored.game()
+var played = @restored.contest()
+pub live rival = @played.rival
 
-// The proof that a saved duel comes back needs this.
-tested claim @played.opening == openings.board(@opening)
+// An encore plays the finished duels again by itself. This is how many steps have been shown.
+var encore_steps: Size? = none
+pub live is_encore = @encore_steps is not none
 
-// An encore plays a finished duel again by itself. This is how many of its turns have been shown.
-var encore_turns: Size? = none
-pub live is_encore = @encore_turns is not none
-
-// The duel as it's shown.
-pub live game = if @encore_turns is some(count) { @played.rewound_to(count) } else { @played }
+// The contest as it's shown, and its present duel.
+pub live shown = if @encore_steps is some(count) { @played.rewound_to(count) } else { @played }
+pub live game = @shown.game()
 pub live board = @game.board()
 
-// The turns that people took, without the page's replies.
-pub live persons_turns = @game.turns.filter(turn => turn.player == :amber or @rival == :friend)
+// The turns that people took, without the page's.
+pub live persons_turns = @game.turns.filter(turn => @shown.is_person(turn.player))
 
-pub live is_under_way = not @played.turns.is_empty() and not @played.is_over()
-pub live can_undo = not @played.turns.is_empty() and not @is_encore
-pub live is_pages_turn = not @played.is_over() and @played.to_move() == :blue and @rival != :friend
-pub live is_persons_turn = not @played.is_over() and not @is_pages_turn
+pub live is_under_way = @played.step_count() > 0 and not @played.is_over()
+pub live can_undo = @played.undo_point() is not none and not @is_encore
+live is_in_play = not @is_encore and not @game.is_over()
+pub live is_persons_turn = @is_in_play and @played.is_person(@game.to_move())
+pub live is_pages_turn = @is_in_play and not @is_persons_turn
 
 // An opening is used again if nobody has played from it.
 pub fn start(against: Rival) {
   stop_encore()
-  if not @played.turns.is_empty() { @opening = openings.next(@opening) }
-  @rival = against
-  @played = Game(openings.board(@opening))
+  opening = if @played.step_count() > 0 { openings.next(@played.opening) } else { @played.opening }
+  @played = Contest(against, opening)
   save()
 }
 
@@ -66,19 +63,17 @@ fn make(move: Move) {
 }
 
 fn save() {
-  saved = Saved.of(@rival, @opening, @played)
+  saved = Saved.of(@played)
   @own_slot.set(saved)
   @latest_slot.set(saved)
 }
 
 // The duel that a tab opens with is its own, even before anyone has moved in it.
-task adopt_the_duel { @own_slot.set(Saved.of(@rival, @opening, @played)) }
+task adopt_the_duel { @own_slot.set(Saved.of(@played)) }
 
-// Goes back to before a person's last move, which takes back the page's reply to it too.
 pub fn undo() {
   if not @can_undo { return }
-  is_after_reply = @rival != :friend and @played.to_move() == :amber
-  @played = @played.rewound_to(@played.turns.size - if is_after_reply { 2 } else { 1 })
+  @played.undo()
   save()
 }
 
@@ -88,7 +83,7 @@ task answer {
 
   skill = @rival.skill else return
   await sleep(thinking_time)
-  (position, seed) = (@played, Random.below(1_000_000_000))
+  (position, seed) = (@played.game(), Random.below(1_000_000_000))
 
   // If no worker can be started, the page thinks on its own thread.
   choice = await worker.run(() => opponent.choose(position, skill, seed))
@@ -99,15 +94,15 @@ task answer {
 pub action encore() {
   restart if running
 
-  for count in 0..turn_count {
-    @encore_turns = count
+  for count in 0..@played.step_count() {
+    @encore_steps = count
     await sleep(beat)
   }
 
-  @encore_turns = none
+  @encore_steps = none
 }
 
 pub fn stop_encore() {
   encore.stop()
-  @encore_turns = none
+  @encore_steps = none
 }

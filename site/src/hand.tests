@@ -80,7 +80,7 @@ test "on the toolbar or the harp, a key leaves the previewed move unplayed" {
 }
 
 fn saved_game(tab: BrowserTab) -> Game {
-  json.decode<Saved>(tab.stored(:session, "duel") else panic("no duel is saved")).game()
+  json.decode<Saved>(tab.stored(:session, "duel") else panic("no duel is saved")).contest().game()
 }
 
 fn marked(tab: BrowserTab, selector: Str) -> Socket? {

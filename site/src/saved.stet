@@ -1,47 +1,76 @@
-// A duel as the browser keeps it. Only its moves are saved, and they're played again to restore it,
-// so nothing that's in storage can put a wrong web or score on the page.
+// A duel or a match as the browser keeps it. Only its moves are saved, and they're played again to
+// restore it, so nothing that's in storage can put a wrong web or score on the page.
 import json { Json }
-import ./board { Move }
+import ./board { Board, Move }
+import ./contest { Contest }
 import ./game { Game, moves_fix_turns }
 import ./openings { Opening }
 import ./rivals { Rival }
+import ./web { Player }
 
-pub data Saved { rival: Rival = :flicker, opening: Opening = 0, moves: List<Move> = [] }
+// What was saved before there were matches has only the first three fields, and is a single duel.
+pub data Saved {
+  rival: Rival = :flicker,
+  opening: Opening = 0,
+  moves: List<Move> = [],
+  match_id: Text? = none,
+  second_moves: List<Move>? = none,
+}
+
 pub Saved is Json
 
-pub fn Saved.of(rival: Rival, opening: Opening, game: Game) -> Saved {
-  claim result.moves.size == game.turns.size
-  claim every i, turn in game.turns { result.moves[i] == turn.move }
-  claim result.rival == rival and result.opening == opening
+pub fn Saved.of(contest: Contest) -> Saved {
+  Saved {
+    rival: contest.rival,
+    opening: contest.opening,
+    moves: moves_of(contest.first),
+    match_id: contest.match_id,
+    second_moves: contest.second.map(game => moves_of(game)),
+  }
+}
 
-  Saved { rival, opening, moves: game.turns.map(turn => turn.move) }
+fn moves_of(game: Game) -> List<Move> {
+  claim result.size == game.turns.size
+  claim every i, turn in game.turns { result[i] == turn.move }
+
+  game.turns.map(turn => turn.move)
+}
+
+pub fn Saved.contest(self) -> Contest {
+  board = openings.board(@opening)
+  first = replay(board, :amber, @moves)
+  second = @second_moves.map(moves => replay(board, :blue, moves))
+  Contest.resumed(@rival, @opening, @match_id, first, second)
 }
 
 // It stops at the first move that isn't allowed.
-pub fn Saved.game(self) -> Game {
-  claim result.opening == openings.board(@opening)
-  claim result.turns.size <= @moves.size
-    and every i, turn in result.turns { turn.move == @moves[i] }
-  claim if @moves.get(result.turns.size) is some(move) {
+fn replay(opening: Board, starter: Player, moves: [Move]) -> Game {
+  claim result.opening == opening and result.starter == starter
+  claim result.turns.size <= moves.size and every i, turn in result.turns { turn.move == moves[i] }
+  claim if moves.get(result.turns.size) is some(move) {
     result.is_over() or not result.board().allows(result.to_move(), move)
   }
 
-  var game = Game(openings.board(@opening))
-  for move in @moves {
+  var game = Game(opening, starter)
+  for move in moves {
     if not game.play(move) { break }
   }
 
   game
 }
 
-// A duel that's saved comes back as the same duel, against the same rival.
-pub proof fn comes_back(rival: Rival, opening: Opening, game: Game) {
-  require game.opening == openings.board(opening)
+// A duel or a match that's saved comes back as the same one, against the same rival.
+pub proof fn comes_back(contest: Contest) {
+  claim Saved.of(contest).contest() == contest
 
-  spec saved = Saved.of(rival, opening, game)
-  claim saved.rival == rival and saved.opening == opening and saved.game() == game
+  replays(contest.first)
+  if contest.second is some(game) { replays(game) }
+}
 
-  restored = saved.game()
+proof fn replays(game: Game) {
+  claim replay(game.opening, game.starter, moves_of(game)) == game
+
+  restored = replay(game.opening, game.starter, moves_of(game))
   moves_fix_turns(game, restored, restored.turns.size)
 }
 

@@ -1,5 +1,6 @@
 import random
 import test_tabs { BrowserTab, css, open_blank_tab, open_tab, wait }
+import ./helpers { return_duel, sample_duel }
 import ./page_helpers { coils, play_friendly_duel, scores, socket, start_duel, wait_for_reply }
 
 // These use the real speaker. A reload silences the chord, and a fake can't be called just then.
@@ -34,6 +35,14 @@ test "a saved duel is restored only as far as its moves are allowed" {
   tab.store(:local, "duel", json.encode(saved))
   tab.visit("/")
   expect tab.texts(css(".turn")) == ["Amber planted at 7. Blue scored 4."]
+}
+
+test "a second duel is restored only after the whole first duel of a match" {
+  saved = Saved { moves: sample_duel(), match_id: "a match", second_moves: return_duel() }
+  expect saved.contest().step_count() == 33 and Saved.of(saved.contest()) == saved
+  expect Saved { ..saved, match_id: none }.contest().step_count() == 16
+  expect Saved { ..saved, moves: sample_duel()[..15] }.contest().step_count() == 15
+  expect Saved { ..saved, second_moves: sample_duel() }.contest().step_count() == 17
 }
 
 test "a save that can't be read gives a fresh duel" {
