@@ -36,7 +36,7 @@ pub view Arena() {
       if hand.preview is some(preview) { <Forecast preview={preview}/> }
     </svg>
     <SocketButtons/>
-    if duel.game.is_over() { <Banner/> }
+    if duel.has_verdict { <Banner/> }
   </div>
 }
 

@@ -17,7 +17,7 @@ p { margin: 0 }
 @media (max-width: 374px) { .prompt { line-height: 1.2 } }
 
 .log { display: grid; align-content: start; gap: 0.3rem; min-height: 5.4rem; padding: 0.65rem 0.2rem 0; color: var(--dim); line-height: 1.35 }
-.primer b { color: var(--blue); font-weight: inherit }
+.primer b { color: var(--tone); font-weight: inherit }
 .turn { position: relative; padding-left: 1rem }
 .turn:last-child { color: var(--ink) }
 

@@ -36,29 +36,37 @@ pub view Commentary() {
   live played = duel.game.turns.size
 
   <section aria-label="Commentary">
-    if duel.game.is_over() {
+    if duel.has_verdict {
       <Verdict/>
     } else if duel.is_encore {
       <p class="prompt shared">
-        "The whole duel, chord by chord."
+        "The whole {if duel.shown.is_match() and duel.is_finished { "match" } else { "duel" }}, chord by chord."
         <button autofocus on.click={duel.stop_encore()}>"Stop"</button>
       </p>
     } else {
       <p class="prompt {tone(duel.game.to_move())}" role="status">{prompt()}</p>
     }
     <div class="log" role="log">
-      if @played == 0 {
-        <p class="primer">
-          "The arcs always join every coil by the shortest route. An arc between two of your coils scores its length, if it survives the reply. "
-          <b>"Try planting a coil on the blue arc."</b>
-        </p>
-      }
+      if @played == 0 { <Primer/> }
       for index in max(@played - 2, 0)..@played {
         turn = duel.game.turns.get(index) else continue
         <p class="turn {tone(turn.player)}">{wording.recap(duel.game, index, duel.rival)}</p>
       }
     </div>
   </section>
+}
+
+view Primer() {
+  live target = duel.game.to_move().rival()
+
+  <p class="primer {tone(@target)}">
+    "The arcs always join every coil by the shortest route. An arc between two of your coils scores its length, if it survives the reply. "
+    if duel.shown.is_person(duel.game.to_move()) {
+      <b>"Try planting a coil on the {@target.name} arc."</b>
+    } else {
+      <b>"{duel.rival.title} begins, and may go for the {@target.name} arc."</b>
+    }
+  </p>
 }
 
 pub view TieNotes() {

@@ -1,4 +1,5 @@
 // The duel or the match in progress, and the page's turns in it.
+import page
 import storage
 import worker
 import ./board { Move }
@@ -36,20 +37,29 @@ pub live shown = if @encore_steps is some(count) { @played.rewound_to(count) } e
 pub live game = @shown.game()
 pub live board = @game.board()
 
+// An encore passes the end of a match's first duel without stopping for its result.
+pub live has_verdict = @game.is_over() and not @is_encore
+
 // The turns that people took, without the page's.
 pub live persons_turns = @game.turns.filter(turn => @shown.is_person(turn.player))
 
-pub live is_under_way = @played.step_count() > 0 and not @played.is_over()
+pub live is_finished = @played.is_over()
+pub live is_under_way = @played.step_count() > 0 and not @is_finished
 pub live can_undo = @played.undo_point() is not none and not @is_encore
 live is_in_play = not @is_encore and not @game.is_over()
 pub live is_persons_turn = @is_in_play and @played.is_person(@game.to_move())
 pub live is_pages_turn = @is_in_play and not @is_persons_turn
 
 // An opening is used again if nobody has played from it.
-pub fn start(against: Rival) {
+pub fn start(against: Rival, is_match: Bool) {
   stop_encore()
   opening = if @played.step_count() > 0 { openings.next(@played.opening) } else { @played.opening }
-  @played = Contest(against, opening)
+  @played = Contest(against, opening, if is_match { page.uuid() } else { none })
+  save()
+}
+
+pub fn begin_second() {
+  @played.begin_second()
   save()
 }
 

@@ -1,5 +1,9 @@
 h2 { font-size: 1.5rem; font-weight: 500; outline: none }
 p, span { color: var(--dim) }
+.formats { display: grid; grid-template-columns: 1fr 1fr; gap: 0.5rem }
+.formats label { margin: 0; padding: 0.7rem 1rem; border: 1px solid var(--rule); border-radius: 0.75rem; background: var(--night); cursor: pointer }
+.formats label:has(:checked) { border-color: var(--amber) }
+.terms { font-size: 0.85rem; line-height: 1.35 }
 .rivals { display: grid; gap: 0.5rem }
 
 .rival {

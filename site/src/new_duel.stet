@@ -1,4 +1,4 @@
-// The dialog in which a person chooses whom to play.
+// The dialog in which a person chooses whom to play, in a single duel or a match.
 import widgets/dialog
 import ./duel
 import ./hand
@@ -7,11 +7,25 @@ import ./rivals { Rival }
 pub view NewDuel(on.close) {
   // This is fixed as the dialog opens, so that the page's last move can't shift the focus.
   var has_duel_to_lose = duel.is_under_way
+  var is_match = false
 
   <dialog.Dialog aria-labelledby="new-duel-title" on.close={on.close()}>
     // While there's a duel to lose, the focus starts here, where a stray Enter does nothing.
     <h2 id="new-duel-title" tabindex="-1" autofocus={@has_duel_to_lose}>"Choose your rival"</h2>
-    if duel.is_under_way { <p>"This gives up the duel that you’re playing."</p> }
+    if duel.is_under_way {
+      <p>"This gives up the {if duel.shown.is_match() { "match" } else { "duel" }} that you’re playing."</p>
+    }
+    <div class="formats" role="radiogroup" aria-label="What to play">
+      <label>
+        <input type="radio" name="format" checked={not @is_match} on.change={@is_match = false}/>
+        "Single duel"
+      </label>
+      <label>
+        <input type="radio" name="format" aria-describedby="match-terms" checked={@is_match} on.change={@is_match = true}/>
+        "Match"
+      </label>
+    </div>
+    <p id="match-terms" class="terms">"A match is two duels, and each side begins one. The higher total wins."</p>
     <div class="rivals">
       for rival in Rival.all {
         <button
@@ -21,7 +35,7 @@ pub view NewDuel(on.close) {
           autofocus={rival == duel.rival and not @has_duel_to_lose}
           on.click={
             hand.put_back()
-            duel.start(rival)
+            duel.start(rival, @is_match)
             on.close()
           }
         >

@@ -1,7 +1,9 @@
+import json
 import random
-import test_tabs { BrowserTab, css, role, wait }
+import test_tabs { BrowserTab, css, open_blank_tab, role, wait }
 import ./board { Move }
 import ./game { Game }
+import ./saved { Saved }
 import ./speaker { Speaker }
 import ./stage
 import ./web { Arc }
@@ -36,6 +38,28 @@ pub fn start_duel(tab: BrowserTab, rival: Str) {
   tab.click(role(:button, rival))
 }
 
+pub fn start_match(tab: BrowserTab, rival: Str) {
+  tab.click("New duel")
+  tab.click(role(:radio, "Match"))
+  tab.click(role(:button, rival))
+}
+
+// While it's muted the page never starts Web Audio, so it can be reloaded in the simulated browser.
+pub fn open_muted() -> BrowserTab {
+  tab = open_blank_tab()
+  tab.store(:local, "muted", "true")
+  tab.visit("/")
+  tab
+}
+
+pub fn open_saved(saved: Saved) -> BrowserTab {
+  tab = open_blank_tab()
+  tab.store(:local, "muted", "true")
+  tab.store(:local, "duel", json.encode(saved))
+  tab.visit("/")
+  tab
+}
+
 pub fn shift(tab: BrowserTab, from: Int, to: Int) {
   tab.click(socket(from))
   tab.click(socket(to))
@@ -68,4 +92,8 @@ pub fn make_move(tab: BrowserTab, move: Move) {
     :plant(to) => tab.click(socket(to))
     :shift(from, to) => shift(tab, from, to)
   }
+}
+
+pub fn make_moves(tab: BrowserTab, moves: [Move]) {
+  for move in moves { make_move(tab, move) }
 }

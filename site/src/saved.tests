@@ -1,7 +1,9 @@
 import random
 import test_tabs { BrowserTab, css, open_blank_tab, open_tab, wait }
 import ./helpers { return_duel, sample_duel }
-import ./page_helpers { coils, play_friendly_duel, scores, socket, start_duel, wait_for_reply }
+import ./page_helpers {
+  coils, open_muted, play_friendly_duel, scores, socket, start_duel, wait_for_reply,
+}
 
 // These use the real speaker. A reload silences the chord, and a fake can't be called just then.
 with test_tabs
@@ -78,14 +80,6 @@ test "two tabs play at once without moving in each other's duels" {
   wait_for_reply()
   expect coils(first, "amber").last() == "7" and first.count(css(".turn")) == 2
   expect coils(second, "amber").last() == "59" and second.count(css(".turn")) == 2
-}
-
-// While it's muted the page never starts Web Audio, so these can run in the simulated browser.
-fn open_muted() -> BrowserTab {
-  tab = open_blank_tab()
-  tab.store(:local, "muted", "true")
-  tab.visit("/")
-  tab
 }
 
 fn duel_shown(tab: BrowserTab) -> List<Text> {

@@ -63,10 +63,10 @@ task audition_the_preview {
 
 // The winner's arcs run up from the lowest, after the last chord has been struck.
 task salute_the_winner {
-  run while duel.game.is_over()
+  run while duel.has_verdict
 
   await sleep(1200ms)
-  arcs = duel.board.arcs.filter(arc => arc.owner() == duel.game.leader())
+  arcs = duel.board.arcs.filter(arc => arc.owner() == duel.shown.leader())
   for arc in arcs.sorted_by(arc => -arc.rank()) {
     pluck([arc], 1.0)
     await sleep(140ms)

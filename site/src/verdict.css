@@ -8,6 +8,8 @@
 }
 
 h2 { margin: 0; color: var(--tone); font-size: 1.6rem; font-weight: 500 }
+ul { margin: 0; padding: 0; list-style: none }
+li { margin: 0 }
 .row { --gap: 0.4rem }
 
 .banner {
@@ -19,6 +21,7 @@ h2 { margin: 0; color: var(--tone); font-size: 1.6rem; font-weight: 500 }
   background: radial-gradient(50% 28%, #07070ff5 60%, transparent);
   color: var(--tone);
   font: 500 clamp(2.5rem, 7vw, 5.5rem) var(--font-heading);
+  text-align: center;
   text-shadow: 0 0 2rem color-mix(in oklab, var(--tone) 60%, transparent);
   opacity: 0;
   pointer-events: none;

@@ -1,5 +1,6 @@
 // The sentences that tell a person what has happened, and what a move would do.
 import ./board { Board, Move }
+import ./contest { Contest }
 import ./game { Game }
 import ./rivals { Rival, name, possessive }
 import ./web { Arc, Player }
@@ -37,12 +38,24 @@ pub fn forecast(move: Move, after: Board, player: Player, rival: Rival) -> Text 
   "{deed}: {name(rival, other)} scores {after.worth(other)}, and {possessive(rival, player)} arcs are worth {after.worth(player)}."
 }
 
-pub fn headline(game: Game, rival: Rival) -> Text {
-  winner = game.leader() else return "A draw"
-  if rivals.is_you(rival, winner) { "You win" } else { "{name(rival, winner)} wins" }
+// Tells who has won: a single duel, the first duel of a match, or the match.
+pub fn headline(contest: Contest) -> Text {
+  prize = if contest.is_between_duels() { "first duel" } else { "match" }
+  winner = contest.leader() else {
+    return if contest.is_match() { "The {prize} is drawn" } else { "A draw" }
+  }
+
+  rival = contest.rival
+  wins = if rivals.is_you(rival, winner) { "You win" } else { "{name(rival, winner)} wins" }
+  if contest.is_match() { "{wins} the {prize}" } else { wins }
 }
 
-pub fn verdict(game: Game, rival: Rival) -> Text {
-  (amber, blue) = (game.score(:amber), game.score(:blue))
-  "{headline(game, rival)}, {max(amber, blue)} to {min(amber, blue)}"
+pub fn verdict(contest: Contest) -> Text {
+  (amber, blue) = (contest.total(:amber), contest.total(:blue))
+  "{headline(contest)}, {max(amber, blue)} to {min(amber, blue)}"
+}
+
+// As in "You 32, Surge 36".
+pub fn scores(game: Game, rival: Rival) -> Text {
+  Player.all.map(player => "{name(rival, player)} {game.score(player)}").join(", ")
 }
