@@ -1,6 +1,7 @@
 import json
 import test_tabs { BoundingBox, BrowserTab, css, open_blank_tab, open_tab, wait }
 import ./board { Move }
+import ./helpers { sample_duel }
 import ./page_helpers { coils, scores, shows_arcs, socket, start_duel, wait_for_reply }
 import ./saved { Saved }
 
@@ -136,18 +137,19 @@ fn open_sideways(width: Int, height: Int, saved: Saved) -> BrowserTab {
   tab
 }
 
-// The page hasn't been scrolled, and the stage, both scores and the prompt are in the window.
-fn expect_in_view(tab: BrowserTab, width: Int, height: Int) {
+// The page hasn't been scrolled, and the stage, both scores, any totals and the prompt are in the
+// window.
+fn expect_in_view(tab: BrowserTab, width: Int, height: Int, is_match: Bool = false) {
   expect tab.bounding_box(css(".page")).y == 0.0
-  parts = tab.bounding_boxes(css(".arena, .player, .prompt"))
-  expect parts.size == 4
+  parts = tab.bounding_boxes(css(".arena, .player, .prompt, .which, .total"))
+  expect parts.size == if is_match { 7 } else { 4 }
   for box in parts + tab.bounding_boxes(css(".arena button")) {
     expect 0.0 <= box.x and box.x + box.width <= F64(width)
     expect 0.0 <= box.y and box.y + box.height <= F64(height)
   }
 
   for i, part in parts { expect parts[..i].all(other => not other.overlaps(part)) }
-  expect not tab.overflows_horizontally(css("html, .player, .prompt"))
+  expect not tab.overflows_horizontally(css("html, .player, .prompt, .match"))
 }
 
 test "a phone held sideways shows a first tap's preview whole" {
@@ -172,6 +174,23 @@ test "phones of every size, held sideways, have room for the longest name, score
   expect tab.has_text(css(".prompt"), "Move 55 to 41: Tempest scores")
   expect_in_view(tab, width, height)
   expect tab.bounding_box(css(".arena")) == place and tab.bounding_box(css(".page")) == page
+}
+
+test "phones have a match's totals in view too, with the stage, the scores and the prompt" {
+  set_time_limit(120s)
+  (width, height) = each((568, 320), (667, 375), (740, 300), (800, 390), (956, 440), (390, 800))
+  saved = Saved {
+    rival: :tempest,
+    moves: sample_duel(),
+    match_id: "a match",
+    second_moves: [:plant(3)],
+  }
+
+  tab = open_sideways(width, height, saved)
+  tab.tap(socket(55))
+  tab.tap(socket(41))
+  expect tab.has_text(css(".prompt"), "Move 55 to 41: Tempest scores")
+  expect_in_view(tab, width, height, is_match: true)
 }
 
 test "a desktop has the scores beside the stage, and an upright phone has them above it" {

@@ -27,6 +27,8 @@ pub fn coils(tab: BrowserTab, owner: Str) -> List<Text> {
 
 pub fn scores(tab: BrowserTab) -> List<Text> { tab.texts(css(".score")) }
 
+pub fn totals(tab: BrowserTab) -> List<Text> { tab.texts(css(".total b")) }
+
 // Whether the stage draws just these arcs, each given as "14-55".
 pub fn shows_arcs(tab: BrowserTab, arcs: [Str]) -> Bool {
   tab.count(css(".bolt")) == arcs.size

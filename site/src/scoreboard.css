@@ -1,6 +1,12 @@
 .scoreboard { display: grid; grid-template-columns: 1fr 1fr; gap: 0.6rem }
 h2, p { margin: 0 }
 
+.match { grid-column: 1 / -1; padding: 0 0.2rem; line-height: 1.25rem; white-space: nowrap }
+.match p { display: flex; justify-content: space-between; gap: 0.9rem }
+.totals > :first-child { flex: 1; color: var(--dim) }
+.total { color: var(--tone) }
+.total b { font-variant-numeric: tabular-nums }
+
 .player {
   display: grid;
   grid-template-columns: 1fr auto;
@@ -36,6 +42,7 @@ h2 { color: var(--tone); font-size: 1.4rem; font-weight: 500 }
 
 @media (min-width: 560px) and (max-width: 1000px) and (max-height: 500px) {
   .scoreboard { gap: 0.2rem 0.4rem }
+  .match { font-size: 0.75rem; line-height: 0.9rem }
   .player { gap: 0.1rem 0.2rem; padding: 0.25rem 0.4rem 0.35rem }
   h2 { font-size: 1.1rem }
   .score { font-size: 1.5rem }

@@ -1,4 +1,4 @@
-// Each player's score, spare coils and points by round.
+// Each player's score, spare coils and points by round, and how a match stands.
 import ./duel
 import ./game { round_count }
 import ./hand
@@ -8,6 +8,7 @@ import ./web { Player }
 
 pub view Scoreboard() {
   <section class="scoreboard" aria-label="Scores">
+    if duel.shown.is_match() { <MatchCard/> }
     <PlayerCard player={:amber}/>
     <PlayerCard player={:blue}/>
     <div class="rounds">
@@ -22,6 +23,22 @@ pub view Scoreboard() {
       </ol>
     </div>
   </section>
+}
+
+view MatchCard() {
+  live starter = duel.game.starter
+  live verb = if rivals.is_you(duel.rival, @starter) { "begin" } else { "begins" }
+
+  <div class="match">
+    <p class="which">"Duel {duel.shown.duels().size} of 2 · {rivals.name(duel.rival, @starter)} {@verb}"</p>
+    <p class="totals">
+      <span>"Match totals"</span>
+      for player in Player.all {
+        " "
+        <span class="total {tone(player)}">"{rivals.name(duel.rival, player)} " <b>"{duel.shown.total(player)}"</b></span>
+      }
+    </p>
+  </div>
 }
 
 view PlayerCard(player: Player) {

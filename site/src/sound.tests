@@ -1,6 +1,8 @@
 import test_tabs { BrowserTab, css, open_tab, wait }
-import ./helpers { pairs }
-import ./page_helpers { Silent, play_friendly_duel, shift, socket, start_duel, wait_for_reply }
+import ./helpers { pairs, return_duel, sample_duel }
+import ./page_helpers {
+  Silent, make_moves, start_match, play_friendly_duel, shift, socket, start_duel, wait_for_reply,
+}
 import ./pitch
 import ./web { Arc }
 
@@ -108,6 +110,22 @@ test "the salute runs up through all the winner's arcs, from the lowest" {
   wait(3s)
   expect tab.has_text(css(".verdict"), "Amber wins")
   expect Speaker.pluck.calls.flat_map(call => pairs(call.args.arcs)) == [(14, 55), (1, 14)]
+}
+
+test "a match salutes the first duel's winner, and then the match's, but not partway through a playback" {
+  tab = open_tab("/")
+  start_match(tab, "A friend")
+  make_moves(tab, sample_duel())
+  wait(3s)
+  tab.click("Second duel")
+  make_moves(tab, return_duel())
+  wait(3s)
+  tab.click("Play it back")
+  wait(25s)
+
+  // Amber took the second duel, but the match is drawn, so it's the shared arcs that run up.
+  expect Speaker.pluck.calls.flat_map(call => pairs(call.args.arcs))
+    == [(37, 78), (37, 55), (55, 62), (30, 37)]
 }
 
 test "while it's muted, no preview, string, move, salute or playback makes a sound" {

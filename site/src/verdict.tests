@@ -4,7 +4,7 @@ import ./board { Move }
 import ./helpers { return_duel, sample_duel, winning_return_duel }
 import ./page_helpers {
   coils, make_moves, open_muted, open_saved, play_friendly_duel, scores, socket, start_match,
-  wait_for_reply,
+  totals, wait_for_reply,
 }
 import ./saved { Saved }
 
@@ -24,11 +24,14 @@ fn expect_warning(tab: BrowserTab) {
 test "after the first duel, the second waits for its button, and then Blue begins it" {
   tab = open_muted()
   start_match(tab, "A friend")
+  expect tab.texts(css(".which, .totals"))
+    == ["Duel 1 of 2 · Amber begins", "Match totals Amber 0 Blue 0"]
   make_moves(tab, sample_duel())
   for _ in 0..2 {
     wait(10s)
     expect tab.texts(css(".verdict h2")) == ["Blue wins the first duel, 36 to 32"]
     expect tab.texts(css(".verdict button")) == ["Second duel", "Play it back"]
+    expect tab.is_visible("Duel 1 of 2 · Amber begins") and totals(tab) == ["32", "36"]
     expect_warning(tab)
     tab.reload()
   }
@@ -39,6 +42,7 @@ test "after the first duel, the second waits for its button, and then Blue begin
     expect coils(tab, "amber") == ["14", "30", "55"] and coils(tab, "blue") == ["78", "62", "37"]
     expect tab.has_text(css(".prompt"), "Blue’s turn.") and scores(tab) == ["0", "0"]
     expect tab.texts(css(".primer b")) == ["Try planting a coil on the amber arc."]
+    expect tab.is_visible("Duel 2 of 2 · Blue begins") and totals(tab) == ["32", "36"]
     expect tab.is_disabled("Undo")
     expect_warning(tab)
     tab.reload()
@@ -49,6 +53,7 @@ test "after the first duel, the second waits for its button, and then Blue begin
   expect tab.texts(css(".points.amber b")) == ["0"] and tab.count(css(".points.blue b")) == 0
   tab.click(socket(1))
   expect tab.texts(css(".turn"))[1] == "Amber planted at 1. Blue scored 4."
+  expect totals(tab) == ["32", "40"]
 }
 
 fn finish_between_friends(moves: [Move]) -> BrowserTab {
@@ -81,6 +86,7 @@ test "with a duel each, the higher total wins, and Rematch is a match from the n
   expect tab.texts(css(".verdict button")) == ["Rematch", "Play it back"]
 
   tab.click("Rematch")
+  expect totals(tab) == ["0", "0"]
   expect coils(tab, "amber") == ["3", "22", "55"] and tab.has_text(css(".prompt"), "Amber’s turn.")
   tab.click(socket(1))
   expect_warning(tab)
@@ -105,6 +111,45 @@ test "the page opens the second duel by itself, after its pause, and Undo leaves
   tab.click("Undo")
   wait_for_reply()
   expect tab.texts(css(".turn")) == opening and tab.is_disabled("Undo")
+}
+
+fn sight(tab: BrowserTab) -> List<Text> {
+  tab.texts(css(".match, .coil:not(.ghost), .score, .rounds, .turn, .string"))
+}
+
+test "a match is played back just as it was seen, and ends on the same verdict" {
+  tab = open_muted()
+  start_match(tab, "A friend")
+  var seen: List<List<Text>> = []
+  for moves in [sample_duel(), winning_return_duel()] {
+    if not seen.is_empty() { tab.click("Second duel") }
+    seen.push(sight(tab))
+    for move in moves {
+      make_moves(tab, [move])
+      seen.push(sight(tab))
+    }
+  }
+
+  tab.click("Play it back")
+  wait(450ms)
+  for step in 0..33 {
+    expect sight(tab) == seen[step] and tab.count(css(".verdict, .banner")) == 0
+    expect tab.has_text(css(".prompt"), "The whole match") and tab.is_disabled("Hint")
+    if step is 16 | 17 { expect totals(tab) == ["32", "36"] }
+    wait(900ms)
+  }
+
+  expect sight(tab) == seen[33] and tab.is_visible("Amber wins the match, 68 to 64")
+}
+
+test "between the duels, the first is played back, and the second still waits" {
+  tab = open_saved(between_duels(:surge))
+  tab.click("Play it back")
+  expect tab.is_visible("Duel 1 of 2 · You begin") and totals(tab) == ["0", "0"]
+  expect tab.has_text(css(".prompt"), "The whole duel")
+  expect_warning(tab)
+  wait(20s)
+  expect tab.is_visible("Second duel") and totals(tab) == ["32", "36"]
 }
 
 test "a stronger rival is offered for winning the match, and not for winning its second duel" {
