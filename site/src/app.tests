@@ -184,6 +184,7 @@ test "phones have a match's totals in view too, with the stage, the scores and t
     moves: sample_duel(),
     match_id: "a match",
     second_moves: [:plant(3)],
+    exclusion: :practice,
   }
 
   tab = open_sideways(width, height, saved)
@@ -191,6 +192,22 @@ test "phones have a match's totals in view too, with the stage, the scores and t
   tab.tap(socket(41))
   expect tab.has_text(css(".prompt"), "Move 55 to 41: Tempest scores")
   expect_in_view(tab, width, height, is_match: true)
+}
+
+test "the stage stays put as a hint marks a match as practice" {
+  (width, height) = each((320, 640), (568, 320))
+  saved = Saved {
+    rival: :tempest,
+    moves: sample_duel(),
+    match_id: "a match",
+    second_moves: [:plant(3)],
+  }
+
+  tab = open_sideways(width, height, saved)
+  places = tab.bounding_boxes(css(".arena, .prompt"))
+  tab.tap("Hint")
+  expect tab.is_visible("Practice") and tab.bounding_boxes(css(".arena, .prompt")) == places
+  expect not tab.overflows_horizontally(css("html, .match"))
 }
 
 test "a desktop has the scores beside the stage, and an upright phone has them above it" {

@@ -5,6 +5,9 @@ import ./openings { Opening }
 import ./rivals { Rival }
 import ./web { Player }
 
+// Why a match against the page doesn't count.
+pub type Exclusion = practice | finished_elsewhere
+
 pub type Contest {
   pub readonly rival: Rival,
   pub readonly opening: Opening,
@@ -12,6 +15,7 @@ pub type Contest {
   pub readonly match_id: Text?,
   pub readonly first: Game,
   pub readonly second: Game?,
+  pub readonly exclusion: Exclusion? = none,
 }
   // Amber begins the first duel. Blue begins the second, from the same opening, once that's over.
   claim @first.starter == :amber and @first.opening == openings.board(@opening)
@@ -33,15 +37,37 @@ pub fn Contest.resumed(
   match_id: Text?,
   first: Game,
   second: Game?,
+  exclusion: Exclusion?,
 ) -> Contest {
   proved require first.starter == :amber and first.opening == openings.board(opening)
   proved require if second is some(game) { game.starter == :blue and game.opening == first.opening }
 
   has_second = match_id is not none and first.is_over()
-  Contest { rival, opening, match_id, first, second: if has_second { second } else { none } }
+  Contest {
+    rival,
+    opening,
+    match_id,
+    first,
+    second: if has_second { second } else { none },
+    exclusion,
+  }
 }
 
 pub fn Contest.is_match(self) -> Bool { @match_id is not none }
+
+pub fn Contest.is_match_against_page(self) -> Bool { @is_match() and @rival != :friend }
+
+// The first reason stands, so practice stays practice.
+pub fn Contest.exclude(edit self, reason: Exclusion) {
+  claim self == Contest { ..old self, exclusion: @exclusion }
+  claim if old @exclusion is none and @match_id is not none and @rival != :friend {
+    @exclusion == reason
+  } else {
+    self == old self
+  }
+
+  if @is_match_against_page() and @exclusion is none { @exclusion = reason }
+}
 
 // The present duel.
 pub fn Contest.game(self) -> Game { @second else @first }
@@ -63,6 +89,7 @@ pub fn Contest.is_person(self, player: Player) -> Bool { player == :amber or @ri
 pub fn Contest.play(edit self, move: Move) -> Bool {
   claim result == old (not @game().is_over() and @game().board().allows(@game().to_move(), move))
   claim if old @second is not none { @first == old @first } else { @second is none }
+  claim self == Contest { ..old self, first: @first, second: @second }
   claim if not result { self == old self }
 
   if edit @second is some(game) { game.play(move) } else { @first.play(move) }
@@ -70,7 +97,7 @@ pub fn Contest.play(edit self, move: Move) -> Bool {
 
 pub fn Contest.begin_second(edit self) {
   claim if old @is_between_duels() { @second?.turns.size == 0 } else { self == old self }
-  claim @first == old @first
+  claim self == Contest { ..old self, second: @second }
 
   if @is_between_duels() { @second = Game(@first.opening, :blue) }
 }
@@ -93,7 +120,12 @@ pub fn Contest.undo(edit self) {
       and (@rival == :friend or after.turns.first() == before.turns.first())
   }
 
+  // If it does anything to a match against the page, that can no longer count.
+  claim self == old self or not @is_match_against_page() or @exclusion is not none
+  claim if old @exclusion is not none { @exclusion == old @exclusion }
+
   count = @undo_point() else return
+  @exclude(:practice)
   earlier = @game().rewound_to(count)
   if @second is none { @first = earlier } else { @second = earlier }
 }

@@ -87,6 +87,13 @@ pub fn undo() {
   save()
 }
 
+// A hint makes a match against the page practice.
+pub fn take_hint() {
+  if not @played.is_match_against_page() { return }
+  @played.exclude(:practice)
+  save()
+}
+
 task answer {
   run while @is_pages_turn
   restart on @played

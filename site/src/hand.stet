@@ -81,6 +81,7 @@ pub fn needs_preview(socket: Socket) -> Bool {
 pub fn suggest() {
   if not duel.is_persons_turn { return }
   move = opponent.choose(duel.game, :thorough, duel.game.turns.size) else return
+  duel.take_hint()
   @lifted = move.source()
   aim_at(move.target(), :hint)
   @hinted = move.target()

@@ -1,11 +1,9 @@
 // A player can trust the preview: it's there when they aim, and it's what a key plays.
-import json
 import random
 import test_tabs { BrowserTab, css, open_blank_tab, open_tab, role }
 import ./game { Game }
-import ./page_helpers { Silent, socket, start_duel, wait_for_reply }
+import ./page_helpers { Silent, saved_game, socket, start_duel, wait_for_reply }
 import ./rivals { Rival }
-import ./saved { Saved }
 import ./speaker { Speaker }
 import ./stage
 import ./wording
@@ -77,10 +75,6 @@ test "on the toolbar or the harp, a key leaves the previewed move unplayed" {
   tab.hover(socket(1))
   tab.press(each("enter", "space"))
   expect told(tab) == [] and tab.texts(css(".ghost.coil")) == ["1"]
-}
-
-fn saved_game(tab: BrowserTab) -> Game {
-  json.decode<Saved>(tab.stored(:session, "duel") else panic("no duel is saved")).contest().game()
 }
 
 fn marked(tab: BrowserTab, selector: Str) -> Socket? {

@@ -25,7 +25,7 @@ pub view NewDuel(on.close) {
         "Match"
       </label>
     </div>
-    <p id="match-terms" class="terms">"A match is two duels, and each side begins one. The higher total wins."</p>
+    <p id="match-terms" class="terms">"A match is two duels, and each side begins one. The higher total wins. Using Hint or Undo against the page makes it practice, which doesn’t count in your record."</p>
     <div class="rivals">
       for rival in Rival.all {
         <button

@@ -99,3 +99,17 @@ pub fn make_move(tab: BrowserTab, move: Move) {
 pub fn make_moves(tab: BrowserTab, moves: [Move]) {
   for move in moves { make_move(tab, move) }
 }
+
+// The duel that the tab has saved.
+pub fn saved_game(tab: BrowserTab) -> Game {
+  json.decode<Saved>(tab.stored(:session, "duel") else panic("no duel is saved")).contest().game()
+}
+
+// Plays to the end of the present duel against the page, without Hint or Undo.
+pub fn finish_duel(tab: BrowserTab, seed: Int = 0) {
+  var dice = random.new(seed)
+  while tab.count(css(".verdict")) == 0 {
+    game = saved_game(tab)
+    if game.to_move() == :amber { make_move(tab, draw_move(game, edit dice)) } else { wait_for_reply() }
+  }
+}

@@ -2,7 +2,7 @@
 // restore it, so nothing that's in storage can put a wrong web or score on the page.
 import json { Json }
 import ./board { Board, Move }
-import ./contest { Contest }
+import ./contest { Contest, Exclusion }
 import ./game { Game, moves_fix_turns }
 import ./openings { Opening }
 import ./rivals { Rival }
@@ -15,6 +15,7 @@ pub data Saved {
   moves: List<Move> = [],
   match_id: Text? = none,
   second_moves: List<Move>? = none,
+  exclusion: Exclusion? = none,
 }
 
 pub Saved is Json
@@ -26,6 +27,7 @@ pub fn Saved.of(contest: Contest) -> Saved {
     moves: moves_of(contest.first),
     match_id: contest.match_id,
     second_moves: contest.second.map(game => moves_of(game)),
+    exclusion: contest.exclusion,
   }
 }
 
@@ -40,7 +42,7 @@ pub fn Saved.contest(self) -> Contest {
   board = openings.board(@opening)
   first = replay(board, :amber, @moves)
   second = @second_moves.map(moves => replay(board, :blue, moves))
-  Contest.resumed(@rival, @opening, @match_id, first, second)
+  Contest.resumed(@rival, @opening, @match_id, first, second, @exclusion)
 }
 
 // It stops at the first move that isn't allowed.

@@ -3,6 +3,7 @@ h2, p { margin: 0 }
 
 .match { grid-column: 1 / -1; padding: 0 0.2rem; line-height: 1.25rem; white-space: nowrap }
 .match p { display: flex; justify-content: space-between; gap: 0.9rem }
+.practice { display: block; padding: 0 0.45rem; border-radius: 1rem; background: var(--rule); font-size: 0.75rem }
 .totals > :first-child { flex: 1; color: var(--dim) }
 .total { color: var(--tone) }
 .total b { font-variant-numeric: tabular-nums }

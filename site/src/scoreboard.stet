@@ -30,7 +30,12 @@ view MatchCard() {
   live verb = if rivals.is_you(duel.rival, @starter) { "begin" } else { "begins" }
 
   <div class="match">
-    <p class="which">"Duel {duel.shown.duels().size} of 2 · {rivals.name(duel.rival, @starter)} {@verb}"</p>
+    <p>
+      <span class="which">"Duel {duel.shown.duels().size} of 2 · {rivals.name(duel.rival, @starter)} {@verb}"</span>
+      <span role="status">
+        if duel.shown.exclusion == :practice { <b class="practice">"Practice"</b> }
+      </span>
+    </p>
     <p class="totals">
       <span>"Match totals"</span>
       for player in Player.all {

@@ -9,7 +9,7 @@
 
 h2 { margin: 0; color: var(--tone); font-size: 1.6rem; font-weight: 500 }
 ul { margin: 0; padding: 0; list-style: none }
-li { margin: 0 }
+li, p { margin: 0 }
 .row { --gap: 0.4rem }
 
 .banner {

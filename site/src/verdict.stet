@@ -17,6 +17,9 @@ pub view Verdict() {
         <li>"First duel: {wording.scores(duel.shown.first, duel.rival)}"</li>
         <li>"Second duel: {wording.scores(second, duel.rival)}"</li>
       </ul>
+      if duel.shown.exclusion is some(reason) {
+        <p class="uncounted">{wording.why_not_counted(reason)}</p>
+      }
     }
     <div class="row">
       if duel.shown.is_between_duels() {

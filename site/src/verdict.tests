@@ -3,8 +3,8 @@ import test_tabs { BrowserTab, css, role, wait }
 import ./board { Move }
 import ./helpers { return_duel, sample_duel, winning_return_duel }
 import ./page_helpers {
-  coils, make_moves, open_muted, open_saved, play_friendly_duel, scores, socket, start_match,
-  totals, wait_for_reply,
+  coils, finish_duel, make_moves, open_muted, open_saved, play_friendly_duel, scores, socket,
+  start_match, totals, wait_for_reply,
 }
 import ./saved { Saved }
 
@@ -106,11 +106,69 @@ test "the page opens the second duel by itself, after its pause, and Undo leaves
   expect tab.texts(css(".blue .worth")) == ["Arcs worth 8"] and tab.is_disabled("Undo")
 
   tab.press("u")
+  expect not tab.is_visible("Practice")
   tab.click(socket(59))
   if each(true, false) { wait_for_reply() }
   tab.click("Undo")
   wait_for_reply()
-  expect tab.texts(css(".turn")) == opening and tab.is_disabled("Undo")
+  expect tab.texts(css(".turn")) == opening
+    and tab.is_disabled("Undo")
+    and tab.is_visible("Practice")
+
+  tab.reload()
+  expect tab.is_visible("Practice") and tab.count(css(".uncounted")) == 0
+  finish_duel(tab)
+  expect tab.is_visible("This match wasn’t counted. It was practice, since Hint or Undo was used.")
+}
+
+test "a hint makes a match practice at once, even if it isn't followed, and until the next match" {
+  tab = open_muted()
+  start_match(tab, "Flicker")
+  tab.press("h")
+  expect tab.is_visible("Practice") and tab.count(css(".hinted")) == 1
+  tab.reload()
+  finish_duel(tab)
+  tab.click("Second duel")
+  expect tab.is_visible("Practice")
+  start_match(tab, "Flicker")
+  expect not tab.is_visible("Practice")
+}
+
+test "Undo between the duels reopens the first, and makes the match practice" {
+  tab = open_saved(between_duels(:flicker))
+  tab.click("Undo")
+  expect tab.is_visible("Practice") and tab.count(css(".points b")) == 14
+}
+
+test "H and U don't make a match practice when they can do nothing" {
+  tab = open_muted()
+  start_match(tab, "Flicker")
+  tab.press("u")
+  tab.click(socket(59))
+  tab.press("h")
+  finish_duel(tab)
+  tab.press("h")
+  tab.click("Play it back")
+  wait(2s)
+  for key in ["h", "u"] { tab.press(key) }
+  tab.click("Stop")
+  tab.click("Second duel")
+  for key in ["h", "u"] { tab.press(key) }
+  finish_duel(tab)
+  for key in ["h", "u"] { tab.press(key) }
+  expect not tab.is_visible("Practice") and tab.count(css(".uncounted")) == 0
+}
+
+test "Hint and Undo mark neither a single duel nor a match between friends" {
+  tab = open_saved(each(Saved {}, Saved { rival: :friend, match_id: "a match" }))
+  for key in ["h", "enter", "u"] { tab.press(key) }
+  expect not tab.is_visible("Practice")
+}
+
+test "New duel says what makes a match practice" {
+  tab = open_muted()
+  tab.click("New duel")
+  expect tab.has_text(role(:dialog), "Using Hint or Undo against the page makes it practice")
 }
 
 fn sight(tab: BrowserTab) -> List<Text> {

@@ -1,6 +1,6 @@
 // The sentences that tell a person what has happened, and what a move would do.
 import ./board { Board, Move }
-import ./contest { Contest }
+import ./contest { Contest, Exclusion }
 import ./game { Game }
 import ./rivals { Rival, name, possessive }
 import ./web { Arc, Player }
@@ -58,4 +58,9 @@ pub fn verdict(contest: Contest) -> Text {
 // As in "You 32, Surge 36".
 pub fn scores(game: Game, rival: Rival) -> Text {
   Player.all.map(player => "{name(rival, player)} {game.score(player)}").join(", ")
+}
+
+pub table why_not_counted(exclusion: Exclusion) -> Str {
+  :practice => "This match wasn’t counted. It was practice, since Hint or Undo was used."
+  :finished_elsewhere => "This match wasn’t counted. It was already finished in another tab."
 }
