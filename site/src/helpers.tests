@@ -26,3 +26,6 @@ pub fn return_duel() -> List<Move> {
 
 // Amber's last move breaks Blue's arc, which makes that 36 to 28.
 pub fn winning_return_duel() -> List<Move> { return_duel()[..15] + [Move.plant(59)] }
+
+// Blue's last move breaks Amber's arc, which loses Amber the match.
+pub fn losing_return_duel() -> List<Move> { return_duel()[..14] + [Move.plant(33), Move.plant(1)] }
