@@ -6,7 +6,7 @@ import ./rivals { Rival }
 import ./web { Player }
 
 // Why a match against the page doesn't count.
-pub type Exclusion = practice | finished_elsewhere
+pub type Exclusion = practice | finished_elsewhere | unsaved
 
 pub type Contest {
   pub readonly rival: Rival,

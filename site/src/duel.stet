@@ -6,6 +6,7 @@ import ./board { Move }
 import ./contest { Contest }
 import ./openings
 import ./opponent
+import ./record_book
 import ./rivals { Rival }
 import ./saved { Saved }
 
@@ -69,7 +70,14 @@ pub fn play(move: Move) {
 }
 
 fn make(move: Move) {
-  if @played.play(move) { save() }
+  if not @played.play(move) { return }
+
+  // A match is entered by its last move, and never by a reload or an encore.
+  if @played.is_match_against_page() and @played.is_over() {
+    if record_book.enter(@played) is some(reason) { @played.exclude(reason) }
+  }
+
+  save()
 }
 
 fn save() {

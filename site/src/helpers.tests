@@ -1,4 +1,5 @@
 import ./board { Board, Move }
+import ./record { Outcome }
 import ./stage { Socket }
 import ./web { Arc, Coil }
 
@@ -27,5 +28,11 @@ pub fn return_duel() -> List<Move> {
 // Amber's last move breaks Blue's arc, which makes that 36 to 28.
 pub fn winning_return_duel() -> List<Move> { return_duel()[..15] + [Move.plant(59)] }
 
-// Blue's last move breaks Amber's arc, which loses Amber the match.
-pub fn losing_return_duel() -> List<Move> { return_duel()[..14] + [Move.plant(33), Move.plant(1)] }
+// After the sample duel, this gives Amber that outcome. In the loss, Blue's last move breaks 14–55.
+pub fn second_duel(outcome: Outcome) -> List<Move> {
+  match outcome {
+    :won => winning_return_duel()
+    :drawn => return_duel()
+    :lost => return_duel()[..14] + [Move.plant(33), Move.plant(1)]
+  }
+}

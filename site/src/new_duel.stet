@@ -2,6 +2,7 @@
 import widgets/dialog
 import ./duel
 import ./hand
+import ./record_book
 import ./rivals { Rival }
 
 pub view NewDuel(on.close) {
@@ -13,7 +14,9 @@ pub view NewDuel(on.close) {
     // While there's a duel to lose, the focus starts here, where a stray Enter does nothing.
     <h2 id="new-duel-title" tabindex="-1" autofocus={@has_duel_to_lose}>"Choose your rival"</h2>
     if duel.is_under_way {
-      <p>"This gives up the {if duel.shown.is_match() { "match" } else { "duel" }} that you’re playing."</p>
+      <p>
+        "This gives up the {if duel.shown.is_match() { "match" } else { "duel" }} that you’re playing."
+      </p>
     }
     <div class="formats" role="radiogroup" aria-label="What to play">
       <label>
@@ -21,11 +24,19 @@ pub view NewDuel(on.close) {
         "Single duel"
       </label>
       <label>
-        <input type="radio" name="format" aria-describedby="match-terms" checked={@is_match} on.change={@is_match = true}/>
+        <input
+          type="radio"
+          name="format"
+          aria-describedby="match-terms"
+          checked={@is_match}
+          on.change={@is_match = true}
+        />
         "Match"
       </label>
     </div>
-    <p id="match-terms" class="terms">"A match is two duels, and each side begins one. The higher total wins. Using Hint or Undo against the page makes it practice, which doesn’t count in your record."</p>
+    <p id="match-terms" class="terms">
+      "A match is two duels, and each side begins one. The higher total wins. Using Hint or Undo against the page makes it practice, which doesn’t count in your record."
+    </p>
     <div class="rivals">
       for rival in Rival.all {
         <button
@@ -40,7 +51,13 @@ pub view NewDuel(on.close) {
           }
         >
           <b>{rival.title}</b>
-          <span id="style-{rival.name}">{rival.style}</span>
+          <span id="style-{rival.name}">
+            {rival.style}
+            if rival != :friend {
+              " "
+              <small class="record">"Matches: {record_book.tally(rival)}"</small>
+            }
+          </span>
         </button>
       }
     </div>

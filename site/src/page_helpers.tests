@@ -110,6 +110,10 @@ pub fn finish_duel(tab: BrowserTab, seed: Int = 0) {
   var dice = random.new(seed)
   while tab.count(css(".verdict")) == 0 {
     game = saved_game(tab)
-    if game.to_move() == :amber { make_move(tab, draw_move(game, edit dice)) } else { wait_for_reply() }
+    if game.to_move() == :amber {
+      make_move(tab, draw_move(game, edit dice))
+    } else {
+      wait_for_reply()
+    }
   }
 }

@@ -67,6 +67,18 @@ pub fn Record.enter(edit self, contest: Contest) -> Bool {
   true
 }
 
+// Takes a match out of the counts.
+pub fn Record.strike_out(edit self, contest: Contest) {
+  claim every rival: Rival {
+    every outcome: Outcome { @count(rival, outcome) <= old @count(rival, outcome) }
+  }
+
+  claim every other: Contest { @has(other) == old @has(other) }
+
+  id = contest.match_id else return
+  if @finished.has(id) { @finished[id] = :uncounted }
+}
+
 pub fn Record.clear(edit self) {
   claim every rival: Rival {
     every outcome: Outcome { @count(rival, outcome) == 0 }

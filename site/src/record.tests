@@ -1,15 +1,8 @@
-import ./board { Move }
-import ./helpers { losing_return_duel, return_duel, sample_duel, winning_return_duel }
+import ./helpers { sample_duel, second_duel }
 import ./saved { Saved }
 
 fn finished(id: Str, rival: Rival, outcome: Outcome) -> Contest {
-  second_moves: List<Move> = match outcome {
-    :won => winning_return_duel()
-    :drawn => return_duel()
-    :lost => losing_return_duel()
-  }
-
-  Saved { rival, moves: sample_duel(), match_id: id, second_moves }.contest()
+  Saved { rival, moves: sample_duel(), match_id: id, second_moves: second_duel(outcome) }.contest()
 }
 
 fn counts(record: Record) -> List<List<Int>> {

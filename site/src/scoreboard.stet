@@ -31,7 +31,9 @@ view MatchCard() {
 
   <div class="match">
     <p>
-      <span class="which">"Duel {duel.shown.duels().size} of 2 · {rivals.name(duel.rival, @starter)} {@verb}"</span>
+      <span class="which">
+        "Duel {duel.shown.duels().size} of 2 · {rivals.name(duel.rival, @starter)} {@verb}"
+      </span>
       <span role="status">
         if duel.shown.exclusion == :practice { <b class="practice">"Practice"</b> }
       </span>
@@ -40,7 +42,9 @@ view MatchCard() {
       <span>"Match totals"</span>
       for player in Player.all {
         " "
-        <span class="total {tone(player)}">"{rivals.name(duel.rival, player)} " <b>"{duel.shown.total(player)}"</b></span>
+        <span class="total {tone(player)}">
+          "{rivals.name(duel.rival, player)} " <b>"{duel.shown.total(player)}"</b>
+        </span>
       }
     </p>
   </div>

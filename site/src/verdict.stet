@@ -1,5 +1,6 @@
 // How the duel or the match ended, and what to do next.
 import ./duel
+import ./record_book
 import ./rivals { Rival }
 import ./tone { tone }
 import ./wording
@@ -17,6 +18,11 @@ pub view Verdict() {
         <li>"First duel: {wording.scores(duel.shown.first, duel.rival)}"</li>
         <li>"Second duel: {wording.scores(second, duel.rival)}"</li>
       </ul>
+      if duel.rival != :friend {
+        <p class="record">
+          "Your record against {duel.rival.title}: {record_book.tally(duel.rival)}"
+        </p>
+      }
       if duel.shown.exclusion is some(reason) {
         <p class="uncounted">{wording.why_not_counted(reason)}</p>
       }

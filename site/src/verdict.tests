@@ -119,6 +119,7 @@ test "the page opens the second duel by itself, after its pause, and Undo leaves
   expect tab.is_visible("Practice") and tab.count(css(".uncounted")) == 0
   finish_duel(tab)
   expect tab.is_visible("This match wasn’t counted. It was practice, since Hint or Undo was used.")
+  expect tab.is_visible("Your record against Surge: 0 won, 0 drawn, 0 lost")
 }
 
 test "a hint makes a match practice at once, even if it isn't followed, and until the next match" {
