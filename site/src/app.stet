@@ -1,7 +1,9 @@
+import widgets/dialog
 import ./arena { Arena }
 import ./commands
 import ./commentary { Commentary, TieNotes }
 import ./harp { Harp }
+import ./record_book
 import ./scoreboard { Scoreboard }
 import ./sound
 import ./speaker { Speaker, WebAudio }
@@ -12,6 +14,9 @@ with Speaker = WebAudio {}
 // Every sound goes through these two functions, which are proved to be silent while it's muted.
 claim never uses Speaker.sing except [sound.sing]
 claim never uses Speaker.pluck except [sound.pluck]
+
+// The record is only cleared when a person has said yes.
+claim before record_book.clear() { dialog.confirm returned true }
 
 view Page() {
   <div

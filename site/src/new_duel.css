@@ -22,3 +22,4 @@ p, span { color: var(--dim) }
 .rival:hover { border-color: var(--blue) }
 .rival b { color: var(--blue); font: 500 1.25rem var(--font-heading) }
 .record { display: block; color: var(--ink); font-size: 0.8rem }
+.clear { margin-inline-end: auto }

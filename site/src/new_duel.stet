@@ -10,6 +10,22 @@ pub view NewDuel(on.close) {
   var has_duel_to_lose = duel.is_under_way
   var is_match = false
 
+  action ask_to_clear() {
+    skip if running
+
+    detail =
+      "This forgets the matches won, drawn and lost against every rival, and can’t be undone."
+    if await dialog.confirm(
+      "Clear your record?",
+      detail: detail,
+      accept: "Clear",
+      decline: "Keep it",
+      is_destructive: true,
+    ) {
+      record_book.clear()
+    }
+  }
+
   <dialog.Dialog aria-labelledby="new-duel-title" on.close={on.close()}>
     // While there's a duel to lose, the focus starts here, where a stray Enter does nothing.
     <h2 id="new-duel-title" tabindex="-1" autofocus={@has_duel_to_lose}>"Choose your rival"</h2>
@@ -61,6 +77,9 @@ pub view NewDuel(on.close) {
         </button>
       }
     </div>
-    <footer><button on.click={on.close()}>"Cancel"</button></footer>
+    <footer>
+      <button class="ghost clear" on.click={ask_to_clear()}>"Clear the record"</button>
+      <button on.click={on.close()}>"Cancel"</button>
+    </footer>
   </dialog.Dialog>
 }

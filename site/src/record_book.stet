@@ -19,6 +19,8 @@ pub fn enter(contest: Contest) -> Exclusion? {
   :unsaved
 }
 
+pub fn clear() { @book.change(it => it.clear()) }
+
 // As in "2 won, 0 drawn, 1 lost".
 pub fn tally(rival: Rival) -> Text {
   Outcome.all.map(outcome => "{@book.value.count(rival, outcome)} {outcome.name}").join(", ")

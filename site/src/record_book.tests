@@ -1,3 +1,4 @@
+import json
 import random
 import test_tabs { BrowserTab, css, wait }
 import ./helpers { sample_duel, second_duel }
@@ -45,6 +46,10 @@ fn tally_of(verdicts: [Text]) -> Text {
   "{won} won, {drawn} drawn, {verdicts.size - won - drawn} lost"
 }
 
+fn clear_record(tab: BrowserTab) {
+  for label in ["New duel", "Clear the record", "Clear", "Cancel"] { tab.click(label) }
+}
+
 fn verdict(tab: BrowserTab) -> Text { tab.texts(css(".verdict h2"))[0] }
 
 test "the last move counts a match for its rival, and another tab shows that at once" {
@@ -64,7 +69,7 @@ test "the last move counts a match for its rival, and another tab shows that at 
   expect other.is_visible("Matches: {expected}")
 }
 
-test "a whole match counts once, through a reload, a playback and a new tab" {
+test "a whole match counts once, through a reload, a playback and a new tab, until it's cleared" {
   tab = open_muted()
   start_match(tab, "Flicker")
   finish_match(tab)
@@ -76,6 +81,13 @@ test "a whole match counts once, through a reload, a playback and a new tab" {
   other = open_muted()
   for shown in [tab, other] {
     expect tallies(shown) == expected and verdict(shown) == verdict(tab) and uncounted(shown) == []
+  }
+
+  clear_record(tab)
+  for shown in [tab, other] {
+    expect shown.is_visible("Your record against Flicker: {no_matches}")
+    shown.reload()
+    expect shown.is_visible("Your record against Flicker: {no_matches}")
   }
 }
 
@@ -152,4 +164,71 @@ test "if the record can't be saved, the verdict says so, and doesn't show the ma
   tab.click("Rematch")
   finish_match(tab)
   expect uncounted(tab) == [] and tallies(open_muted())[0] == tally_of([verdict(tab)])
+}
+
+test "the record is kept unless clearing it is confirmed, and a stray Enter doesn't confirm" {
+  tab = open_saved(all_but_finished(:flicker, :won))
+  finish(tab, :won)
+  tab.click("New duel")
+  tab.click("Clear the record")
+  match each(0..3) {
+    0 => tab.click("Keep it")
+    1 => tab.press("escape")
+    else => tab.press("enter")
+  }
+
+  expect tab.is_visible("Matches: {one_win}") and not tab.is_visible("Clear your record?")
+}
+
+test "clearing the record doesn't let another tab count the same match" {
+  first = open_saved(all_but_finished(:flicker, :won))
+  second = open_muted()
+  finish(first, :won)
+  clear_record(first)
+  finish(second, :won)
+  expect uncounted(second) == [finished_elsewhere] and tallies(second)[0] == no_matches
+}
+
+// Each tab is handed one of a few matches, so that several often have the same one.
+test "whatever three tabs do, the record has just the first finish of each match, if it's clean" {
+  set_time_limit(120s)
+  var dice = random.new(each(0..2)), finished = Set<Int>(), wins = 0
+  tabs = List.filled_by(3, _ => open_muted())
+  var matches: List<Int?> = [none, none, none], is_practice = [false, false, false]
+  for _ in 0..40 {
+    at = dice.below(3)
+    tab = tabs[at]
+    match (dice.below(8), matches[at]) {
+      (0, _) => tab.reload()
+      (1, _) if dice.below(3) == 0 => {
+        clear_record(tab)
+        wins = 0
+      }
+      (2, some(_)) => {
+        for key in ["h", "escape"] { tab.press(key) }
+        is_practice[at] = true
+      }
+      (2, none) if tab.is_visible("Play it back") => {
+        tab.click("Play it back")
+        tab.click("Stop")
+      }
+      (_, some(number)) => {
+        finish(tab, :won)
+        is_counted = not finished.has(number) and not is_practice[at]
+        expect uncounted(tab).is_empty() == is_counted
+        if is_counted { wins += 1 }
+        _ = finished.add(number)
+        matches[at] = none
+      }
+      (_, none) => {
+        number = finished.size + dice.below(2) - dice.below(2)
+        tab.store(:session, "duel", json.encode(all_but_finished(:surge, :won, "match {number}")))
+        tab.reload()
+        matches[at] = number
+        is_practice[at] = false
+      }
+    }
+
+    expect tallies(tabs[dice.below(3)]) == [no_matches, "{wins} won, 0 drawn, 0 lost", no_matches]
+  }
 }

@@ -1,5 +1,6 @@
 // The buttons along the top of the page, and the dialogs that they open.
 import icons { Icon }
+import widgets/dialog
 import ./commands { Action }
 import ./duel
 import ./new_duel { NewDuel }
@@ -32,6 +33,7 @@ pub view Toolbar() {
     some(:rules) => <RulesSheet on.close={commands.close_sheet()}/>
     none => {}
   }
+  <dialog.ConfirmDialog/>
 }
 
 view Tool(command: Action, label: Str, children: view(), ...button) {

@@ -63,5 +63,5 @@ pub fn scores(game: Game, rival: Rival) -> Text {
 pub table why_not_counted(exclusion: Exclusion) -> Str {
   :practice           => "This match wasn’t counted. It was practice, since Hint or Undo was used."
   :finished_elsewhere => "This match wasn’t counted. It was already finished in another tab."
-  :unsaved => "This match wasn’t counted. This browser couldn’t save the record."
+  :unsaved            => "This match wasn’t counted. This browser couldn’t save the record."
 }
