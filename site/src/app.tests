@@ -1,7 +1,7 @@
 import json
 import test_tabs { BoundingBox, BrowserTab, css, open_blank_tab, open_tab, wait }
 import ./board { Move }
-import ./helpers { sample_duel }
+import ./helpers { sample_duel, second_duel }
 import ./page_helpers { coils, scores, shows_arcs, socket, start_duel, wait_for_reply }
 import ./saved { Saved }
 
@@ -192,6 +192,15 @@ test "phones have a match's totals in view too, with the stage, the scores and t
   tab.tap(socket(41))
   expect tab.has_text(css(".prompt"), "Move 55 to 41: Tempest scores")
   expect_in_view(tab, width, height, is_match: true)
+}
+
+test "phones show the button for the second duel, and why a match wasn't counted, without scrolling" {
+  (width, height) = each((667, 375), (800, 390), (390, 800))
+  between = Saved { rival: :tempest, moves: sample_duel(), match_id: "a match" }
+  ended = Saved { ..between, second_moves: second_duel(:lost), exclusion: :practice }
+  (saved, last) = each((between, css(".verdict .primary")), (ended, css(".uncounted")))
+  box = open_sideways(width, height, saved).bounding_box(last)
+  expect box.y + box.height <= F64(height)
 }
 
 test "the stage stays put as a hint marks a match as practice" {

@@ -51,7 +51,7 @@ pub view NewDuel(on.close) {
       </label>
     </div>
     <p id="match-terms" class="terms">
-      "A match is two duels, and each side begins one. The higher total wins. Using Hint or Undo against the page makes it practice, which doesn’t count in your record."
+      "A match is two duels, and each side begins one. The higher total wins. Using Hint or Undo against the page makes it practice, which doesn’t count in the record of matches below."
     </p>
     <div class="rivals">
       for rival in Rival.all {
@@ -71,7 +71,7 @@ pub view NewDuel(on.close) {
             {rival.style}
             if rival != :friend {
               " "
-              <small class="record">"Matches: {record_book.tally(rival)}"</small>
+              <small class="record">{record_book.tally(rival)}</small>
             }
           </span>
         </button>

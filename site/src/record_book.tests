@@ -17,7 +17,7 @@ const finished_elsewhere = "This match wasn’t counted. It was already finished
 // What New duel shows for Flicker, Surge and Tempest.
 fn tallies(tab: BrowserTab) -> List<Text> {
   tab.click("New duel")
-  shown = tab.texts(css(".rival .record")).map(text => text.replace("Matches: ", ""))
+  shown = tab.texts(css(".rival .record"))
   tab.click("Cancel")
   shown
 }
@@ -66,7 +66,7 @@ test "the last move counts a match for its rival, and another tab shows that at 
   expect tab.is_visible("Your record against {rival.title}: {expected}") and uncounted(tab) == []
   expect tallies(tab)
     == List<Text>.filled_by(3, i => if i == Int(rival) { expected } else { no_matches })
-  expect other.is_visible("Matches: {expected}")
+  expect other.texts(css(".rival .record"))[Int(rival)] == expected
 }
 
 test "a whole match counts once, through a reload, a playback and a new tab, until it's cleared" {
@@ -177,7 +177,7 @@ test "the record is kept unless clearing it is confirmed, and a stray Enter does
     else => tab.press("enter")
   }
 
-  expect tab.is_visible("Matches: {one_win}") and not tab.is_visible("Clear your record?")
+  expect tab.is_visible(one_win) and not tab.is_visible("Clear your record?")
 }
 
 test "clearing the record doesn't let another tab count the same match" {

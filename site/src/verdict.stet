@@ -11,7 +11,7 @@ pub view Verdict() {
 
   fn play_again(rival: Rival) { duel.start(rival, duel.shown.is_match()) }
 
-  <div class="verdict {tone(@winner)}">
+  <div class="verdict {tone(@winner)}" class.in-match={duel.shown.is_match()}>
     <h2 role="status">{wording.verdict(duel.shown)}</h2>
     if duel.shown.second is some(second) {
       <ul>
