@@ -7,11 +7,14 @@ import ./harp
 import ./picture
 import ./scenery { Bolt, CoilFigure, Floor, LostTie, Payout, PointsTag, Ripple, Trace }
 import ./sockets { SocketButtons }
+import ./tags
 import ./verdict { Banner }
 import ./web { Coil }
 
 const view_box: Text =
   "{-picture.width / 2.0} {-picture.height / 2.0} {picture.width} {picture.height}"
+
+live web_tags = tags.place(duel.board.arcs, duel.board)
 
 pub view Arena() {
   <div class="arena">
@@ -26,8 +29,8 @@ pub view Arena() {
       for i, coil in duel.board.coils key i {
         <CoilFigure coil={coil} class.lifted={hand.lifted == coil.socket}/>
       }
-      for arc in duel.board.arcs key arc.rank() {
-        <PointsTag arc={arc} class.doomed={hand.doomed.has(arc)}/>
+      for tag in @web_tags key tag.arc.rank() {
+        <PointsTag tag={tag} class.doomed={hand.doomed.has(tag.arc)}/>
       }
       if duel.game.turns.last() is some(turn) {
         played = duel.game.turns.size
@@ -53,10 +56,14 @@ view Aftermath(before: Board, turn: Turn) {
 
 // Shows the coil where it's aimed, and the arcs that would form.
 view Forecast(preview: Preview) {
+  // Its tags fit around those of the web, which stay where they are.
+  live standing = @web_tags.filter(tag => not hand.doomed.has(tag.arc))
+  live fresh_tags = tags.place(hand.fresh, preview.board, standing: @standing, lifted: hand.lifted)
+
   for arc in hand.fresh key arc.rank() { <Trace arc={arc} class.planned={true}/> }
   <CoilFigure
     coil={Coil { socket: preview.move.target(), owner: duel.game.to_move() }}
     class.ghost={true}
   />
-  for arc in hand.fresh key arc.rank() { <PointsTag arc={arc} class.planned={true}/> }
+  for tag in @fresh_tags key tag.arc.rank() { <PointsTag tag={tag} class.planned={true}/> }
 }

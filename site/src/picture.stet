@@ -28,12 +28,6 @@ pub fn socket_at(point: Point) -> Socket? {
 
 pub fn midpoint(arc: Arc) -> Point { along(arc, 0.5, 0.0) }
 
-// A tag would hide an arc that's one step long, so there it goes on the upper side.
-pub fn tag_point(arc: Arc) -> Point {
-  if arc.squared_length() > 1 { return midpoint(arc) }
-  along(arc, 0.5, if center(arc.low()).x < center(arc.high()).x { -36.0 } else { 36.0 })
-}
-
 pub fn length(arc: Arc) -> F64 { center(arc.low()).distance_to(center(arc.high())) }
 
 pub fn degrees(arc: Arc) -> F64 {

@@ -16,7 +16,8 @@ path { fill: none; stroke-linecap: round; stroke-linejoin: round }
 .coil { transition: translate 0.3s cubic-bezier(0.3, 0, 0.2, 1) }
 .coil .body { animation: land 0.35s cubic-bezier(0.2, 1.4, 0.5, 1); transition: translate 0.15s }
 .coil text { fill: #140f1c; font-size: 19px; font-weight: 700 }
-.coil.lifted .body { translate: 0 -14px }
+/* tags.stet leaves room for a coil to rise this far. */
+.coil.lifted .body { translate: 0 -10px }
 .coil.lifted .crown { stroke: white; stroke-width: 3 }
 .foot { fill: #1c1e36; stroke: color-mix(in oklab, var(--tone) 45%, #1c1e36); stroke-width: 1.5 }
 .column { fill: color-mix(in oklab, var(--tone) 22%, #141020) }

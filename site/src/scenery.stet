@@ -2,6 +2,7 @@
 import ./board
 import ./picture
 import ./stage
+import ./tags { Tag }
 import ./tone { tone }
 import ./web { Arc, Coil, Player }
 
@@ -85,14 +86,12 @@ pub view Bolt(arc: Arc, ...g) {
   </g>
 }
 
-// What an arc would score, on a tag at its middle. An arc between rivals has none.
-pub view PointsTag(arc: Arc, ...g) {
-  if arc.owner() is some(owner) {
-    <g class="tag {tone(owner)}" transform="translate({picture.tag_point(arc).text()})" ...>
-      <rect x="-22" y="-14" width="44" height="28" rx="7"/>
-      <text>"+{board.points(arc)}"</text>
-    </g>
-  }
+// What an arc would score.
+pub view PointsTag(tag: Tag, ...g) {
+  <g class="tag {tone(tag.arc.owner())}" transform="translate({tag.point.text()})" ...>
+    <rect x={-tag.width() / 2.0} y={-tags.height / 2.0} width={tag.width()} height={tags.height} rx="7"/>
+    <text>"+{board.points(tag.arc)}"</text>
+  </g>
 }
 
 // The line of an arc that isn't burning, because it has gone or has yet to form.
