@@ -4,8 +4,11 @@ import random
 import test_tabs { BrowserTab, css, open_tab }
 import ./board
 import ./game { Game }
+import ./helpers { sample_duel }
 import ./openings
-import ./page_helpers { Silent, coils, draw_move, make_move, scores, shift, socket, start_duel }
+import ./page_helpers {
+  Silent, coils, draw_move, make_move, make_moves, scores, shift, socket, start_duel, start_match,
+}
 import ./picture { Point }
 import ./pitch
 import ./speaker { Speaker }
@@ -56,12 +59,20 @@ fn expect_shown(tab: BrowserTab, game: Game) {
   for arc in lost { expect_path(tab, selector(".tied", arc), arc, 27.0) }
 }
 
-test "the stage, the scores and the harp follow the rules through a whole duel" {
+test "the stage, the scores and the harp follow the rules through a whole duel, whoever begins" {
   set_time_limit(120s)
   var dice = random.new(each(0..3))
-  var game = Game(openings.board(0)), tie_count = 0
+  starter = each(Player.amber, Player.blue)
+  var game = Game(openings.board(0), starter), tie_count = 0
   tab = open_tab("/")
-  start_duel(tab, "A friend")
+  if starter == :amber {
+    start_duel(tab, "A friend")
+  } else {
+    start_match(tab, "A friend")
+    make_moves(tab, sample_duel())
+    tab.click("Second duel")
+  }
+
   while not game.is_over() {
     move = draw_move(game, edit dice)
     make_move(tab, move)

@@ -27,6 +27,12 @@ pub view RulesSheet(on.close) {
       <Part title="The chord">
         "Each arc sings, and the longer it is, the lower. The harp shows every note, so you miss nothing with the sound off. As you aim, it crosses off the strings that would break, and lists the new ones below."
       </Part>
+      <Part title="A match">
+        "Moving first is an edge, so a match is two duels from the same opening. Amber begins the first, and Blue the second. The higher total over both wins, and equal totals draw. Undo stays within a duel, and a finished match is final."
+      </Part>
+      <Part title="Your record">
+        "This browser keeps the matches that you win, draw and lose against Flicker, Surge and Tempest. Hint or Undo makes one practice, which doesn’t count. If two tabs have the same match, only the first to finish can count."
+      </Part>
     </div>
     <details>
       <summary>"Keys"</summary>

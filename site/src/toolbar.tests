@@ -2,7 +2,8 @@
 // show the same at every moment.
 import clock { FakeRandom }
 import test_tabs { BrowserTab, css, open_tab, wait }
-import ./page_helpers { Silent, shift, socket, start_duel }
+import ./helpers { return_duel, sample_duel }
+import ./page_helpers { Silent, make_moves, shift, socket, start_duel, start_match }
 import ./speaker { Speaker }
 
 with test_tabs, Speaker = Silent {}
@@ -98,4 +99,16 @@ test "muting hides nothing of a duel, its verdict or its playback" {
 
   twins.wait(3s)
   expect twins.muted.is_visible("Rematch")
+}
+
+test "muting hides nothing of a match" {
+  set_time_limit(120s)
+  twins = Twins()
+  twins.both(tab => start_match(tab, "A friend"))
+  twins.both(tab => make_moves(tab, sample_duel()))
+  twins.wait(3s)
+  twins.both(tab => tab.click("Second duel"))
+  twins.both(tab => make_moves(tab, return_duel()))
+  twins.wait(3s)
+  expect twins.muted.is_visible("The match is drawn, 68 to 68")
 }

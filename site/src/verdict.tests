@@ -166,10 +166,13 @@ test "Hint and Undo mark neither a single duel nor a match between friends" {
   expect not tab.is_visible("Practice")
 }
 
-test "New duel says what makes a match practice" {
+test "New duel says what makes a match practice, and Rules explains matches" {
   tab = open_muted()
   tab.click("New duel")
   expect tab.has_text(role(:dialog), "Using Hint or Undo against the page makes it practice")
+  tab.click("Cancel")
+  tab.click("Rules")
+  expect tab.has_text(role(:dialog), "a match is two duels from the same opening")
 }
 
 fn sight(tab: BrowserTab) -> List<Text> {
@@ -209,6 +212,15 @@ test "between the duels, the first is played back, and the second still waits" {
   expect_warning(tab)
   wait(20s)
   expect tab.is_visible("Second duel") and totals(tab) == ["32", "36"]
+}
+
+test "an aim made while the page thinks of its opening move is previewed after it" {
+  tab = open_saved(between_duels(:surge))
+  tab.click("Second duel")
+  tab.click(socket(59))
+  expect tab.count(css(".ghost.coil, .turn")) == 0
+  wait_for_reply()
+  expect tab.texts(css(".ghost.coil")) == ["59"] and tab.count(css(".turn")) == 1
 }
 
 test "a stronger rival is offered for winning the match, and not for winning its second duel" {
