@@ -71,13 +71,20 @@ pub fn play(move: Move) {
 
 fn make(move: Move) {
   if not @played.play(move) { return }
+  if @played.is_match_against_page() and @played.is_over() { @is_due = true } else { save() }
+}
 
-  // A match is entered by its last move, and never by a reload or an encore.
-  if @played.is_match_against_page() and @played.is_over() {
-    if record_book.enter(@played) is some(reason) { @played.exclude(reason) }
-  }
+// Only its last move makes a match due for the record, so no reload or encore enters it again.
+var is_due = false
 
+// Changing the record can run a slot's handlers. As a task, that stays out of the move itself, and
+// so out of what hand.confirm claims about it.
+task enter_the_match {
+  run while @is_due
+
+  if record_book.enter(@played) is some(reason) { @played.exclude(reason) }
   save()
+  @is_due = false
 }
 
 fn save() {
