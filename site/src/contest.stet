@@ -88,6 +88,10 @@ pub fn Contest.is_person(self, player: Player) -> Bool { player == :amber or @ri
 // Returns false, and changes nothing, if the move isn't allowed in the present duel.
 pub fn Contest.play(edit self, move: Move) -> Bool {
   claim result == old (not @game().is_over() and @game().board().allows(@game().to_move(), move))
+  claim if result {
+    @game().turns.map(turn => turn.move) == old @game().turns.map(turn => turn.move) + [move]
+  }
+
   claim if old @second is not none { @first == old @first } else { @second is none }
   claim self == Contest { ..old self, first: @first, second: @second }
   claim if not result { self == old self }

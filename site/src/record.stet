@@ -12,7 +12,11 @@ pub type Entry = counted(rival: Rival, outcome: Outcome) | uncounted
 pub type Record { finished: Map<Text, Entry> = Map() }
 pub Record is Json
 
-pub fn Record.new() -> Record { Record {} }
+pub fn Record.new() -> Record {
+  claim every contest: Contest { not result.has(contest) }
+
+  Record {}
+}
 
 pub fn Record.count(self, rival: Rival, outcome: Outcome) -> Int {
   @finished.values().count(entry => entry == :counted(rival, outcome))
@@ -42,8 +46,10 @@ pub fn Record.enter(edit self, contest: Contest) -> Bool {
       and contest.rival != :friend
       and contest.is_over()
       and not old @has(contest))
-  claim if result { @has(contest) } else { identical(self, old self) }
-  claim every other: Contest { @has(other) or not old @has(other) }
+  claim result or identical(self, old self)
+  claim every other: Contest {
+    @has(other) == (old @has(other) or (result and other.match_id == contest.match_id))
+  }
 
   // Unless it's excluded, it adds one to its own rival's count of its own outcome, and to no other.
   claim every rival: Rival {

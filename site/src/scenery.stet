@@ -89,7 +89,13 @@ pub view Bolt(arc: Arc, ...g) {
 // What an arc would score.
 pub view PointsTag(tag: Tag, ...g) {
   <g class="tag {tone(tag.arc.owner())}" transform="translate({tag.point.text()})" ...>
-    <rect x={-tag.width() / 2.0} y={-tags.height / 2.0} width={tag.width()} height={tags.height} rx="7"/>
+    <rect
+      x={-tag.width() / 2.0}
+      y={-tags.height / 2.0}
+      width={tag.width()}
+      height={tags.height}
+      rx="7"
+    />
     <text>"+{board.points(tag.arc)}"</text>
   </g>
 }
