@@ -119,7 +119,7 @@ proof fn has_a_move(board: Board, player: Player) {
   }
 }
 
-fn allowed_moves(board: Board, player: Player) -> List<Move> {
+pub fn allowed_moves(board: Board, player: Player) -> List<Move> {
   claim every move: Move { result.has(move) == board.allows(player, move) }
 
   var moves = List<Move>()
