@@ -194,6 +194,22 @@ test "phones have a match's totals in view too, with the stage, the scores and t
   expect_in_view(tab, width, height, is_match: true)
 }
 
+test "a warning fits in a long prompt on a phone, and moves nothing" {
+  set_time_limit(120s)
+  (width, height) = each((568, 320), (667, 375), (740, 300), (320, 640), (375, 800), (390, 800))
+  moves = [45, 90, 34, 44].map(number => Move.plant(number))
+  tab = open_sideways(width, height, Saved { rival: :tempest, moves, match_id: "a match" })
+  tab.tap(socket(45))
+  wait(1s)
+  places = tab.bounding_boxes(css(".arena, .prompt"))
+  tab.tap(socket(10))
+  wait(1s)
+  expect tab.texts(css(".prompt"))
+    == ["Move 45 to 10: Tempest scores 10, and your arcs are worth 6. Risky! Tap again to play it."]
+  expect tab.bounding_boxes(css(".arena, .prompt")) == places
+  if width > height { expect_in_view(tab, width, height, is_match: true) }
+}
+
 test "phones show the button for the second duel, and why a match wasn't counted, without scrolling" {
   (width, height) = each((667, 375), (800, 390), (390, 800))
   between = Saved { rival: :tempest, moves: sample_duel(), match_id: "a match" }

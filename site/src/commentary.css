@@ -13,6 +13,8 @@ p { margin: 0 }
   line-height: 1.35;
 }
 
+.risky { color: #ff8f80 }
+
 /* On the narrowest phones, the prompt can take three lines. */
 @media (max-width: 374px) { .prompt { line-height: 1.2 } }
 

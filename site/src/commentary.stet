@@ -5,14 +5,14 @@ import ./hand
 import ./rivals
 import ./tone { tone }
 import ./verdict { Verdict }
+import ./warning
 import ./wording
 
 fn prompt() -> Text {
   player = duel.game.to_move()
   if duel.is_pages_turn { return "{duel.rival.title} is thinking…" }
   if hand.preview is some(preview) {
-    forecast = wording.forecast(preview.move, preview.board, player, duel.rival)
-    return if gestures.needs_second_tap { "{forecast} Tap again to play it." } else { forecast }
+    return wording.forecast(preview.move, preview.board, player, duel.rival)
   }
 
   if hand.lifted is some(socket) {
@@ -44,7 +44,13 @@ pub view Commentary() {
         <button autofocus on.click={duel.stop_encore()}>"Stop"</button>
       </p>
     } else {
-      <p class="prompt {tone(duel.game.to_move())}" role="status">{prompt()}</p>
+      <p class="prompt {tone(duel.game.to_move())}" role="status">
+        <span>
+          {prompt()}
+          if warning.is_risky { <strong class="risky">" Risky!"</strong> }
+          if hand.preview is not none and gestures.needs_second_tap { " Tap again to play it." }
+        </span>
+      </p>
     }
     <div class="log" role="log">
       if @played == 0 { <Primer/> }

@@ -11,6 +11,9 @@ pub data Preview { move: Move, board: Board }
 
 pub type Aimer = mouse | keys | finger | hint
 
+// An aim has settled once it has stayed on a move this long.
+pub const settling_time = 70ms
+
 pub var lifted: Socket? = none
 
 // The socket that's aimed at, even while the page thinks, and what aimed last.

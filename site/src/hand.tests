@@ -3,6 +3,7 @@ import random
 import test_tabs { BrowserTab, css, open_blank_tab, open_tab, role }
 import ./game { Game }
 import ./page_helpers { Silent, saved_game, socket, start_duel, wait_for_reply }
+import ./risk { Risk }
 import ./rivals { Rival }
 import ./speaker { Speaker }
 import ./stage
@@ -91,11 +92,13 @@ fn move_of(from: Socket?, to: Socket) -> Move {
 }
 
 // The move that the stage shows, of which the prompt has to tell what it does to the present web.
-fn previewed(tab: BrowserTab, rival: Rival) -> Move? {
+// It only warns of a risk once the aim has settled.
+fn previewed(tab: BrowserTab, rival: Rival, is_settled: Bool = false) -> Move? {
   move = move_of(marked(tab, ".lifted"), try marked(tab, ".ghost.coil"))
   now = saved_game(tab)
   after = now.board().after(now.to_move(), move) else panic("the preview isn't allowed")
-  expect prompt(tab) == wording.forecast(move, after, now.to_move(), rival)
+  warning = if is_settled and Risk.of(now, move) is not none { " Risky!" } else { "" }
+  expect prompt(tab) == wording.forecast(move, after, now.to_move(), rival) + warning
   move
 }
 
@@ -146,6 +149,7 @@ test "however a player aims, a key plays the previewed move and no other, throug
 }
 
 const forecast_at_1 = "Plant at 1: Surge scores 4, and your arcs are worth 2."
+const settled_at_1: Text = "{forecast_at_1} Risky!"
 
 // Plants at 59 with the mouse, and leaves Surge thinking.
 fn open_while_thinking() -> BrowserTab {
@@ -166,7 +170,7 @@ test "the socket that's aimed at while the page thinks is previewed once it has 
   expect prompt(tab) == "Surge is thinking…"
   wait_for_reply()
   expect saved_game(tab).turns[1].move.target() is 3 | 9
-  expect prompt(tab) == forecast_at_1
+  expect prompt(tab) == settled_at_1
 }
 
 test "a click that's begun while the page thinks plays nothing when it's let go after the reply" {
@@ -175,7 +179,7 @@ test "a click that's begun while the page thinks plays nothing when it's let go 
   tab.pointer_down()
   wait_for_reply()
   tab.pointer_up()
-  expect saved_game(tab).turns.size == 2 and prompt(tab) == forecast_at_1
+  expect saved_game(tab).turns.size == 2 and prompt(tab) == settled_at_1
 }
 
 test "taps while the page thinks neither play nor preview, so the next tap only previews" {
@@ -201,7 +205,8 @@ test "a drag that's begun while the page thinks moves no coil, and aims where th
   tab.hover(socket(1))
   if is_dragged_early { wait_for_reply() }
   tab.pointer_up()
-  expect saved_game(tab).turns.size == 2 and prompt(tab) == forecast_at_1
+  expect saved_game(tab).turns.size == 2
+  expect prompt(tab) == if is_dragged_early { settled_at_1 } else { forecast_at_1 }
 }
 
 test "the first tap after the reply only previews, even where the mouse or the keys had aimed" {
@@ -226,7 +231,8 @@ test "the keys' aim goes when the focus leaves the stage, but the mouse's stays"
   if is_by_mouse { tab.click(socket(1)) } else { arrow_from_59_to_1(tab) }
   tab.press("tab")
   wait_for_reply()
-  expect previewed(tab, :surge) == if is_by_mouse { some(Move.plant(1)) } else { none }
+  expect previewed(tab, :surge, is_settled: true)
+    == if is_by_mouse { some(Move.plant(1)) } else { none }
 }
 
 test "Undo drops the aim, before the reply or after it" {
@@ -287,7 +293,7 @@ test "whatever is done while the page thinks, the last aim is previewed and noth
 
     now = saved_game(tab)
     expect now.turns.size == 2 * round
-    expect previewed(tab, :flicker)
+    expect previewed(tab, :flicker, is_settled: true)
       == if aimed is some(to) { if_allowed(now, :plant(to)) } else { none }
   }
 }

@@ -57,7 +57,7 @@ task audition_the_preview {
   restart on hand.preview
 
   if hand.preview is none { return }
-  await sleep(70ms)
+  await sleep(hand.settling_time)
   pluck(hand.fresh, 0.4)
 }
 

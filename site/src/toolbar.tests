@@ -70,6 +70,15 @@ test "muting hides nothing of a preview, a tie, a string or a hint" {
   expect twins.muted.is_visible("Flicker is thinking…")
 }
 
+test "muting doesn't hide that a move is risky" {
+  twins = Twins()
+  for (number, warnings) in [(6, 1), (83, 0), (59, 1)] {
+    twins.both(tab => tab.hover(socket(number)))
+    twins.wait(100ms)
+    expect twins.muted.count(css(".risky")) == warnings
+  }
+}
+
 test "muting hides nothing of the page's reply" {
   twins = Twins()
   twins.both(tab => tab.click(socket(59)))

@@ -1,0 +1,21 @@
+// Whether the previewed move is risky. It's worked out with the sound on or off.
+import ./duel
+import ./hand
+import ./risk { Risk }
+
+var found: Risk? = none
+
+// What was found about another move, or at another turn, doesn't count.
+pub live is_risky =
+  @found is some(risk) and risk.move == hand.preview?.move and risk.game == duel.game
+
+// There can be some 550 replies to try, so they're left until the aim has settled. They then take
+// a few milliseconds, which is less than a worker can take to start.
+task weigh_the_preview {
+  restart on hand.preview
+
+  @found = none
+  preview = hand.preview else return
+  await sleep(hand.settling_time)
+  @found = Risk.of(duel.game, preview.move)
+}
