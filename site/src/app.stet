@@ -11,9 +11,10 @@ import ./toolbar { Toolbar }
 
 with Speaker = WebAudio {}
 
-// Every sound goes through these two functions, which are proved to be silent while it's muted.
+// Every sound goes through these three functions, which are proved to be silent while it's muted.
 claim never uses Speaker.sing except [sound.sing]
 claim never uses Speaker.pluck except [sound.pluck]
+claim never uses Speaker.growl except [sound.growl]
 
 // The record is only cleared when a person has said yes.
 claim before record_book.clear() { dialog.confirm returned true }

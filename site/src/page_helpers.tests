@@ -15,6 +15,7 @@ pub Silent is Speaker {
   fn wake(self) {}
   fn sing(self, _arcs: List<Arc>) {}
   fn pluck(self, _arcs: List<Arc>, _force: F64) {}
+  fn growl(self) {}
 }
 
 pub fn socket(number: Int) -> Text { css("#socket-{number}") }

@@ -27,6 +27,9 @@ pub view RulesSheet(on.close) {
       <Part title="The chord">
         "Each arc sings, and the longer it is, the lower. The harp shows every note, so you miss nothing with the sound off. As you aim, it crosses off the strings that would break, and lists the new ones below."
       </Part>
+      <Part title="The growl">
+        "The coils growl when you aim at a risky move: one reply could break all your arcs, and leave you scoring 0. The prompt says “Risky!” too. It’s only a warning, and your rival may not find that reply."
+      </Part>
       <Part title="A match">
         "Moving first is an edge, so a match is two duels from the same opening. Amber begins the first, and Blue the second. The higher total over both wins, and equal totals draw. Undo stays within a duel, and a finished match is final."
       </Part>

@@ -3,7 +3,9 @@ import storage
 import ./duel
 import ./hand
 import ./harp
+import ./risk
 import ./speaker { Speaker }
+import ./warning
 import ./web { Arc }
 
 live muted = storage.slot("muted", false)
@@ -37,6 +39,17 @@ fn pluck(arcs: List<Arc>, force: F64) {
   if @is_audible { Speaker.pluck(arcs, force) }
 }
 
+fn growl() {
+  claim before Speaker.growl() { not @is_muted }
+
+  // It's never a false alarm.
+  claim before Speaker.growl() {
+    hand.preview is some(preview) and risk.is_risky(duel.game, preview.move)
+  }
+
+  if @is_audible and warning.is_risky { Speaker.growl() }
+}
+
 task watch_tab {
   loop {
     await Window.wait_for(["visibilitychange"])
@@ -59,6 +72,18 @@ task audition_the_preview {
   if hand.preview is none { return }
   await sleep(hand.settling_time)
   pluck(hand.fresh, 0.4)
+}
+
+// A risky preview growls once, the first time that its plucks are heard.
+task growl_at_a_risk {
+  run while warning.is_risky
+
+  while not @is_audible {
+    await until @is_audible
+    await sleep(hand.settling_time)
+  }
+
+  growl()
 }
 
 // The winner's arcs run up from the lowest, after the last chord has been struck.

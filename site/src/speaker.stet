@@ -7,9 +7,10 @@ pub port Speaker {
   // A browser only allows sound after a click or a key press, so call this from each of those.
   wake()
 
-  // Holds this chord until the next call. An empty one is silence, even of plucks.
+  // Holds this chord until the next call. An empty one is silence, even of plucks and growls.
   sing(arcs: List<Arc>)
   pluck(arcs: List<Arc>, force: F64)
+  growl()
 }
 
 var context: AudioContext? = none
@@ -34,6 +35,10 @@ pub WebAudio is Speaker {
 
   fn pluck(self, arcs: List<Arc>, force: F64) {
     if speaker.synth is some(synth) { synth.pluck(arcs, force) }
+  }
+
+  fn growl(self) {
+    if edit speaker.synth is some(synth) { synth.growl() }
   }
 }
 

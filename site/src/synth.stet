@@ -13,13 +13,14 @@ const strum_gap = 0.045
 
 data Voice { tone: OscillatorNode, volume: GainNode, loudness: F64 }
 
-// `voices` has the arcs that are sounding, by rank.
+// `voices` has the arcs that are sounding, by rank, and `last_growl` is the latest growl's volume.
 pub type Synth {
   context: BaseAudioContext,
   mix: GainNode,
   output: GainNode,
   noise: AudioBuffer,
   voices: Map<Int, Voice>,
+  last_growl: GainNode? = none,
 }
 
 pub fn Synth.new(context: BaseAudioContext) -> Synth {
@@ -92,6 +93,38 @@ pub fn Synth.pluck(self, arcs: [Arc], force: F64) {
     voice.volume.gain.set_target_at_time(0, start + 0.03, 0.18)
     voice.tone.stop(start + 1.5)
   }
+}
+
+// A short rasp that starts below the lowest note, and slides down. Its overtones carry it on a
+// small loudspeaker. It cuts off the last one, so that they never pile up.
+pub fn Synth.growl(edit self) {
+  now = @context.current_time
+  if @last_growl is some(last) {
+    last.gain.cancel_scheduled_values(now)
+    last.gain.set_target_at_time(0, now, 0.008)
+  }
+
+  throat = OscillatorNode(@context, frequency: 66, type: :sawtooth)
+  throat.frequency.set_target_at_time(40, now, 0.25)
+  rattle = OscillatorNode(@context, frequency: 23, type: :square)
+  rasp = GainNode(@context, gain: 0.6)
+  rattle.connect(GainNode(@context, gain: 0.4)).connect(rasp.gain)
+  volume = GainNode(@context, gain: 0)
+  volume.gain.set_target_at_time(0.06, now, 0.015)
+  volume.gain.set_target_at_time(0, now + 0.25, 0.04)
+
+  // It goes around the echo, where it would linger, and the limiter, where it would duck the chord.
+  throat
+    .connect(BiquadFilterNode(@context, type: :lowpass, frequency: 480, q: 8))
+    .connect(rasp)
+    .connect(volume)
+    .connect(@output)
+  for source in [throat, rattle] {
+    source.start(now)
+    source.stop(now + 0.6)
+  }
+
+  @last_growl = volume
 }
 
 // Amber's arcs are brassy, Blue's are hollow, and shared ones are soft.

@@ -1,4 +1,5 @@
-// Whether the previewed move is risky. It's worked out with the sound on or off.
+// Whether the previewed move is risky. The growl and the prompt both go by this, so muting hides
+// nothing.
 import ./duel
 import ./hand
 import ./risk { Risk }
