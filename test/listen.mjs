@@ -26,6 +26,7 @@ async function openDuel(moves, seconds) {
 }
 
 const advance = (tab, seconds) => tab.run(seconds => tape.advance(seconds), seconds)
+const isRisky = tab => tab.run(() => !!document.querySelector(".risky"))
 
 async function finish(tab) {
   const clip = new Clip(await tab.run(() => tape.finish()))
@@ -149,7 +150,8 @@ test("muting cuts off the chord at once", async () => {
 
 const sounds = {
   "a strum": tab => tab.click("#socket-59"),
-  "a preview": tab => tab.hover("#socket-59"),
+  "a preview": tab => tab.hover("#socket-83"),
+  "a preview that growls": tab => tab.hover("#socket-59"),
   "a harp string": tab => tab.hover(".string"),
 }
 
@@ -179,4 +181,61 @@ test("the fullest chord doesn't clip, even with its strings plucked", async () =
 
   const peak = (await finish(tab)).peak()
   assert.ok(peak > 0.05 && peak < 1, `the peak is ${peak}`)
+})
+
+test("the fullest chord doesn't clip with a growl and its plucks", async () => {
+  const tab = await openDuel([1, 91, 6, 86, 41, 51, 88, 4], 2)
+  await tab.click("#socket-1")
+  await advance(tab, 0.4)
+  await tab.hover("#socket-3")
+  assert.ok(await isRisky(tab))
+  const peak = (await finish(tab)).peak()
+  assert.ok(peak > 0.05 && peak < 1, `the peak is ${peak}`)
+})
+
+const sampleDuel = Array(4).fill([[30, 21], [78, 85], [21, 30], [85, 78]]).flat()
+
+// Aims Blue's 85 at each socket in turn, from the fourth second. The web is the same in rounds 2
+// and 8, where it's the last move, so the two tapes differ by just the growls.
+async function tapeGrowls(sockets) {
+  const clips = []
+  for (const turns of [3, 15]) {
+    const tab = await openDuel(sampleDuel.slice(0, turns), 7)
+    await tab.click("#socket-85")
+    await advance(tab, 4)
+    for (const socket of sockets) {
+      await tab.hover(`#socket-${socket}`)
+      assert.equal(await isRisky(tab), turns === 3)
+      await advance(tab, 0.08)
+    }
+
+    clips.push(await finish(tab))
+  }
+
+  return { growls: clips[0].minus(clips[1]), rest: clips[1] }
+}
+
+test("a growl is short and low, holds no note, and doesn't drown the chord or the plucks", async () => {
+  const { growls, rest } = await tapeGrowls([78])
+  assert.ok(growls.cut(0, 4).peak() < 0.0001 && growls.cut(4.6, 2).peak() < 0.0001, "it isn't short")
+
+  const pitchAt = start => growls.cut(start, 0.15).tones(30)[0].hertz
+  const [early, late] = [pitchAt(4), pitchAt(4.15)]
+  assert.ok(early < hertzOf("C2"), `it's at ${early} Hz, and the lowest arc sings F2`)
+  assert.ok(late < early && centsApart(early, late) > 100, `it goes from ${early} to ${late} Hz`)
+
+  const [growl, others] = [growls.cut(4, 0.3), rest.cut(4, 0.3)]
+  const share = growl.loudness() / others.loudness()
+  assert.ok(share > 0.5 && share < 1, `it's ${share} times as loud as the rest`)
+  for (const hertz of openingChord.map(hertzOf)) {
+    assert.ok(growl.level(hertz) < others.level(hertz) / 2, `it covers the note at ${hertz} Hz`)
+  }
+})
+
+test("growls don't pile up as the aim goes from one risky move to the next", async () => {
+  const one = (await tapeGrowls([78])).growls
+  const many = (await tapeGrowls([78, 86, 78, 86, 78, 86, 78, 86])).growls
+  assert.ok(many.cut(4.6, 0.2).peak() > one.peak() / 2, "the last one never sounded")
+  assert.ok(many.peak() < 1.1 * one.peak(), `they peak at ${many.peak()}, and one at ${one.peak()}`)
+  assert.ok(many.cut(4.3, 0.3).loudness() < one.cut(4, 0.25).loudness())
 })

@@ -110,12 +110,12 @@ pub fn Synth.growl(edit self) {
   rasp = GainNode(@context, gain: 0.6)
   rattle.connect(GainNode(@context, gain: 0.4)).connect(rasp.gain)
   volume = GainNode(@context, gain: 0)
-  volume.gain.set_target_at_time(0.06, now, 0.015)
+  volume.gain.set_target_at_time(0.07, now, 0.015)
   volume.gain.set_target_at_time(0, now + 0.25, 0.04)
 
   // It goes around the echo, where it would linger, and the limiter, where it would duck the chord.
   throat
-    .connect(BiquadFilterNode(@context, type: :lowpass, frequency: 480, q: 8))
+    .connect(BiquadFilterNode(@context, type: :bandpass, frequency: 180, q: 0.8))
     .connect(rasp)
     .connect(volume)
     .connect(@output)

@@ -55,6 +55,16 @@ export class Clip {
     return new Clip(this.channels.map(samples => samples.slice(from, to)))
   }
 
+  minus(other) {
+    return new Clip(this.channels.map((samples, c) => samples.map((x, i) => x - other.channels[c][i])))
+  }
+
+  // The root of the mean square.
+  loudness() {
+    const samples = this.channels.flat()
+    return Math.sqrt(samples.reduce((sum, sample) => sum + sample ** 2, 0) / samples.length)
+  }
+
   peak() {
     return this.channels.flat().reduce((peak, sample) => Math.max(peak, Math.abs(sample)), 0)
   }
@@ -77,10 +87,10 @@ export class Clip {
     }))
   }
 
-  // The frequencies from 70 to 1,000 Hz that are louder than those beside them, loudest first.
-  tones() {
+  // The frequencies from `lowest` to 1,000 Hz that are louder than those beside them, loudest first.
+  tones(lowest = 70) {
     const spectrum = []
-    for (let hertz = 70; hertz < 1000; hertz *= 2 ** (5 / 1200)) {
+    for (let hertz = lowest; hertz < 1000; hertz *= 2 ** (5 / 1200)) {
       spectrum.push({ hertz, level: this.level(hertz) })
     }
 
