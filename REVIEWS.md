@@ -51,3 +51,73 @@ I saw each of these. README.md gives the first four as rules or limits.
 - **If the first finish couldn't be saved, a second tab's finish counts,** once storage has room. README.md says that only the first to finish can count.
 - **On an upright phone, the muted warning can be out of sight.** In a match at 390x664 or 360x640, the whole stage is in view, but the prompt with "Risky!" is below the window until the page is scrolled.
 - **Nothing sounds before the first click or key,** since the browser forbids it. So on a fresh page, pointing at 6 says "Risky!" but doesn't growl as in the ticket's first case. README.md doesn't mention that.
+
+## 2027-01-09, second review, of f72c685
+
+The code is the same as in the review above, whose bugs I didn't try again.
+
+### What I tried
+
+I played the built page in Chromium, and looked where that review didn't. Touch and pens were emulated.
+
+- Two fingers, a pen, the other mouse buttons, double taps on dialogs, and turning the phone or opening a dialog during a drag.
+- Each button's whole face, after 25 finished duels at five window sizes. Large fonts, forced colors, and previews on seven layouts, none of which shifted the stage.
+- Tempest's last move of a match, in 811 matches that a separate model played, and one of those on the page.
+- Plain HTTP, a slow network, a frozen tab whose match is finished in another, and keys during dialogs and playbacks. Only the slow network gave trouble.
+- 1,500 previews with fourteen coils, which leaked no memory or voices to speak of. On a processor slowed six times, aiming was about as quick with the search for a risk as without.
+
+### Bugs
+
+All but the fourth start from the first opening, with Amber on 14, 30 and 55.
+
+**1. Pinching to zoom can play a move.**
+
+- **Input:** in a match against Surge, on a 390x844 touch screen, put one finger on 66 and then another on 55. Spread them by 60 pixels each, and lift both.
+- **Right:** nothing is played. A pinch isn't one of README.md's ways to move, and the same pinch from 66 and 45 zooms the page.
+- **Seen:** the page doesn't zoom, and 55 moves to 43. Taking that back makes the match practice.
+- **Also seen:** with the first finger on 55, and the second on the words below the stage, 55 moves to 34. With the first on 55 and the second on 66, nothing is played.
+
+**2. A drag doesn't growl if it's the first thing done on the page.**
+
+- **Input:** play the ticket's fourth case until nobody has a spare coil, and reload, with the sound on. With the mouse, drag 1 to 3, and hold it there for over a second.
+- **Right:** it growls. The ticket says that it's the same for a drag. The browser isn't what forbids it: once the button is down, it lets a new audio context run, even on a page that has never been clicked.
+- **Seen:** the prompt says "Risky!", but there's no growl, pluck or chord, and letting go plays the move. After one click elsewhere on the page, the same drag growls.
+
+**3. A pen's first tap plays a move, with no time for a warning.**
+
+- **Input:** in a match against Surge, on an 820x1180 touch screen, tap the scores with a finger to wake the sound. Then tap 6 for 40 ms with a pen that doesn't hover (`pointerType: "pen"`).
+- **Right:** it previews 6 and growls. README.md says "On a touch screen, the first tap previews and the second plays", and that a tap only plays a move that a tap or Hint has previewed.
+- **Seen:** the coil is planted at once, with no growl.
+
+**4. Tempest's last move can lose a match that it could have saved.**
+
+- **Input:** run this in the console, and open the page in a new tab. It's round 8 of the second duel, and Tempest leads by 90 to 89. After its move, move 8 to 38.
+
+  ```js
+  moves = text => text.split(" ").map(m => m.includes(">") ? { shift: m.split(">").map(Number) } : { plant: +m })
+  localStorage.duel = JSON.stringify({
+    rival: "tempest", opening: 3, match_id: `${Date.now()}`,
+    moves: moves("62>58 84>46 91 26 18 30>88 83 81 67 16 8>9 57 58>21 16>13 21>14 88>2"),
+    second_moves: moves("37 44 58 25 54 62>21 49 12 30>57 56 65>29 21>82 54>78 56>73"),
+  })
+  ```
+
+- **Right:** it doesn't lose. README.md says, under "What's proved", that of its 24 best moves it "plays the one that leaves it best off after your strongest reply". Moving 84 to 74 is among them, and your strongest reply to that, 12 to 76, only draws at 97 each.
+- **Seen:** it moved 58 to 75 in all of eight tries. After 8 to 38, it loses by 99 to 98, and the record gains a win.
+- **How often:** in the model's 811 matches, its last move cost it points in 25. In 7 of those, no way of settling equal moves would have helped.
+
+**5. A thin strip of a verdict's button can ignore clicks.**
+
+- **Input:** in a match against a friend, in a 1280x800 window, play the sample duel, but plant at 51 as Blue's last move. Wait five seconds, and click "Second duel" about 6 pixels to the right of its middle.
+- **Right:** the second duel begins.
+- **Seen:** nothing happens, in three clicks. The strip is 4 pixels wide, and nothing shows there. A click 10 pixels to the left works. Six of the 25 duels had such a strip, all after a last move near the stage's edge, and one was on "Play it back".
+
+### For the owner to decide
+
+I saw each of these.
+
+- **After Hint, a click can play a move that nobody chose.** Against a friend, plant in turn at 1, 91, 6, 86, 41 and 51. Point at 33 and press H, which shows "Move 55 to 49". A click without moving the mouse moves 55 to 33, with no time to see that first. README.md says that its proof about keys doesn't cover clicks.
+- **A drag goes on behind a dialog.** Press ? or N while dragging a coil, and letting go plays the move while the dialog is open.
+- **The page's first reply waits on the network.** With its worker's file held back, Surge was still "thinking" after a minute, and replied once the file came. README.md only promises to do without a worker that can't be started.
+- **Larger text makes the stage smaller.** With the browser's font at 24 pixels, a 960x900 window has a stage 240 pixels wide, whose socket numbers can't be read.
+- **A coil's foot belongs to the sockets below it.** Clicking the foot of 55 to pick it up plants a coil at 65.
