@@ -128,7 +128,7 @@ test "as previews come and go, the stage keeps its place and the page never gets
   }
 }
 
-fn open_sideways(width: Int, height: Int, saved: Saved) -> BrowserTab {
+fn open_phone(width: Int, height: Int, saved: Saved) -> BrowserTab {
   tab = open_blank_tab()
   tab.add_touch_screen()
   tab.store(:local, "duel", json.encode(saved))
@@ -154,7 +154,7 @@ fn expect_in_view(tab: BrowserTab, width: Int, height: Int, is_match: Bool = fal
 
 test "a phone held sideways shows a first tap's preview whole" {
   (width, height) = each((800, 390), (667, 375))
-  tab = open_sideways(width, height, Saved {})
+  tab = open_phone(width, height, Saved {})
   tab.tap(socket(59))
   expect tab.texts(css(".prompt"))
     == ["Plant at 59: Flicker scores 0, and your arcs are worth 4. Tap again to play it."]
@@ -166,7 +166,7 @@ test "phones of every size, held sideways, have room for the longest name, score
   (width, height) = each((568, 320), (667, 375), (740, 300), (800, 390), (956, 440))
   opening: List<Move> = [:shift(14, 1), :shift(37, 91), :shift(30, 6), :shift(62, 86)]
   waiting: List<Move> = [:shift(55, 41), :shift(78, 51), :shift(41, 55), :shift(51, 78)]
-  tab = open_sideways(width, height, Saved { rival: :tempest, moves: opening + waiting + waiting })
+  tab = open_phone(width, height, Saved { rival: :tempest, moves: opening + waiting + waiting })
   tab.tap(socket(55))
   expect_in_view(tab, width, height)
   (place, page) = (tab.bounding_box(css(".arena")), tab.bounding_box(css(".page")))
@@ -187,7 +187,7 @@ test "phones have a match's totals in view too, with the stage, the scores and t
     exclusion: :practice,
   }
 
-  tab = open_sideways(width, height, saved)
+  tab = open_phone(width, height, saved)
   tab.tap(socket(55))
   tab.tap(socket(41))
   expect tab.has_text(css(".prompt"), "Move 55 to 41: Tempest scores")
@@ -198,7 +198,7 @@ test "a warning fits in a long prompt on a phone, and moves nothing" {
   set_time_limit(120s)
   (width, height) = each((568, 320), (667, 375), (740, 300), (320, 640), (375, 800), (390, 800))
   moves = [45, 90, 34, 44].map(number => Move.plant(number))
-  tab = open_sideways(width, height, Saved { rival: :tempest, moves, match_id: "a match" })
+  tab = open_phone(width, height, Saved { rival: :tempest, moves, match_id: "a match" })
   tab.tap(socket(45))
   wait(1s)
   places = tab.bounding_boxes(css(".arena, .prompt"))
@@ -210,12 +210,32 @@ test "a warning fits in a long prompt on a phone, and moves nothing" {
   if width > height { expect_in_view(tab, width, height, is_match: true) }
 }
 
+test "an upright phone that's muted shows a first tap's warning, with the stage and the scores" {
+  set_time_limit(120s)
+  (width, height) = each((390, 664), (360, 640), (375, 553), (430, 550))
+  saved = each(
+    Saved { rival: :tempest, match_id: "a match" },
+    Saved { rival: :tempest },
+    Saved { rival: :friend, match_id: "a match" },
+    Saved { rival: :friend },
+  )
+
+  tab = open_phone(width, height, saved)
+  tab.tap("Sound")
+  place = tab.bounding_box(css(".arena"))
+  tab.tap(socket(6))
+  wait(1s)
+  expect tab.has_text(css(".prompt"), "arcs are worth 7. Risky! Tap again to play it.")
+  expect_in_view(tab, width, height, is_match: saved.match_id is not none)
+  expect tab.bounding_box(css(".arena")) == place
+}
+
 test "phones show the button for the second duel, and why a match wasn't counted, without scrolling" {
   (width, height) = each((667, 375), (800, 390), (390, 800))
   between = Saved { rival: :tempest, moves: sample_duel(), match_id: "a match" }
   ended = Saved { ..between, second_moves: second_duel(:lost), exclusion: :practice }
   (saved, last) = each((between, css(".verdict .primary")), (ended, css(".uncounted")))
-  box = open_sideways(width, height, saved).bounding_box(last)
+  box = open_phone(width, height, saved).bounding_box(last)
   expect box.y + box.height <= F64(height)
 }
 
@@ -228,7 +248,7 @@ test "the stage stays put as a hint marks a match as practice" {
     second_moves: [:plant(3)],
   }
 
-  tab = open_sideways(width, height, saved)
+  tab = open_phone(width, height, saved)
   places = tab.bounding_boxes(css(".arena, .prompt"))
   tab.tap("Hint")
   expect tab.is_visible("Practice") and tab.bounding_boxes(css(".arena, .prompt")) == places
