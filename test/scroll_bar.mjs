@@ -17,16 +17,22 @@ const measure = () => ({
   hasScrollBar: document.documentElement.clientWidth < innerWidth,
 })
 
-for (const width of [900, 1280, 1920]) {
+for (const width of [360, 430, 700, 900, 1280, 1920]) {
   test(`a scroll bar doesn't shift the stage in a window ${width} wide`, async () => {
     const saved = JSON.stringify({ rival: "friend", moves })
     const tab = await browser.openTab(`localStorage.duel = '${saved}'`)
     const resize = height =>
       tab.send("Emulation.setDeviceMetricsOverride", { width, height, deviceScaleFactor: 1, mobile: false })
 
-    // The window is made just high enough for the page.
+    // The window is made just high enough for the page, which can grow with it. A scroll bar is
+    // kept out meanwhile, since it would make a narrow page shorter.
     await resize(600)
-    await resize(await tab.run(() => document.documentElement.scrollHeight + 1))
+    await tab.run(() => (document.documentElement.style.overflow = "hidden"))
+    while (await tab.run(() => document.documentElement.scrollHeight > innerHeight)) {
+      await resize(await tab.run(() => document.documentElement.scrollHeight + 1))
+    }
+
+    await tab.run(() => (document.documentElement.style.overflow = ""))
     const before = await tab.run(measure)
     await tab.hover("#socket-46")
     assert.equal(before.hasScrollBar, false)

@@ -1,8 +1,12 @@
 import json
+import random
 import test_tabs { BoundingBox, BrowserTab, css, open_blank_tab, open_tab, wait }
 import ./board { Move }
+import ./game { Game }
 import ./helpers { sample_duel, second_duel }
-import ./page_helpers { coils, scores, shows_arcs, socket, start_duel, wait_for_reply }
+import ./openings
+import ./page_helpers { coils, draw_move, scores, shows_arcs, socket, start_duel, wait_for_reply }
+import ./rivals { Rival }
 import ./saved { Saved }
 
 with test_tabs
@@ -228,6 +232,38 @@ test "an upright phone that's muted shows a first tap's warning, with the stage 
   expect tab.has_text(css(".prompt"), "arcs are worth 7. Risky! Tap again to play it.")
   expect_in_view(tab, width, height, is_match: saved.match_id is not none)
   expect tab.bounding_box(css(".arena")) == place
+}
+
+// A duel or a match that's partway through, with Amber to move.
+fn draw_saved(edit dice: random.Rng) -> Saved {
+  var game = Game(openings.board(0))
+  for _ in 0..2 * dice.below(8) { expect game.play(draw_move(game, edit dice)) }
+  Saved {
+    rival: Rival.all[dice.below(Rival.all.size)],
+    moves: game.turns.map(turn => turn.move),
+    match_id: if dice.below(4) == 0 { none } else { "a match" },
+  }
+}
+
+test "any upright phone has the stage, the scores and the prompt in view, and the stage keeps still" {
+  set_time_limit(120s)
+  var dice = random.new(each(0..4))
+  (lowest, highest) = each((550, 550), (551, 700), (701, 900))
+  width = each(360, 361 + dice.below(69), 430)
+  height = lowest + dice.below(highest - lowest + 1)
+  saved = draw_saved(edit dice)
+  tab = open_phone(width, height, saved)
+  place = tab.bounding_box(css(".arena"))
+  expect place.width >= 300.0
+
+  move = draw_move(saved.contest().game(), edit dice)
+  taps = [move.source(), move.target()].filter_map(number => number.map(it => socket(it)))
+  for target in taps + ["Hint"] {
+    tab.tap(target)
+    wait(100ms)
+    expect_in_view(tab, width, height, is_match: saved.match_id is not none)
+    expect tab.bounding_box(css(".arena")) == place
+  }
 }
 
 test "phones show the button for the second duel, and why a match wasn't counted, without scrolling" {
