@@ -19,6 +19,9 @@
   --font-heading: "Iowan Old Style", "Palatino Linotype", Palatino, Georgia, serif;
 }
 
+/* Here the page's width places the stage, so a scroll bar mustn't come and go with a preview's ties. */
+@media (max-width: 860px) { :root { overflow-y: scroll } }
+
 body {
   background: var(--night);
   color: var(--ink);

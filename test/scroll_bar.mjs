@@ -14,6 +14,7 @@ const moves = [47, 36, 35, 45, 56, 57].map(plant => ({ plant }))
 
 const measure = () => ({
   stage: document.querySelector(".arena").getBoundingClientRect().toJSON(),
+  scrolls: document.documentElement.scrollHeight > innerHeight,
   hasScrollBar: document.documentElement.clientWidth < innerWidth,
 })
 
@@ -24,19 +25,18 @@ for (const width of [360, 430, 700, 900, 1280, 1920]) {
     const resize = height =>
       tab.send("Emulation.setDeviceMetricsOverride", { width, height, deviceScaleFactor: 1, mobile: false })
 
-    // The window is made just high enough for the page, which can grow with it. A scroll bar is
-    // kept out meanwhile, since it would make a narrow page shorter.
+    // The window is made just high enough for the page, which can grow with it.
     await resize(600)
-    await tab.run(() => (document.documentElement.style.overflow = "hidden"))
-    while (await tab.run(() => document.documentElement.scrollHeight > innerHeight)) {
+    while ((await tab.run(measure)).scrolls) {
       await resize(await tab.run(() => document.documentElement.scrollHeight + 1))
     }
 
-    await tab.run(() => (document.documentElement.style.overflow = ""))
     const before = await tab.run(measure)
     await tab.hover("#socket-46")
-    assert.equal(before.hasScrollBar, false)
-    assert.deepEqual(await tab.run(measure), { stage: before.stage, hasScrollBar: true })
+
+    // A narrow window keeps its scroll bar.
+    assert.equal(before.hasScrollBar, width <= 860)
+    assert.deepEqual(await tab.run(measure), { stage: before.stage, scrolls: true, hasScrollBar: true })
     await tab.close()
   })
 }

@@ -7,6 +7,7 @@ main {
   display: grid;
   grid-template:
     "stage scores" auto
+    "stage strip" auto
     "stage talk" auto
     "stage chord" 1fr
     / calc(min(100vw, 96rem) - 30rem) minmax(0, 1fr);
@@ -15,6 +16,7 @@ main {
 }
 
 .scores { grid-area: scores }
+.strip { grid-area: strip; margin-top: -0.15rem }
 .talk { grid-area: talk }
 .chord { grid-area: chord }
 .stage { grid-area: stage; place-self: start center; width: min(100%, max(26rem, (100dvh - 5.5rem) * 920 / 820)) }
@@ -23,7 +25,17 @@ main {
   .page { max-width: 42rem; margin: auto; padding: 0.6rem 0.75rem 2rem }
   header { flex-direction: column; gap: 0.1rem }
   h1 { font-size: 1.4rem }
-  main { grid-template: "scores" "stage" "talk" "chord" / minmax(0, 1fr); gap: 0.6rem }
+  main { grid-template: "scores" "strip" "stage" "talk" "chord" / minmax(0, 1fr); gap: 0.6rem }
+  .strip { margin-top: 0 }
+}
+
+/* A short phone that's held upright leaves the rounds until after the prompt. The stage has the
+   height that the prompt and the parts above it don't need. */
+@media (max-width: 430px) and (max-height: 800px) {
+  .page { padding-top: 0.3rem }
+  h1 { font-size: 1.1rem; line-height: 1.2 }
+  main { grid-template-areas: "scores" "stage" "talk" "strip" "chord"; gap: 0.3rem; margin-top: 0.3rem }
+  .stage { width: min(100%, max(300px, (100svh - 17rem) * 920 / 820)) }
 }
 
 /* On a phone that's held sideways, even the title goes beside the stage, to leave it the whole height. */
@@ -33,6 +45,7 @@ main {
     grid-template:
       "stage title" auto
       "stage scores" auto
+      "stage strip" auto
       "stage talk" 1fr
       "chord chord" auto
       / min(54%, (100svh - 0.6rem) * 920 / 820) minmax(0, 1fr);
@@ -44,5 +57,6 @@ main {
   .page > header { grid-area: title; flex-direction: column; gap: 0 }
   h1 { font-size: 1.1rem; line-height: 1.2 }
   main { display: contents }
+  .strip { margin-top: -0.1rem }
   .stage { width: 100% }
 }

@@ -4,7 +4,7 @@ import ./commands
 import ./commentary { Commentary, TieNotes }
 import ./harp { Harp }
 import ./record_book
-import ./scoreboard { Scoreboard }
+import ./scoreboard { Rounds, Scoreboard }
 import ./sound
 import ./speaker { Speaker, WebAudio }
 import ./toolbar { Toolbar }
@@ -31,6 +31,7 @@ view Page() {
     <header><h1>"Duel of Singing Coils"</h1><Toolbar/></header>
     <main>
       <div class="scores"><Scoreboard/></div>
+      <div class="strip"><Rounds/></div>
       <div class="stage"><Arena/></div>
       <div class="talk"><Commentary/></div>
       <div class="chord"><Harp/><TieNotes/></div>

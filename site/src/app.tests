@@ -247,9 +247,10 @@ fn draw_saved(edit dice: random.Rng) -> Saved {
 
 test "any upright phone has the stage, the scores and the prompt in view, and the stage keeps still" {
   set_time_limit(120s)
-  var dice = random.new(each(0..4))
-  (lowest, highest) = each((550, 550), (551, 700), (701, 900))
-  width = each(360, 361 + dice.below(69), 430)
+  (lowest, highest) = each((550, 550), (551, 640), (641, 800), (801, 801), (802, 950))
+  (narrowest, widest) = each((360, 360), (361, 429), (430, 430))
+  var dice = random.stream(lowest, narrowest)
+  width = narrowest + dice.below(widest - narrowest + 1)
   height = lowest + dice.below(highest - lowest + 1)
   saved = draw_saved(edit dice)
   tab = open_phone(width, height, saved)

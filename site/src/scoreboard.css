@@ -31,7 +31,7 @@ h2 { color: var(--tone); font-size: 1.4rem; font-weight: 500 }
 .spare i { width: 0.6rem; height: 0.6rem; border-radius: 50%; background: var(--tone) }
 .spare i:last-of-type { margin-right: 0.2rem }
 
-.rounds { grid-column: 1 / -1; display: flex; gap: 0.6rem; line-height: 1.15rem }
+.rounds { display: flex; gap: 0.6rem; line-height: 1.15rem }
 .rounds ol { flex: 1; display: flex; gap: 0.1rem; margin: 0; padding: 0; list-style: none }
 .legend { display: grid; padding: 0.2rem 0 0.2rem 0.2rem; font-size: 0.8rem }
 .legend span { color: var(--tone) }
@@ -41,7 +41,7 @@ h2 { color: var(--tone); font-size: 1.4rem; font-weight: 500 }
 .points { color: var(--tone) }
 .points:empty::before { content: "·"; opacity: 0.5 }
 
-@media (min-width: 560px) and (max-width: 1000px) and (max-height: 500px) {
+@media (min-width: 560px) and (max-width: 1000px) and (max-height: 500px), (max-width: 430px) and (max-height: 800px) {
   .scoreboard { gap: 0.2rem 0.4rem }
   .match { font-size: 0.75rem; line-height: 0.9rem }
   .player { gap: 0.1rem 0.2rem; padding: 0.25rem 0.4rem 0.35rem }

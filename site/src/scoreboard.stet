@@ -11,18 +11,21 @@ pub view Scoreboard() {
     if duel.shown.is_match() { <MatchCard/> }
     <PlayerCard player={:amber}/>
     <PlayerCard player={:blue}/>
-    <div class="rounds">
-      <div class="legend" aria-hidden="true">
-        <small>"Round"</small>
-        for player in Player.all {
-          <span class={tone(player)}>{rivals.name(duel.rival, player)}</span>
-        }
-      </div>
-      <ol aria-label="Points by round">
-        for round in 1..=round_count { <Round round={round}/> }
-      </ol>
-    </div>
   </section>
+}
+
+pub view Rounds() {
+  <div class="rounds">
+    <div class="legend" aria-hidden="true">
+      <small>"Round"</small>
+      for player in Player.all {
+        <span class={tone(player)}>{rivals.name(duel.rival, player)}</span>
+      }
+    </div>
+    <ol aria-label="Points by round">
+      for round in 1..=round_count { <Round round={round}/> }
+    </ol>
+  </div>
 }
 
 view MatchCard() {
