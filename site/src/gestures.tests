@@ -1,5 +1,5 @@
 import test_tabs { BrowserTab, css, open_blank_tab, open_tab }
-import ./page_helpers { coils, socket }
+import ./page_helpers { coils, socket, start_duel, start_match }
 
 with test_tabs
 
@@ -71,14 +71,43 @@ test "a finger drags a coil, unless the touch is interrupted" {
   expect coils(tab, "amber") == ["14", "59", "55"]
 }
 
-test "a second finger doesn't leave a dragged coil in the air" {
+test "a second finger puts a dragged coil back, and one finger can then drag it again" {
   tab = open_phone()
+  start_duel(tab, "A friend")
   tab.finger_down(socket(30), 10.0, 10.0)
   tab.finger_move(socket(59), 10.0, 10.0)
   tab.finger_down(socket(1), 10.0, 10.0, finger: 2)
+  expect is_untouched(tab)
   tab.finger_up(finger: 2)
   tab.finger_up()
+  expect is_untouched(tab) and tab.texts(css(".to-move h2")) == ["Amber"]
+
+  tab.finger_down(socket(30), 10.0, 10.0)
+  tab.finger_move(socket(59), 10.0, 10.0)
+  tab.finger_up()
   expect coils(tab, "amber") == ["14", "59", "55"]
+}
+
+test "a pinch that touches a coil plays nothing, and leaves no coil lifted" {
+  set_time_limit(120s)
+
+  // The first finger goes this far down, and the second as far up.
+  (first, second, spread) = each(
+    (socket(66), socket(55), 60.0),
+    (socket(55), css(".prompt"), -60.0),
+    (socket(14), socket(55), -60.0),
+  )
+
+  tab = open_phone()
+  tab.resize(390, 844)
+  start_match(tab, "Surge")
+  tab.finger_down(first, 15.0, 15.0)
+  tab.finger_down(second, 15.0, 15.0, finger: 2)
+  tab.finger_move(first, 15.0, 15.0 + spread)
+  tab.finger_move(second, 15.0, 15.0 - spread, finger: 2)
+  tab.finger_up()
+  tab.finger_up(finger: 2)
+  expect is_untouched(tab) and tab.count(css(".turn, .practice")) == 0
 }
 
 test "the arrow keys and Enter lift a coil and move it" {
