@@ -1,4 +1,4 @@
-import test_tabs { BrowserTab, css, open_blank_tab, open_tab }
+import test_tabs { BrowserTab, css, open_blank_tab, open_tab, wait }
 import ./page_helpers { coils, socket, start_duel, start_match }
 
 with test_tabs
@@ -108,6 +108,20 @@ test "a pinch that touches a coil plays nothing, and leaves no coil lifted" {
   tab.finger_up()
   tab.finger_up(finger: 2)
   expect is_untouched(tab) and tab.count(css(".turn, .practice")) == 0
+}
+
+// The browser tells only the element itself that such a finger has lifted.
+test "a pinch ends when its last finger lifts, even from words that have gone" {
+  tab = open_phone()
+  tab.finger_down(socket(30), 10.0, 10.0)
+  tab.finger_move(socket(21), 10.0, 10.0)
+  wait(1s)
+  tab.finger_down(css(".risky"), 20.0, 8.0, finger: 2)
+  tab.finger_up()
+  tab.finger_up(finger: 2)
+  expect is_untouched(tab)
+  for _ in 0..2 { tab.press_in(socket(1), "enter") }
+  expect coils(tab, "amber") == ["14", "30", "55", "1"]
 }
 
 test "the arrow keys and Enter lift a coil and move it" {

@@ -105,12 +105,15 @@ class Tab {
     return this.run(() => new Promise(done => requestAnimationFrame(() => setTimeout(done, 150))))
   }
 
-  async mouse(selector, types) {
-    const { x, y } = await this.run(selector => {
+  middleOf(selector) {
+    return this.run(selector => {
       const box = document.querySelector(selector).getBoundingClientRect()
       return { x: box.x + box.width / 2, y: box.y + box.height / 2 }
     }, selector)
+  }
 
+  async mouse(selector, types) {
+    const { x, y } = await this.middleOf(selector)
     for (const type of types) {
       const button = type === "mouseMoved" ? {} : { button: "left", clickCount: 1 }
       await this.send("Input.dispatchMouseEvent", { type, x, y, ...button })
@@ -125,6 +128,17 @@ class Tab {
 
   click(selector) {
     return this.mouse(selector, ["mouseMoved", "mousePressed", "mouseReleased"])
+  }
+
+  // The key is named as a keydown names it, such as "Enter" or "Alt".
+  async press(key) {
+    const code = { Enter: 13, Shift: 16, Control: 17, Alt: 18, Escape: 27, Meta: 91 }[key]
+    const windowsVirtualKeyCode = code ?? key.toUpperCase().charCodeAt(0)
+    for (const type of ["rawKeyDown", "keyUp"]) {
+      await this.send("Input.dispatchKeyEvent", { type, key, windowsVirtualKeyCode })
+    }
+
+    await this.settle()
   }
 
   close() {

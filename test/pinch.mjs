@@ -1,0 +1,132 @@
+#!/usr/bin/env node
+// Checks that a pinch zooms, and never plays. A page test can't do this, since it can't read the
+// zoom, or put a finger where the zoom has moved things from.
+import assert from "node:assert/strict"
+import { after, test } from "node:test"
+import { openBrowser } from "./support/chromium.mjs"
+
+setTimeout(() => assert.fail("the script is stuck"), 300_000).unref()
+const browser = await openBrowser()
+after(() => browser.close())
+
+async function openTouchScreen(width, height) {
+  const tab = await browser.openTab(`localStorage.muted = true; localStorage.duel = '{"rival":"friend"}'`)
+  await tab.send("Emulation.setDeviceMetricsOverride", { width, height, deviceScaleFactor: 1, mobile: true })
+  await tab.send("Emulation.setTouchEmulationEnabled", { enabled: true, maxTouchPoints: 5 })
+
+  // A swipe would otherwise go back to the blank page.
+  await tab.send("Page.resetNavigationHistory")
+  await tab.settle()
+  return tab
+}
+
+class Fingers {
+  down = new Map()
+
+  constructor(tab) {
+    this.tab = tab
+  }
+
+  #send(type, touchPoints) {
+    return this.tab.send("Input.dispatchTouchEvent", { type, touchPoints })
+  }
+
+  put(id, point) {
+    this.down.set(id, { ...point, id })
+    return this.#send("touchStart", [...this.down.values()])
+  }
+
+  async slide(id, to) {
+    const from = this.down.get(id)
+    for (const share of [0.25, 0.5, 0.75, 1]) {
+      this.down.set(id, { x: from.x + share * (to.x - from.x), y: from.y + share * (to.y - from.y), id })
+      await this.#send("touchMove", [...this.down.values()])
+    }
+  }
+
+  lift(id) {
+    const finger = this.down.get(id)
+    this.down.delete(id)
+    return this.#send("touchEnd", [finger])
+  }
+
+  async tap(point) {
+    await this.put(0, point)
+    await this.lift(0)
+    await this.tab.settle()
+  }
+}
+
+const texts = (tab, selector) =>
+  tab.run(selector => [...document.querySelectorAll(selector)].map(it => it.textContent), selector)
+
+// The first press may only preview the move.
+async function playByKey(tab, socket) {
+  await tab.run(socket => document.getElementById(`socket-${socket}`).focus({ preventScroll: true }), socket)
+  await tab.press("Enter")
+  await tab.press("Enter")
+}
+
+test("a pinch that touches none of the player's coils zooms the page", async () => {
+  const tab = await openTouchScreen(390, 844)
+  const [lower, upper] = [await tab.middleOf("#socket-66"), await tab.middleOf("#socket-45")]
+  const fingers = new Fingers(tab)
+  await fingers.put(0, lower)
+  await fingers.put(1, upper)
+  await fingers.slide(0, { ...lower, y: lower.y + 60 })
+  await fingers.slide(1, { ...upper, y: upper.y - 60 })
+  await fingers.lift(0)
+  await fingers.lift(1)
+  await tab.settle()
+  assert.ok((await tab.run(() => visualViewport.scale)) > 1.5)
+  assert.deepEqual(await texts(tab, ".turn, .lifted"), [])
+  await tab.close()
+})
+
+// Amber's coils, one of Blue's, empty sockets, words, and a button that keeps its events to itself.
+const targets = [30, 55, 14, 37, 6, 59].map(socket => `#socket-${socket}`)
+targets.push(".prompt", ".toolbar [aria-pressed]")
+const besideThePage = { x: 20, y: 500 }
+
+// With seed 23, Chromium goes on listing a finger that has lifted.
+for (const seed of [1, 2, 3, 4, 5, 6, 7, 8, 9, 10, 11, 23]) {
+  test(`from a second finger's touch until the last lifts, nothing is played (${seed})`, async () => {
+    let state = seed * 1_000_003
+    const below = count => (state = (state * 48271) % 2147483647) % count
+    const tab = await openTouchScreen(820, 1180)
+    const places = [besideThePage]
+    for (const target of targets) places.push(await tab.middleOf(target))
+    const drawPlace = () => places[below(places.length)]
+
+    // Taps may have previewed a move, with or without lifting a coil.
+    const fingers = new Fingers(tab)
+    for (const socket of [[], [6], [30, 6]][seed % 3]) await fingers.tap(await tab.middleOf(`#socket-${socket}`))
+    const held = await texts(tab, ".lifted")
+
+    await fingers.put(0, drawPlace())
+    if (below(2)) await fingers.slide(0, await tab.middleOf("#socket-58"))
+    await fingers.put(1, drawPlace())
+    while (fingers.down.size > 0) {
+      const [id, step] = [below(3), below(6)]
+      if (!fingers.down.has(id)) await fingers.put(id, drawPlace())
+      else if (step < 2) await fingers.slide(id, drawPlace())
+      else if (step === 2) await playByKey(tab, 1)
+      else await fingers.lift(id)
+    }
+
+    await tab.settle()
+    assert.deepEqual(await texts(tab, ".turn"), [])
+    for (const coil of await texts(tab, ".lifted")) assert.ok(held.includes(coil), `${coil} is in the air`)
+
+    // Play then goes on. A finger can only reach a socket that a zoom hasn't moved.
+    await tab.press("Escape")
+    if (seed % 2 || (await tab.run(() => visualViewport.scale)) > 1) {
+      await playByKey(tab, 91)
+    } else {
+      for (let i = 0; i < 2; i++) await fingers.tap(await tab.middleOf("#socket-91"))
+    }
+
+    assert.match((await texts(tab, ".turn")).join(), /^Amber planted at 91/)
+    await tab.close()
+  })
+}
