@@ -2,6 +2,8 @@ import widgets/dialog
 import ./arena { Arena }
 import ./commands
 import ./commentary { Commentary, TieNotes }
+import ./duel
+import ./hand
 import ./harp { Harp }
 import ./record_book
 import ./scoreboard { Rounds, Scoreboard }
@@ -15,6 +17,9 @@ with Speaker = WebAudio {}
 claim never uses Speaker.sing except [sound.sing]
 claim never uses Speaker.pluck except [sound.pluck]
 claim never uses Speaker.growl except [sound.growl]
+
+// A person's moves all go through this function, which is proved to play none during a pinch.
+claim never uses duel.play except [hand.play]
 
 // The record is only cleared when a person has said yes.
 claim before record_book.clear() { dialog.confirm returned true }

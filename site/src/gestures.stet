@@ -2,6 +2,7 @@
 import ./duel
 import ./hand
 import ./picture { Point }
+import ./pinch
 import ./stage { Direction, Socket }
 
 // A press only becomes a drag this far from its socket, so that an unsteady click is still a click.
@@ -15,6 +16,9 @@ var has_dragged = false
 
 // A press that began while the page was thinking plays nothing, even if it ends after the reply.
 var is_early = false
+
+// Nor does one that a pinch has overlapped, even if it ends after the pinch.
+var is_pinched = false
 
 // A finger can't hover, so its first tap on a socket previews the move, and its second makes it.
 var is_touching = false
@@ -33,9 +37,10 @@ fn position(socket: Socket, event: PointerEvent) -> Point {
 }
 
 pub fn pointer_down(socket: Socket, event: PointerEvent) {
-  is_second_finger = @pressing is not none and @pressing != event.id and @has_dragged
-  if event.button != 0 or is_second_finger { return }
+  is_second_pointer = @pressing is not none and @pressing != event.id and @has_dragged
+  if event.button != 0 or is_second_pointer or pinch.is_under_way { return }
   @pressing = event.id
+  @is_pinched = false
   @has_dragged = false
   @is_early = duel.is_pages_turn
   @is_touching = event.touch
@@ -76,9 +81,19 @@ pub fn pointer_up(socket: Socket, event: PointerEvent) {
 }
 
 pub fn pointer_cancel(event: PointerEvent) {
-  if @pressing != event.id { return }
+  if @pressing == event.id { abandon_press() }
+}
+
+fn abandon_press() {
   @pressing = none
   if @has_dragged { hand.put_back() }
+}
+
+task give_way_to_a_pinch {
+  run while pinch.is_under_way
+
+  @is_pinched = true
+  if @pressing is not none { abandon_press() }
 }
 
 pub fn pointer_leave(event: PointerEvent) {
@@ -99,7 +114,7 @@ pub fn pointer_move_in_box(event: PointerEvent) {
 pub fn click(socket: Socket, event: PointerEvent) {
   // A screen reader may click with no pointer, which like a finger hasn't aimed first.
   has_pointer = event.click_count > 0
-  if has_pointer and (@has_dragged or @is_early) { return }
+  if has_pointer and (@has_dragged or @is_early or @is_pinched) { return }
   if (@is_touching or not has_pointer) and hand.needs_preview(socket) {
     hand.aim_at(socket, if has_pointer { :finger } else { :keys })
   } else {

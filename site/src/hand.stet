@@ -2,6 +2,7 @@
 import ./board { Board, Move }
 import ./duel
 import ./opponent
+import ./pinch
 import ./stage { Socket }
 import ./ties { ties_in }
 import ./web { Arc }
@@ -69,9 +70,16 @@ pub fn lift(socket: Socket) {
   if can_lift(socket) { @lifted = socket }
 }
 
+// Every move that a person makes goes through here.
+pub fn play(move: Move) {
+  claim before duel.play(_) { not pinch.is_under_way }
+
+  if not pinch.is_under_way { duel.play(move) }
+}
+
 // Sets the lifted coil down where it's aimed, or puts it back if it can't go there.
 pub fn drop() {
-  if @preview is some(preview) { duel.play(preview.move) }
+  if @preview is some(preview) { play(preview.move) }
   put_back()
 }
 
@@ -93,7 +101,7 @@ pub fn suggest() {
 
 // Lifts one's own coil, puts it back, or plays to an empty socket.
 pub fn choose(socket: Socket) {
-  if can_lift(socket) { lift_or_put_back(socket) } else { duel.play(move_to(socket)) }
+  if can_lift(socket) { lift_or_put_back(socket) } else { play(move_to(socket)) }
 }
 
 // Plays the move that's previewed, wherever it is. With none, it only lines one up at this socket.
@@ -101,7 +109,7 @@ pub fn confirm(socket: Socket) {
   claim before duel.play(move) { move == old @preview?.move }
 
   if @preview is some(preview) {
-    duel.play(preview.move)
+    play(preview.move)
   } else if can_lift(socket) {
     lift_or_put_back(socket)
   } else if needs_preview(socket) {
