@@ -1,8 +1,8 @@
 // A player can trust the preview: it's there when they aim, and it's what a key plays.
 import random
-import test_tabs { BrowserTab, css, open_blank_tab, open_tab, role }
+import test_tabs { BrowserTab, css, open_blank_tab, open_tab, role, wait }
 import ./game { Game }
-import ./page_helpers { Silent, saved_game, socket, start_duel, wait_for_reply }
+import ./page_helpers { Silent, saved_game, socket, start_duel, start_match, wait_for_reply }
 import ./risk { Risk }
 import ./rivals { Rival }
 import ./speaker { Speaker }
@@ -76,6 +76,37 @@ test "on the toolbar or the harp, a key leaves the previewed move unplayed" {
   tab.hover(socket(1))
   tab.press(each("enter", "space"))
   expect told(tab) == [] and tab.texts(css(".ghost.coil")) == ["1"]
+}
+
+// Clicks without moving the mouse first.
+fn click_in_place(tab: BrowserTab) {
+  tab.pointer_down()
+  tab.pointer_up()
+}
+
+test "after a scroll, the socket that's now under the mouse is previewed, and one click plays it" {
+  tab = open_tab("/")
+  tab.resize(1366, 650)
+  start_match(tab, "Surge")
+  tab.hover(socket(33))
+  expect prompt(tab) == "Plant at 33: Surge scores 4, and your arcs are worth 4."
+  tab.scroll_by(socket(33), 0.0, 100.0)
+  wait(1s)
+  expect prompt(tab) == "Plant at 54: Surge scores 4, and your arcs are worth 5. Risky!"
+  click_in_place(tab)
+  expect told(tab) == ["You planted at 54. Surge scored 4."]
+}
+
+test "after Hint, a click where the mouse was left only previews, and a second click plays" {
+  tab = open_duel("A friend")
+  for number in [1, 91, 6, 86, 41, 51] { tab.click(socket(number)) }
+  tab.hover(socket(33))
+  tab.press("h")
+  expect prompt(tab).starts_with("Move 55 to 49")
+  click_in_place(tab)
+  expect saved_game(tab).turns.size == 6 and prompt(tab).starts_with("Move 55 to 33")
+  click_in_place(tab)
+  expect saved_game(tab).turns[6].move == :shift(55, 33)
 }
 
 fn marked(tab: BrowserTab, selector: Str) -> Socket? {
