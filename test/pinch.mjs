@@ -4,6 +4,7 @@
 import assert from "node:assert/strict"
 import { after, test } from "node:test"
 import { openBrowser } from "./support/chromium.mjs"
+import { dice } from "./support/dice.mjs"
 
 setTimeout(() => assert.fail("the script is stuck"), 300_000).unref()
 const browser = await openBrowser()
@@ -57,9 +58,6 @@ class Fingers {
   }
 }
 
-const texts = (tab, selector) =>
-  tab.run(selector => [...document.querySelectorAll(selector)].map(it => it.textContent), selector)
-
 // The first press may only preview the move.
 async function playByKey(tab, socket) {
   await tab.run(socket => document.getElementById(`socket-${socket}`).focus({ preventScroll: true }), socket)
@@ -79,7 +77,7 @@ test("a pinch that touches none of the player's coils zooms the page", async () 
   await fingers.lift(1)
   await tab.settle()
   assert.ok((await tab.run(() => visualViewport.scale)) > 1.5)
-  assert.deepEqual(await texts(tab, ".turn, .lifted"), [])
+  assert.deepEqual(await tab.texts(".turn, .lifted"), [])
   await tab.close()
 })
 
@@ -91,8 +89,7 @@ const besideThePage = { x: 20, y: 500 }
 // With seed 23, Chromium goes on listing a finger that has lifted.
 for (const seed of [1, 2, 3, 4, 5, 6, 7, 8, 9, 10, 11, 23]) {
   test(`from a second finger's touch until the last lifts, nothing is played (${seed})`, async () => {
-    let state = seed * 1_000_003
-    const below = count => (state = (state * 48271) % 2147483647) % count
+    const below = dice(seed)
     const tab = await openTouchScreen(820, 1180)
     const places = [besideThePage]
     for (const target of targets) places.push(await tab.middleOf(target))
@@ -101,7 +98,7 @@ for (const seed of [1, 2, 3, 4, 5, 6, 7, 8, 9, 10, 11, 23]) {
     // Taps may have previewed a move, with or without lifting a coil.
     const fingers = new Fingers(tab)
     for (const socket of [[], [6], [30, 6]][seed % 3]) await fingers.tap(await tab.middleOf(`#socket-${socket}`))
-    const held = await texts(tab, ".lifted")
+    const held = await tab.texts(".lifted")
 
     await fingers.put(0, drawPlace())
     if (below(2)) await fingers.slide(0, await tab.middleOf("#socket-58"))
@@ -115,8 +112,8 @@ for (const seed of [1, 2, 3, 4, 5, 6, 7, 8, 9, 10, 11, 23]) {
     }
 
     await tab.settle()
-    assert.deepEqual(await texts(tab, ".turn"), [])
-    for (const coil of await texts(tab, ".lifted")) assert.ok(held.includes(coil), `${coil} is in the air`)
+    assert.deepEqual(await tab.texts(".turn"), [])
+    for (const coil of await tab.texts(".lifted")) assert.ok(held.includes(coil), `${coil} is in the air`)
 
     // Play then goes on. A finger can only reach a socket that a zoom hasn't moved.
     await tab.press("Escape")
@@ -126,7 +123,7 @@ for (const seed of [1, 2, 3, 4, 5, 6, 7, 8, 9, 10, 11, 23]) {
       for (let i = 0; i < 2; i++) await fingers.tap(await tab.middleOf("#socket-91"))
     }
 
-    assert.match((await texts(tab, ".turn")).join(), /^Amber planted at 91/)
+    assert.match((await tab.texts(".turn")).join(), /^Amber planted at 91/)
     await tab.close()
   })
 }

@@ -3,6 +3,7 @@ import ./arena { Arena }
 import ./commands
 import ./commentary { Commentary, TieNotes }
 import ./duel
+import ./gestures
 import ./hand
 import ./harp { Harp }
 import ./record_book
@@ -20,6 +21,9 @@ claim never uses Speaker.growl except [sound.growl]
 
 // A person's moves all go through this function, which is proved to play none during a pinch.
 claim never uses duel.play except [hand.play]
+
+// They come from a click, a drop or a key, and each of those is proved to keep to the preview.
+claim never uses hand.play except [gestures.click, hand.drop, hand.confirm]
 
 // The record is only cleared when a person has said yes.
 claim before record_book.clear() { dialog.confirm returned true }

@@ -112,6 +112,9 @@ pub fn pointer_move_in_box(event: PointerEvent) {
 }
 
 pub fn click(socket: Socket, event: PointerEvent) {
+  // A click never plays one move while another is being previewed.
+  claim before duel.play(move) { old hand.preview is none or move == old hand.preview?.move }
+
   // A screen reader may click with no pointer, which like a finger hasn't aimed first.
   has_pointer = event.click_count > 0
   if has_pointer and (@has_dragged or @is_early or @is_pinched) { return }

@@ -79,6 +79,8 @@ pub fn play(move: Move) {
 
 // Sets the lifted coil down where it's aimed, or puts it back if it can't go there.
 pub fn drop() {
+  claim before duel.play(move) { move == old @preview?.move }
+
   if @preview is some(preview) { play(preview.move) }
   put_back()
 }

@@ -105,6 +105,10 @@ class Tab {
     return this.run(() => new Promise(done => requestAnimationFrame(() => setTimeout(done, 150))))
   }
 
+  texts(selector) {
+    return this.run(selector => [...document.querySelectorAll(selector)].map(it => it.textContent), selector)
+  }
+
   middleOf(selector) {
     return this.run(selector => {
       const box = document.querySelector(selector).getBoundingClientRect()
@@ -132,7 +136,7 @@ class Tab {
 
   // The key is named as a keydown names it, such as "Enter" or "Alt".
   async press(key) {
-    const code = { Enter: 13, Shift: 16, Control: 17, Alt: 18, Escape: 27, Meta: 91 }[key]
+    const code = { Enter: 13, Shift: 16, Control: 17, Alt: 18, Escape: 27, ArrowDown: 40, Meta: 91 }[key]
     const windowsVirtualKeyCode = code ?? key.toUpperCase().charCodeAt(0)
     for (const type of ["rawKeyDown", "keyUp"]) {
       await this.send("Input.dispatchKeyEvent", { type, key, windowsVirtualKeyCode })
