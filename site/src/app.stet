@@ -10,6 +10,7 @@ import ./record_book
 import ./scoreboard { Rounds, Scoreboard }
 import ./sound
 import ./speaker { Speaker, WebAudio }
+import ./still_mouse
 import ./toolbar { Toolbar }
 
 with Speaker = WebAudio {}
@@ -31,6 +32,9 @@ claim before record_book.clear() { dialog.confirm returned true }
 view Page() {
   <div
     class="page"
+    on.pointerover={still_mouse.pointer_move(event)}
+    on.pointermove={still_mouse.pointer_move(event)}
+    on.pointerleave={still_mouse.pointer_leave(event)}
     on.pointerup={sound.wake()}
     on.keydown={
       sound.wake()

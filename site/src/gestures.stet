@@ -1,6 +1,7 @@
 // Turns clicks, drags, taps and keys on the stage's buttons into what the hand does.
+import ./board { Move }
 import ./duel
-import ./hand
+import ./hand { Aimer }
 import ./picture { Point }
 import ./pinch
 import ./stage { Direction, Socket }
@@ -19,6 +20,9 @@ var is_early = false
 
 // Nor does one that a pinch has overlapped, even if it ends after the pinch.
 var is_pinched = false
+
+// The move that was being previewed as the press began, before the press aimed at its own.
+var shown_at_press: Move? = none
 
 // A finger can't hover, so its first tap on a socket previews the move, and its second makes it.
 var is_touching = false
@@ -43,6 +47,7 @@ pub fn pointer_down(socket: Socket, event: PointerEvent) {
   @is_pinched = false
   @has_dragged = false
   @is_early = duel.is_pages_turn
+  @shown_at_press = hand.preview?.move
   @is_touching = event.touch
   if not event.touch {
     hand.aim_at(socket, :mouse)
@@ -100,6 +105,12 @@ pub fn pointer_leave(event: PointerEvent) {
   if not event.touch and hand.aimer == :mouse { hand.aim_at(none, :mouse) }
 }
 
+// The page has moved, and left this socket under the mouse. A drag hears of that as a move.
+pub fn slide_under_mouse(socket: Socket?) {
+  is_dragging = @pressing is not none and @has_dragged
+  if hand.aimer == :mouse and not is_dragging { hand.aim_at(socket, :mouse) }
+}
+
 // The stage is a hexagon, so the corners of the box that holds its buttons are off it too.
 pub fn pointer_move_in_box(event: PointerEvent) {
   if not event.target_is_self { return }
@@ -115,11 +126,20 @@ pub fn click(socket: Socket, event: PointerEvent) {
   // A click never plays one move while another is being previewed.
   claim before duel.play(move) { old hand.preview is none or move == old hand.preview?.move }
 
+  // Nor if another was as its press began.
+  claim before duel.play(move) {
+    event.click_count <= 0 or old @shown_at_press is none or move == old @shown_at_press
+  }
+
   // A screen reader may click with no pointer, which like a finger hasn't aimed first.
   has_pointer = event.click_count > 0
   if has_pointer and (@has_dragged or @is_early or @is_pinched) { return }
-  if (@is_touching or not has_pointer) and hand.needs_preview(socket) {
-    hand.aim_at(socket, if has_pointer { :finger } else { :keys })
+  aimer: Aimer = if not has_pointer { :keys } else if @is_touching { :finger } else { :mouse }
+  is_surprise = hand.strays_from(socket, hand.preview?.move)
+    or (has_pointer and hand.strays_from(socket, @shown_at_press))
+  @shown_at_press = none
+  if is_surprise or (aimer != :mouse and hand.needs_preview(socket)) {
+    hand.aim_at(socket, aimer)
   } else {
     hand.choose(socket)
   }

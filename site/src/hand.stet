@@ -90,6 +90,11 @@ pub fn needs_preview(socket: Socket) -> Bool {
   duel.is_persons_turn and @aim != socket and try_out(socket) is not none
 }
 
+// Whether choosing this socket would make a move, and not the one that was shown.
+pub fn strays_from(socket: Socket, shown: Move?) -> Bool {
+  shown is some(move) and move != move_to(socket) and try_out(socket) is not none
+}
+
 // Lines up the move that gains the most at once, and leaves it to the person to make.
 pub fn suggest() {
   if not duel.is_persons_turn { return }
@@ -103,7 +108,11 @@ pub fn suggest() {
 
 // Lifts one's own coil, puts it back, or plays to an empty socket.
 pub fn choose(socket: Socket) {
-  if can_lift(socket) { lift_or_put_back(socket) } else { play(move_to(socket)) }
+  if can_lift(socket) {
+    lift_or_put_back(socket)
+  } else if try_out(socket) is some(trial) {
+    play(trial.move)
+  }
 }
 
 // Plays the move that's previewed, wherever it is. With none, it only lines one up at this socket.
