@@ -3,6 +3,8 @@
 import assert from "node:assert/strict"
 import { after, test } from "node:test"
 import { openBrowser } from "./support/chromium.mjs"
+import { dice } from "./support/dice.mjs"
+import { Clip, installTape, sampleRate } from "./support/tape.mjs"
 
 setTimeout(() => assert.fail("the script is stuck"), 300_000).unref()
 const browser = await openBrowser()
@@ -45,5 +47,52 @@ for (const key of ["Alt", "Control", "Shift", "Meta", "Escape"]) {
     assert.deepEqual(heard.filter(hertz => [growlHertz, pluckHertz].includes(hertz)), [])
     assert.ok(heard.length > 6, "the chord isn't heard")
     await tab.close()
+  })
+}
+
+test("a risky move that's still previewed when the sound is let through growls then, once", async () => {
+  const tab = await browser.openTab(`localStorage.duel = '{"rival":"friend"}'; (${watchVoices})()`)
+  await tab.press("Alt")
+  await tab.hover("#socket-59")
+  await tab.hover("#socket-6")
+  await tab.press("x")
+  await untilRunning(tab)
+  const heard = await tab.run(() => voices.sort((a, b) => a - b))
+  assert.deepEqual(heard.filter(hertz => [growlHertz, pluckHertz].includes(hertz)), [growlHertz, pluckHertz])
+  await tab.close()
+})
+
+// Aims at `before` just as the sound is held back, and at each of `during` while it is. Returns
+// what's heard from when it's let through.
+async function tapeHold(before, during) {
+  const tab = await browser.openTab(`
+    localStorage.duel = '{"rival":"friend"}'
+    ;(${installTape})(${sampleRate}, 2)
+  `)
+
+  await tab.click("h1")
+  await tab.run(() => tape.advance(1))
+  if (before) await tab.hover(before)
+  await tab.run(() => tape.hold(true))
+  for (const target of during) await tab.hover(target)
+  await tab.run(() => tape.hold(false))
+  await tab.settle()
+  const clip = new Clip(await tab.run(() => tape.finish()))
+  await tab.close()
+  return clip.cut(1, 1)
+}
+
+// Two risky moves, two safe ones, a string of the harp, and nothing.
+const targets = ["#socket-6", "#socket-59", "#socket-83", "#socket-33", ".string", "h1"]
+
+for (const [i, last] of targets.entries()) {
+  test(`once a hold ends on ${last}, what's heard owes nothing to any earlier aim`, async () => {
+    const below = dice(i + 1)
+    const others = targets.filter(target => target !== last)
+    const drawn = Array.from({ length: 3 }, () => others[below(others.length)])
+    const plain = await tapeHold(null, [last])
+    const busy = await tapeHold(i === 0 ? targets[1] : targets[0], [...drawn, last])
+    assert.ok(plain.peak() > 0.05, "the sound didn't come back")
+    assert.ok(busy.minus(plain).peak() < 0.0001, `they differ by ${busy.minus(plain).peak()}`)
   })
 }

@@ -8,6 +8,7 @@ export function installTape(sampleRate, seconds) {
   window.AudioContext = class extends OfflineAudioContext {
     // A browser may start a context suspended, and then the page has to resume it.
     #isResumed = false
+    #isHeld = false
     #rendering
 
     constructor() {
@@ -16,11 +17,17 @@ export function installTape(sampleRate, seconds) {
     }
 
     get state() {
-      return this.#isResumed ? "running" : "suspended"
+      return this.#isResumed && !this.#isHeld ? "running" : "suspended"
     }
 
     async resume() {
       this.#isResumed = true
+    }
+
+    // A browser may also suspend it for a while, as for a phone call.
+    hold(isHeld) {
+      this.#isHeld = isHeld
+      this.dispatchEvent(new Event("statechange"))
     }
 
     #roll() {
