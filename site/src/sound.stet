@@ -13,7 +13,7 @@ pub live is_muted = @muted.value
 
 var is_awake = false
 var is_in_view = Window.is_visible()
-live is_audible = @is_awake and @is_in_view and not @is_muted
+live is_audible = @is_awake and not speaker.is_held and @is_in_view and not @is_muted
 
 pub fn wake() {
   if @is_muted { return }
@@ -34,13 +34,13 @@ fn sing(arcs: List<Arc>) {
 }
 
 fn pluck(arcs: List<Arc>, force: F64) {
-  claim before Speaker.pluck(_, _) { not @is_muted }
+  claim before Speaker.pluck(_, _) { not @is_muted and not speaker.is_held }
 
   if @is_audible { Speaker.pluck(arcs, force) }
 }
 
 fn growl() {
-  claim before Speaker.growl() { not @is_muted }
+  claim before Speaker.growl() { not @is_muted and not speaker.is_held }
 
   // It's never a false alarm.
   claim before Speaker.growl() {

@@ -16,6 +16,9 @@ pub port Speaker {
 var context: AudioContext? = none
 var synth: Synth? = none
 
+// While the browser holds the sound back, whatever is started waits, and is heard when that ends.
+pub var is_held = false
+
 pub data WebAudio {}
 
 pub WebAudio is Speaker {
@@ -26,6 +29,7 @@ pub WebAudio is Speaker {
       speaker.synth = Synth(opened)
     }
 
+    note_state()
     resume()
   }
 
@@ -49,5 +53,20 @@ action resume() {
 
   if @context is some(context) and context.state != :running {
     await context.resume() catch _ {}
+    note_state()
   }
+}
+
+task watch_the_state {
+  restart on @context
+
+  if @context is some(context) { context.on_statechange(_ => note_state()) }
+}
+
+fn note_state() {
+  opened = @context else return
+  @is_held = opened.state != :running
+
+  // What was asked for just before the hold may not have begun, and mustn't begin after it.
+  if @is_held and edit @synth is some(synth) { synth.drop_passing_sounds() }
 }

@@ -14,9 +14,11 @@ const strum_gap = 0.045
 data Voice { tone: OscillatorNode, volume: GainNode, loudness: F64 }
 
 // `voices` has the arcs that are sounding, by rank, and `last_growl` is the latest growl's volume.
+// Plucks reach the mix through `plucks`.
 pub type Synth {
   context: BaseAudioContext,
   mix: GainNode,
+  plucks: GainNode,
   output: GainNode,
   noise: AudioBuffer,
   voices: Map<Int, Voice>,
@@ -28,6 +30,8 @@ pub fn Synth.new(context: BaseAudioContext) -> Synth {
   limiter = DynamicsCompressorNode(context, threshold: -14, ratio: 12)
   output = GainNode(context)
   noise = fading_noise(context, 1.8)
+  plucks = GainNode(context)
+  plucks.connect(mix)
   mix.connect(limiter).connect(output).connect(context.destination)
 
   // Fading noise is also what a hall's echo looks like.
@@ -40,7 +44,7 @@ pub fn Synth.new(context: BaseAudioContext) -> Synth {
   flutter = OscillatorNode(context, frequency: 55, type: :sawtooth)
   flutter.connect(GainNode(context, gain: 0.22)).connect(mix.gain)
   flutter.start()
-  Synth { context, mix, output, noise, voices: Map() }
+  Synth { context, mix, plucks, output, noise, voices: Map() }
 }
 
 fn fading_noise(context: BaseAudioContext, seconds: F64) -> AudioBuffer {
@@ -71,7 +75,7 @@ pub fn Synth.sing(edit self, arcs: [Arc]) {
 
   var voices = Map<Int, Voice>()
   for i, arc in arcs.sorted_by(arc => -arc.rank()) {
-    voice = @voices.get(arc.rank()) else @start_voice(arc)
+    voice = @voices.get(arc.rank()) else @start_voice(arc, @mix)
 
     // After Undo or a new duel, an arc may be in the same place with another owner.
     voice.tone.type = timbre(arc)
@@ -87,7 +91,7 @@ pub fn Synth.sing(edit self, arcs: [Arc]) {
 pub fn Synth.pluck(self, arcs: [Arc], force: F64) {
   now = @context.current_time
   for i, arc in arcs {
-    voice = @start_voice(arc)
+    voice = @start_voice(arc, @plucks)
     start = now + strum_gap * F64(i)
     voice.volume.gain.set_target_at_time(force * voice.loudness, start, 0.005)
     voice.volume.gain.set_target_at_time(0, start + 0.03, 0.18)
@@ -127,6 +131,14 @@ pub fn Synth.growl(edit self) {
   @last_growl = volume
 }
 
+// Cuts off every pluck and growl, even those that haven't begun.
+pub fn Synth.drop_passing_sounds(edit self) {
+  @plucks.disconnect()
+  @plucks = GainNode(@context)
+  @plucks.connect(@mix)
+  if @last_growl is some(last) { last.disconnect() }
+}
+
 // Amber's arcs are brassy, Blue's are hollow, and shared ones are soft.
 fn timbre(arc: Arc) -> OscillatorType {
   match arc.owner() {
@@ -137,7 +149,7 @@ fn timbre(arc: Arc) -> OscillatorType {
 }
 
 // Each arc comes from its own side of the stage. The voice is silent until it's struck.
-fn Synth.start_voice(self, arc: Arc) -> Voice {
+fn Synth.start_voice(self, arc: Arc, into: GainNode) -> Voice {
   hertz = pitch.hertz(pitch.note_of(arc))
   tone = OscillatorNode(@context, frequency: hertz, detune: arc.rank() % 9 - 4)
   tone.type = timbre(arc)
@@ -148,7 +160,7 @@ fn Synth.start_voice(self, arc: Arc) -> Voice {
     .connect(filter)
     .connect(volume)
     .connect(StereoPannerNode(@context, pan: across))
-    .connect(@mix)
+    .connect(into)
   tone.start()
 
   // High notes seem louder, so they're given less.
