@@ -110,8 +110,13 @@ class Tab {
   }
 
   middleOf(selector) {
-    return this.run(selector => {
-      const box = document.querySelector(selector).getBoundingClientRect()
+    return this.run(async selector => {
+      const element = document.querySelector(selector)
+
+      // The harp's strings spread out as they appear, and would slide from under the mouse.
+      const row = [...(element.closest("ol")?.children ?? [])]
+      await Promise.all(row.flatMap(item => item.getAnimations()).map(animation => animation.finished))
+      const box = element.getBoundingClientRect()
       return { x: box.x + box.width / 2, y: box.y + box.height / 2 }
     }, selector)
   }
