@@ -82,6 +82,12 @@ pub fn Game.play(edit self, move: Move) -> Bool {
   true
 }
 
+// The duel once the move has been made, or none if it isn't allowed.
+pub fn Game.after(self, move: Move) -> Game? {
+  var next = self
+  if next.play(move) { next } else { none }
+}
+
 // The duel as it stood after its first `count` turns.
 pub fn Game.rewound_to(self, count: Size) -> Game {
   claim result.opening == @opening and result.turns == @turns[..min(count, @turns.size)]

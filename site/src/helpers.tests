@@ -36,3 +36,19 @@ pub fn second_duel(outcome: Outcome) -> List<Move> {
     :lost => return_duel()[..14] + [Move.plant(33), Move.plant(1)]
   }
 }
+
+// A number alone is a planting, and 62>58 moves 62 to 58.
+pub fn moves_in(text: Str) -> List<Move> {
+  text.split(' ')
+    .list()
+    .map(word => match word.split('>').list().filter_map(part => part.to_int()) {
+      [to] => Move.plant(to)
+      [from, to] => Move.shift(from, to)
+      else => panic("that isn't a move")
+    })
+}
+
+// Blue begins this one from the fourth opening, and has its last move to make.
+pub fn close_duel() -> List<Move> {
+  moves_in("37 44 58 25 54 62>21 49 12 30>57 56 65>29 21>82 54>78 56>73")
+}

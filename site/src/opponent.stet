@@ -25,6 +25,16 @@ pub spec fn gain(game: Game, move: Move) -> Int {
   own - rewired.worth(player.rival())
 }
 
+// Whatever the reply to this move, the mover's score is then at least this far ahead.
+spec fn is_sure_of(game: Game, move: Move, lead: Int) -> Bool {
+  player = game.to_move()
+  every reply: Move {
+    if game.after(move)?.after(reply) is some(ended) {
+      ended.score(player) - ended.score(player.rival()) >= lead
+    }
+  }
+}
+
 // The seed decides between moves that are equally good. It's none once the duel is over.
 pub fn choose(game: Game, skill: Skill, seed: Int) -> Move? {
   claim (result is none) == game.is_over()
@@ -51,6 +61,17 @@ pub fn choose(game: Game, skill: Skill, seed: Int) -> Move? {
       any i, chosen in trials {
         i < 24 and chosen.move == move and every j, other in trials {
           j >= 24 or outlook(other.board, game.to_move()) <= outlook(chosen.board, game.to_move())
+        }
+      }
+    }
+  }
+
+  // With only the reply left, none of those 24 is sure of a better final margin than its own move.
+  claim if result is some(move) and skill == :farsighted and game.turns.size + 2 == turn_count {
+    if best_first(game, skill, seed) returns trials {
+      every j, other in trials {
+        every lead: Int {
+          j >= 24 or is_sure_of(game, move, lead) or not is_sure_of(game, other.move, lead)
         }
       }
     }

@@ -1,4 +1,4 @@
-import ./helpers { board_with }
+import ./helpers { board_with, close_duel }
 import ./openings { Opening }
 
 fn after_choice(game: Game, skill: Skill, seed: Int) -> Game {
@@ -118,6 +118,37 @@ test "a farsighted player's move stands the worst reply as well as any on its sh
       expect plain_outlook(other) <= outlook_chosen
     }
   }
+}
+
+// The mover's final lead after the strongest reply, found by playing each to the end.
+fn sure_lead(moved: Game, mover: Player) -> Int {
+  endings = every_move().filter_map(reply => moved.after(reply))
+  expect endings.all(ended => ended.is_over())
+  endings.map(ended => ended.score(mover) - ended.score(mover.rival())).min()
+    else panic("there's always a reply")
+}
+
+fn expect_surest_on_shortlist(game: Game, seed: Int) {
+  shortlist = best_first(game, :farsighted, seed)[..24].filter_map(trial => game.after(trial.move))
+  chosen = after_choice(game, :farsighted, seed)
+  expect shortlist.has(chosen)
+  expect sure_lead(chosen, :blue) == shortlist.map(moved => sure_lead(moved, :blue)).max()
+}
+
+test "with only the reply left, no move on a farsighted player's shortlist is sure of more" {
+  set_time_limit(120s)
+  (opening, skill) = (each(0..6), each(Skill.glancing, Skill.thorough))
+  game = play_out(opening, skill, skill, starter: :blue).rewound_to(turn_count - 2)
+  expect_surest_on_shortlist(game, opening)
+}
+
+test "that holds whichever equal moves the seed lists, where the arcs that are left would mislead" {
+  set_time_limit(120s)
+  var game = Game(openings.board(3), :blue)
+  for move in close_duel() { expect game.play(move) }
+  seed = each(0..8)
+  expect_surest_on_shortlist(game, seed)
+  expect choose(game, :farsighted, seed) is some(:shift(84 | 37, 74))
 }
 
 test "there's a move for a player with no coils, and for one with no spare coils" {

@@ -44,12 +44,7 @@ pub proof fn a_wipeout_pays_nothing(risk: Risk, reply: Move) {
   require risk.game.board().after(mover, risk.move) is some(moved)
     and wipes_out(moved, mover, reply)
 
-  claim played(risk.game, risk.move) is some(moved)
-    and played(moved, reply) is some(replied)
+  claim risk.game.after(risk.move) is some(moved)
+    and moved.after(reply) is some(replied)
     and replied.score(mover) == risk.game.score(mover)
-}
-
-fn played(game: Game, move: Move) -> Game? {
-  var next = game
-  if next.play(move) { next } else { none }
 }

@@ -15,16 +15,16 @@ fn after_moves(moves: [Move], starter: Player = :amber) -> Game {
 // reads the score from the duel itself.
 fn replies(game: Game, move: Move) -> List<(Move, Int)> {
   mover = game.to_move()
-  moved = played(game, move) else panic("the test's move isn't allowed")
+  moved = game.after(move) else panic("the test's move isn't allowed")
   var tried = stage.sockets.map(to => Move.plant(to))
   for coil in moved.board().coils {
     tried.append(stage.sockets.map(to => Move.shift(coil.socket, to)))
   }
 
-  tried.filter_map(reply => (reply, (try played(moved, reply)).score(mover) - game.score(mover)))
+  tried.filter_map(reply => (reply, (try moved.after(reply)).score(mover) - game.score(mover)))
 }
 
-fn worth(game: Game, move: Move) -> Int? { played(game, move)?.board().worth(game.to_move()) }
+fn worth(game: Game, move: Move) -> Int? { game.after(move)?.board().worth(game.to_move()) }
 
 fn least_score(game: Game, move: Move) -> Int? {
   replies(game, move).map(((_, score)) => score).min()

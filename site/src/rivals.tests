@@ -1,7 +1,7 @@
 // The rival who's chosen is the one who plays. After Amber plants at 11, each replies in its own
 // way.
 import test_tabs { BrowserTab, css, open_blank_tab, open_tab }
-import ./board { Move }
+import ./helpers { close_duel, moves_in }
 import ./page_helpers {
   Silent, open_saved, saved_game, shift, socket, start_duel, totals, wait_for_reply,
 }
@@ -66,17 +66,6 @@ test "a rival who's restored from a save keeps their skill" {
   expect replies(tab, 3).all(reply => reply.told == "Tempest {safest_reply}")
 }
 
-// A number alone is a planting, and 62>58 moves 62 to 58.
-fn moves_in(text: Str) -> List<Move> {
-  text.split(' ')
-    .list()
-    .map(word => match word.split('>').list().filter_map(part => part.to_int()) {
-      [to] => Move.plant(to)
-      [from, to] => Move.shift(from, to)
-      else => panic("that isn't a move")
-    })
-}
-
 test "Tempest's last move of a match keeps a sure draw" {
   set_time_limit(120s)
   tab = open_saved(Saved {
@@ -84,7 +73,7 @@ test "Tempest's last move of a match keeps a sure draw" {
     opening: 3,
     match_id: "a match",
     moves: moves_in("62>58 84>46 91 26 18 30>88 83 81 67 16 8>9 57 58>21 16>13 21>14 88>2"),
-    second_moves: moves_in("37 44 58 25 54 62>21 49 12 30>57 56 65>29 21>82 54>78 56>73"),
+    second_moves: close_duel(),
   })
 
   expect totals(tab) == ["89", "90"]
