@@ -96,9 +96,13 @@ pub fn Game.rewound_to(self, count: Size) -> Game {
   Game { opening: @opening, starter: @starter, turns: @turns[..min(count, @turns.size)] }
 }
 
+// What the player's arcs were worth after each of the rival's moves, added up.
+pub spec fn Game.earned(self, player: Player) -> Int {
+  @turns.sum(turn => if turn.player == player { 0 } else { turn.board.worth(player) })
+}
+
 pub fn Game.score(self, player: Player) -> Int {
-  claim result
-    == @turns.sum(turn => if turn.player == player { 0 } else { turn.board.worth(player) })
+  claim result == @earned(player)
 
   @turns.sum(turn => if turn.player.rival() == player { turn.payout() } else { 0 })
 }

@@ -25,13 +25,31 @@ pub spec fn gain(game: Game, move: Move) -> Int {
   own - rewired.worth(player.rival())
 }
 
-// Whatever the reply to this move, the mover's score is then at least this far ahead.
+// How far the mover's score would be ahead after this move and this reply, if both are allowed.
+spec fn lead_after(game: Game, move: Move, reply: Move) -> Int? {
+  opaque
+
+  lead_of(try game.after(move)?.after(reply), game.to_move())
+}
+
+spec fn lead_of(game: Game, player: Player) -> Int {
+  game.earned(player) - game.earned(player.rival())
+}
+
 spec fn is_sure_of(game: Game, move: Move, lead: Int) -> Bool {
-  player = game.to_move()
+  opaque
+
   every reply: Move {
-    if game.after(move)?.after(reply) is some(ended) {
-      ended.score(player) - ended.score(player.rival()) >= lead
-    }
+    if lead_after(game, move, reply) is some(reached) { reached >= lead }
+  }
+}
+
+// The move is sure of every lead that the other is.
+spec fn is_as_sure(game: Game, move: Move, other: Move) -> Bool {
+  opaque
+
+  every lead: Int {
+    is_sure_of(game, move, lead) or not is_sure_of(game, other, lead)
   }
 }
 
@@ -60,7 +78,7 @@ pub fn choose(game: Game, skill: Skill, seed: Int) -> Move? {
     if best_first(game, skill, seed) returns trials {
       any i, chosen in trials {
         i < 24 and chosen.move == move and every j, other in trials {
-          j >= 24 or outlook(other.board, game.to_move()) <= outlook(chosen.board, game.to_move())
+          j >= 24 or outlook(game, other.board) <= outlook(game, chosen.board)
         }
       }
     }
@@ -69,11 +87,7 @@ pub fn choose(game: Game, skill: Skill, seed: Int) -> Move? {
   // With only the reply left, none of those 24 is sure of a better final margin than its own move.
   claim if result is some(move) and skill == :farsighted and game.turns.size + 2 == turn_count {
     if best_first(game, skill, seed) returns trials {
-      every j, other in trials {
-        every lead: Int {
-          j >= 24 or is_sure_of(game, move, lead) or not is_sure_of(game, other.move, lead)
-        }
-      }
+      every j, other in trials { j >= 24 or is_as_sure(game, move, other.move) }
     }
   }
 
@@ -81,7 +95,14 @@ pub fn choose(game: Game, skill: Skill, seed: Int) -> Move? {
   var trials = best_first(game, skill, seed)
   if skill != :farsighted or game.turns.size == turn_count - 1 { return trials.first()?.move }
   trials.truncate(shortlist_size)
-  trials.max_by(trial => outlook(trial.board, game.to_move()))?.move
+  chosen = try trials.max_by(trial => outlook(game, trial.board))
+  if game.turns.size + 2 == turn_count {
+    prove every other in trials { is_as_sure(game, chosen.move, other.move) } by {
+      outlook_ranks_endings(game, chosen, other)
+    }
+  }
+
+  chosen.move
 }
 
 // The moves that a player of this skill tries, with the greatest gain first.
@@ -187,27 +208,89 @@ fn margin(board: Board, player: Player, is_last: Bool) -> Int {
   (if is_last { 0 } else { board.worth(player) }) - board.worth(player.rival())
 }
 
-// How the player stands after the most harmful reply. Points that will have been scored by then
-// count double, since the arcs that are left may yet be broken.
-fn outlook(board: Board, player: Player) -> Int {
+// How the player to move would stand after leaving this board, and the most harmful reply.
+fn outlook(game: Game, board: Board) -> Int {
+  spec rival = game.to_move().rival()
   claim every move: Move {
-    if board.after(player.rival(), move) is some(next) { result <= standing(board, next, player) }
+    if board.after(rival, move) is some(next) { result <= standing(game, board, next) }
   }
 
   claim any move: Move {
-    board.after(player.rival(), move) is some(next) and result == standing(board, next, player)
+    board.after(rival, move) is some(next) and result == standing(game, board, next)
   }
 
+  (player, is_ending) = (game.to_move(), game.turns.size == turn_count - 2)
   proof has_a_move(board, player.rival())
   replies = try_each(board, player.rival(), allowed_moves(board, player.rival()))
-  worst =
-    replies.map(reply => 2 * reply.board.worth(player) + margin(reply.board, player, false)).min()
+  worst = replies
+    .map(
+      reply => 2 * reply.board.worth(player)
+        + if is_ending { 0 } else { margin(reply.board, player, false) }
+    )
+    .min()
   (worst else 0) - 2 * board.worth(player.rival())
 }
 
-// What the player has gained on the rival once the reply is made, with scored points doubled.
-spec fn standing(board: Board, replied: Board, player: Player) -> Int {
+// What the player has gained on the rival once the reply is made. Points that have been scored
+// count double, since the arcs that are left may yet be broken. If the reply ends the duel, those
+// arcs never score.
+spec fn standing(game: Game, board: Board, replied: Board) -> Int {
+  player = game.to_move()
   scored = replied.worth(player) - board.worth(player.rival())
   left = replied.worth(player) - replied.worth(player.rival())
-  2 * scored + left
+  2 * scored + if game.turns.size + 2 == turn_count { 0 } else { left }
+}
+
+proof fn outlook_ranks_endings(game: Game, better: Trial, worse: Trial) {
+  require game.turns.size + 2 == turn_count
+  require game.board().after(game.to_move(), better.move) == better.board
+  require game.board().after(game.to_move(), worse.move) == worse.board
+  require outlook(game, worse.board) <= outlook(game, better.board)
+  claim is_as_sure(game, better.move, worse.move)
+
+  prove every lead: Int {
+    is_sure_of(game, better.move, lead) or not is_sure_of(game, worse.move, lead)
+  } by {
+    outlook_is_sure(game, better, lead)
+    outlook_is_sure(game, worse, lead)
+  }
+}
+
+// With only the reply left, a move's outlook says just which final leads it's sure of.
+proof fn outlook_is_sure(game: Game, trial: Trial, lead: Int) {
+  require game.turns.size + 2 == turn_count
+  require game.board().after(game.to_move(), trial.move) == trial.board
+  claim is_sure_of(game, trial.move, lead)
+    == (2 * (lead - lead_of(game, game.to_move())) <= outlook(game, trial.board))
+
+  spec rival = game.to_move().rival()
+  spec worst = outlook(game, trial.board)
+  prove every reply: Move { standing_is_final(game, trial, reply) } by {
+    standing_foretells(game, trial, reply)
+  }
+
+  prove every reply: Move {
+    if lead_after(game, trial.move, reply) is some(reached) {
+      2 * (reached - lead_of(game, game.to_move())) >= worst
+    }
+  }
+
+  prove any reply: Move {
+    lead_after(game, trial.move, reply) is some(reached)
+      and 2 * (reached - lead_of(game, game.to_move())) == worst
+  }
+}
+
+spec fn standing_is_final(game: Game, trial: Trial, reply: Move) -> Bool {
+  player = game.to_move()
+  ending = lead_after(game, trial.move, reply)
+  replied = trial.board.after(player.rival(), reply) else return ending is none
+  ending is some(lead)
+    and 2 * (lead - lead_of(game, player)) == standing(game, trial.board, replied)
+}
+
+proof fn standing_foretells(game: Game, trial: Trial, reply: Move) {
+  require game.turns.size + 2 == turn_count
+  require game.board().after(game.to_move(), trial.move) == trial.board
+  claim standing_is_final(game, trial, reply)
 }
