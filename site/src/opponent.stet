@@ -36,6 +36,7 @@ spec fn lead_of(game: Game, player: Player) -> Int {
   game.earned(player) - game.earned(player.rival())
 }
 
+// No reply to the move leaves the mover less far ahead than this.
 spec fn is_sure_of(game: Game, move: Move, lead: Int) -> Bool {
   opaque
 
@@ -222,13 +223,12 @@ fn outlook(game: Game, board: Board) -> Int {
   (player, is_ending) = (game.to_move(), game.turns.size == turn_count - 2)
   proof has_a_move(board, player.rival())
   replies = try_each(board, player.rival(), allowed_moves(board, player.rival()))
-  worst = replies
-    .map(
-      reply => 2 * reply.board.worth(player)
-        + if is_ending { 0 } else { margin(reply.board, player, false) }
-    )
-    .min()
-  (worst else 0) - 2 * board.worth(player.rival())
+  standings = replies.map(reply => {
+    left = if is_ending { 0 } else { margin(reply.board, player, false) }
+    2 * reply.board.worth(player) + left
+  })
+
+  (standings.min() else 0) - 2 * board.worth(player.rival())
 }
 
 // What the player has gained on the rival once the reply is made. Points that have been scored
@@ -241,6 +241,7 @@ spec fn standing(game: Game, board: Board, replied: Board) -> Int {
   2 * scored + if game.turns.size + 2 == turn_count { 0 } else { left }
 }
 
+// With only the reply left, the better outlook has the better final margin.
 proof fn outlook_ranks_endings(game: Game, better: Trial, worse: Trial) {
   require game.turns.size + 2 == turn_count
   require game.board().after(game.to_move(), better.move) == better.board
@@ -251,6 +252,7 @@ proof fn outlook_ranks_endings(game: Game, better: Trial, worse: Trial) {
   prove every lead: Int {
     is_sure_of(game, better.move, lead) or not is_sure_of(game, worse.move, lead)
   } by {
+    // Each move is sure of just the leads that its outlook reaches.
     outlook_is_sure(game, better, lead)
     outlook_is_sure(game, worse, lead)
   }
@@ -263,24 +265,12 @@ proof fn outlook_is_sure(game: Game, trial: Trial, lead: Int) {
   claim is_sure_of(game, trial.move, lead)
     == (2 * (lead - lead_of(game, game.to_move())) <= outlook(game, trial.board))
 
-  spec rival = game.to_move().rival()
-  spec worst = outlook(game, trial.board)
   prove every reply: Move { standing_is_final(game, trial, reply) } by {
     standing_foretells(game, trial, reply)
   }
-
-  prove every reply: Move {
-    if lead_after(game, trial.move, reply) is some(reached) {
-      2 * (reached - lead_of(game, game.to_move())) >= worst
-    }
-  }
-
-  prove any reply: Move {
-    lead_after(game, trial.move, reply) is some(reached)
-      and 2 * (reached - lead_of(game, game.to_move())) == worst
-  }
 }
 
+// The standing after the duel's last reply is twice what the two moves add to the player's lead.
 spec fn standing_is_final(game: Game, trial: Trial, reply: Move) -> Bool {
   player = game.to_move()
   ending = lead_after(game, trial.move, reply)
