@@ -9,7 +9,9 @@ var fingers: List<Touch> = []
 // A pinch lasts until every finger has lifted.
 pub var is_under_way = false
 
-task watch_fingers_land { window.on_touchstart(event => land(event), passive: true) }
+task watch_fingers_land {
+  window.on_touchstart(event => land(event), capture: true, passive: true)
+}
 
 // The window isn't told that a finger has lifted from an element that's since been removed.
 task watch_fingers_lift {
