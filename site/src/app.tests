@@ -1,11 +1,12 @@
-import json
 import random
-import test_tabs { BoundingBox, BrowserTab, css, open_blank_tab, open_tab, wait }
+import test_tabs { BoundingBox, BrowserTab, css, open_tab, wait }
 import ./board { Move }
 import ./game { Game }
-import ./helpers { sample_duel, second_duel }
+import ./helpers { between_duels, huddle, plantings, second_duel }
 import ./openings
-import ./page_helpers { coils, draw_move, scores, shows_arcs, socket, start_duel, wait_for_reply }
+import ./page_helpers {
+  coils, draw_move, open_phone, open_saved, scores, shows_arcs, socket, start_duel, wait_for_reply,
+}
 import ./rivals { Rival }
 import ./saved { Saved }
 
@@ -93,18 +94,8 @@ test "clicking about at random breaks nothing" {
   tab.run_random_steps(80)
 }
 
-// These leave Amber to move in a huddle, where a preview can make or undo many ties.
-fn open_huddle(width: Int, height: Int) -> BrowserTab {
-  moves = [45, 46, 35, 57, 47, 36, 56, 58].map(number => Move.plant(number))
-  tab = open_blank_tab()
-  tab.store(:local, "duel", json.encode(Saved { rival: :friend, moves }))
-  tab.resize(width, height)
-  tab.visit("/")
-  tab
-}
-
 test "the stage stays put when a preview with fewer ties comes, on a page that's scrolled down" {
-  tab = open_huddle(390, 800)
+  tab = open_saved(Saved { rival: :friend, moves: huddle() }, is_muted: false, window: (390, 800))
   tab.click(socket(56))
   tab.scroll_by(socket(56), 0.0, 2000.0)
   wait(1s)
@@ -116,8 +107,8 @@ test "the stage stays put when a preview with fewer ties comes, on a page that's
 // A page that gets shorter is scrolled by the browser, if it was at its end.
 test "as previews come and go, the stage keeps its place and the page never gets shorter" {
   set_time_limit(120s)
-  (width, height) = each((320, 640), (390, 800), (1280, 650))
-  tab = open_huddle(width, height)
+  window = each((320, 640), (390, 800), (1280, 650))
+  tab = open_saved(Saved { rival: :friend, moves: huddle() }, is_muted: false, window: window)
   var page = tab.bounding_box(css(".page"))
   start = tab.bounding_box(css(".arena"))
   depth = start.y - page.y
@@ -130,15 +121,6 @@ test "as previews come and go, the stage keeps its place and the page never gets
     expect place == BoundingBox { ..start, y: now.y + depth }
     page = now
   }
-}
-
-fn open_phone(width: Int, height: Int, saved: Saved) -> BrowserTab {
-  tab = open_blank_tab()
-  tab.add_touch_screen()
-  tab.store(:local, "duel", json.encode(saved))
-  tab.resize(width, height)
-  tab.visit("/")
-  tab
 }
 
 // The page hasn't been scrolled, and the stage, both scores, any totals and the prompt are in the
@@ -158,7 +140,7 @@ fn expect_in_view(tab: BrowserTab, width: Int, height: Int, is_match: Bool = fal
 
 test "a phone held sideways shows a first tap's preview whole" {
   (width, height) = each((800, 390), (667, 375))
-  tab = open_phone(width, height, Saved {})
+  tab = open_phone(width, height)
   tab.tap(socket(59))
   expect tab.texts(css(".prompt"))
     == ["Plant at 59: Flicker scores 0, and your arcs are worth 4. Tap again to play it."]
@@ -183,14 +165,7 @@ test "phones of every size, held sideways, have room for the longest name, score
 test "phones have a match's totals in view too, with the stage, the scores and the prompt" {
   set_time_limit(120s)
   (width, height) = each((568, 320), (667, 375), (740, 300), (800, 390), (956, 440), (390, 800))
-  saved = Saved {
-    rival: :tempest,
-    moves: sample_duel(),
-    match_id: "a match",
-    second_moves: [:plant(3)],
-    exclusion: :practice,
-  }
-
+  saved = Saved { ..between_duels(:tempest), second_moves: [:plant(3)], exclusion: :practice }
   tab = open_phone(width, height, saved)
   tab.tap(socket(55))
   tab.tap(socket(41))
@@ -201,7 +176,7 @@ test "phones have a match's totals in view too, with the stage, the scores and t
 test "a warning fits in a long prompt on a phone, and moves nothing" {
   set_time_limit(120s)
   (width, height) = each((568, 320), (667, 375), (740, 300), (320, 640), (375, 800), (390, 800))
-  moves = [45, 90, 34, 44].map(number => Move.plant(number))
+  moves = plantings([45, 90, 34, 44])
   tab = open_phone(width, height, Saved { rival: :tempest, moves, match_id: "a match" })
   tab.tap(socket(45))
   wait(1s)
@@ -269,7 +244,7 @@ test "any upright phone has the stage, the scores and the prompt in view, and th
 
 test "phones show the button for the second duel, and why a match wasn't counted, without scrolling" {
   (width, height) = each((667, 375), (800, 390), (390, 800))
-  between = Saved { rival: :tempest, moves: sample_duel(), match_id: "a match" }
+  between = between_duels(:tempest)
   ended = Saved { ..between, second_moves: second_duel(:lost), exclusion: :practice }
   (saved, last) = each((between, css(".verdict .primary")), (ended, css(".uncounted")))
   box = open_phone(width, height, saved).bounding_box(last)
@@ -278,13 +253,7 @@ test "phones show the button for the second duel, and why a match wasn't counted
 
 test "the stage stays put as a hint marks a match as practice" {
   (width, height) = each((320, 640), (568, 320))
-  saved = Saved {
-    rival: :tempest,
-    moves: sample_duel(),
-    match_id: "a match",
-    second_moves: [:plant(3)],
-  }
-
+  saved = Saved { ..between_duels(:tempest), second_moves: [:plant(3)] }
   tab = open_phone(width, height, saved)
   places = tab.bounding_boxes(css(".arena, .prompt"))
   tab.tap("Hint")

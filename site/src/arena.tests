@@ -7,7 +7,8 @@ import ./game { Game }
 import ./helpers { sample_duel }
 import ./openings
 import ./page_helpers {
-  Silent, coils, draw_move, make_move, make_moves, scores, shift, socket, start_duel, start_match,
+  Silent, coils, draw_move, make_move, make_moves, open_duel, scores, shift, start_duel,
+  start_match,
 }
 import ./picture { Point }
 import ./pitch
@@ -88,8 +89,7 @@ test "an arc is picked out just while its string has the focus, however the web 
   set_time_limit(120s)
   var dice = random.new(each(0..2))
   var game = Game(openings.board(0))
-  tab = open_tab("/")
-  start_duel(tab, "A friend")
+  tab = open_duel("A friend")
   for _ in 0..4 {
     earlier = game.board().arcs.map(arc => arc.rank())
     move = draw_move(game, edit dice)
@@ -108,8 +108,7 @@ test "an arc is picked out just while its string has the focus, however the web 
 }
 
 test "a tie between long arcs is shown too" {
-  tab = open_tab("/")
-  start_duel(tab, "A friend")
+  tab = open_duel("A friend")
   for (from, to) in [(14, 3), (78, 91), (30, 2), (62, 89), (55, 7), (37, 85)] {
     shift(tab, from, to)
   }

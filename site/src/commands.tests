@@ -1,5 +1,5 @@
 import test_tabs { BrowserTab, css, open_tab, role }
-import ./page_helpers { Silent, coils, scores, socket, start_duel, wait_for_reply }
+import ./page_helpers { Silent, coils, open_duel, scores, socket, wait_for_reply }
 import ./speaker { Speaker }
 
 with test_tabs, Speaker = Silent {}
@@ -24,8 +24,7 @@ test "Undo while the page is thinking stops its reply" {
 }
 
 test "between friends, Undo takes back one move" {
-  tab = open_tab("/")
-  start_duel(tab, "A friend")
+  tab = open_duel("A friend")
   tab.click(socket(7))
   tab.click(socket(91))
   tab.click("Undo")
@@ -70,8 +69,7 @@ test "keys open the dialogs and mute the sound, but not from inside a dialog" {
 }
 
 fn open_after_two_rounds() -> BrowserTab {
-  tab = open_tab("/")
-  start_duel(tab, "A friend")
+  tab = open_duel("A friend")
   for number in [1, 91, 2, 90] { tab.click(socket(number)) }
   tab
 }
@@ -86,8 +84,7 @@ test "N, pressed for its neighbor H and followed by Enter, keeps the duel" {
 }
 
 test "with no duel to lose, the dialog opens on the last rival" {
-  tab = open_tab("/")
-  start_duel(tab, "Surge")
+  tab = open_duel("Surge")
   tab.press("n")
   expect tab.is_focused(role(:button, "Surge"))
 }

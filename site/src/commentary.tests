@@ -1,5 +1,5 @@
 import test_tabs { css, open_tab, role }
-import ./page_helpers { Silent, scores, shows_arcs, socket, start_duel, wait_for_reply }
+import ./page_helpers { Silent, open_duel, scores, shows_arcs, socket, wait_for_reply }
 import ./speaker { Speaker }
 
 with test_tabs, Speaker = Silent {}
@@ -66,8 +66,7 @@ test "a tie is shown before the move that makes it, and after" {
 }
 
 test "each of eight ties is named and dotted, in a preview and after the move" {
-  tab = open_tab("/")
-  start_duel(tab, "A friend")
+  tab = open_duel("A friend")
   for number in [46, 47, 36, 35, 45, 56] { tab.click(socket(number)) }
   named: List<Text> = [
     "35–46 beats 36–46.", "36–47 beats 37–47.", "35–46 beats 45–46.", "36–47 beats 46–47.",

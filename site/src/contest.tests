@@ -1,13 +1,13 @@
 import ./helpers { return_duel, sample_duel, winning_return_duel }
 
-fn between_duels(rival: Rival) -> Contest {
+fn after_first_duel(rival: Rival) -> Contest {
   var contest = Contest(rival, 0, "a match")
   for move in sample_duel() { expect contest.play(move) }
   contest
 }
 
 fn in_second_duel(rival: Rival, moves: [Move]) -> Contest {
-  var contest = between_duels(rival)
+  var contest = after_first_duel(rival)
   contest.begin_second()
   for move in moves { expect contest.play(move) }
   contest
@@ -28,7 +28,7 @@ test "the second duel can't begin early or twice, and takes no move until it has
   early.begin_second()
   expect early.second is none
 
-  var contest = between_duels(:friend)
+  var contest = after_first_duel(:friend)
   expect contest.is_between_duels() and not contest.is_over() and not contest.play(:plant(1))
   contest.begin_second()
   expect contest.game() == Game(openings.board(0), :blue) and totals(contest) == (32, 36)
@@ -47,7 +47,8 @@ test "the totals decide a match, and not who won each duel" {
 }
 
 test "Undo reopens the first duel only until the second has begun" {
-  expect between_duels(:friend).undo_point() == 15 and between_duels(:surge).undo_point() == 14
+  expect after_first_duel(:friend).undo_point() == 15
+    and after_first_duel(:surge).undo_point() == 14
   expect in_second_duel(each(Rival.friend, Rival.surge), []).undo_point() is none
 }
 
@@ -73,7 +74,7 @@ test "rewinding passes through the end of the first duel, and the start of the s
   contest = in_second_duel(:friend, return_duel())
   expect contest.step_count() == 33 and contest.rewound_to(33) == contest
   expect contest.rewound_to(0) == Contest(:friend, 0, "a match")
-  expect contest.rewound_to(16) == between_duels(:friend)
+  expect contest.rewound_to(16) == after_first_duel(:friend)
   expect contest.rewound_to(17) == in_second_duel(:friend, [])
   expect contest.rewound_to(20) == in_second_duel(:friend, return_duel()[..3])
 }

@@ -1,7 +1,8 @@
-import json
-import test_tabs { css, open_blank_tab, open_tab, role, wait }
+import test_tabs { css, open_tab, role, wait }
+import ./helpers { sample_duel }
 import ./page_helpers {
-  Silent, coils, play_friendly_duel, scores, shift, socket, start_duel, wait_for_reply,
+  Silent, coils, open_duel, open_saved, play_friendly_duel, scores, shift, socket, start_duel,
+  wait_for_reply,
 }
 import ./speaker { Speaker }
 
@@ -22,8 +23,7 @@ test "two friends play eight rounds, and then the stage takes no more moves" {
 }
 
 test "level scores are a draw" {
-  tab = open_tab("/")
-  start_duel(tab, "A friend")
+  tab = open_duel("A friend")
   for _ in 0..4 {
     for (from, to) in [(30, 21), (62, 71), (21, 30), (71, 62)] { shift(tab, from, to) }
   }
@@ -32,8 +32,7 @@ test "level scores are a draw" {
 }
 
 test "a drag between friends is one move, and the page stays out of it" {
-  tab = open_tab("/")
-  start_duel(tab, "A friend")
+  tab = open_duel("A friend")
   tab.drag(socket(30), socket(59))
   wait_for_reply()
   expect tab.texts(css(".turn")) == ["Amber moved 30 to 59, breaking 37–78. Blue scored 0."]
@@ -41,8 +40,7 @@ test "a drag between friends is one move, and the page stays out of it" {
 }
 
 test "with no spare coils, an empty socket does nothing and the page says why" {
-  tab = open_tab("/")
-  start_duel(tab, "A friend")
+  tab = open_duel("A friend")
   for number in [1, 91, 2, 90, 3, 89, 4, 88, 5] { tab.click(socket(number)) }
   expect coils(tab, "amber").size == 7
   expect tab.texts(css(".prompt"))
@@ -75,10 +73,7 @@ test "Cancel keeps the duel that's under way" {
 }
 
 test "a duel that ends behind the New duel dialog isn't lost to a stray Enter" {
-  tab = open_blank_tab()
-  moves: List<Move> = [:shift(30, 21), :shift(78, 85), :shift(21, 30), :shift(85, 78)]
-  tab.store(:local, "duel", json.encode(Saved { moves: moves + moves + moves + moves[..3] }))
-  tab.visit("/")
+  tab = open_saved(Saved { moves: sample_duel()[..15] }, is_muted: false)
   tab.press("n")
   wait_for_reply()
   tab.press("enter")
@@ -113,8 +108,7 @@ test "Stop ends a playback, and so does a new duel" {
 }
 
 test "the round moves on once both have played, and the latest move is ringed" {
-  tab = open_tab("/")
-  start_duel(tab, "A friend")
+  tab = open_duel("A friend")
   shift(tab, 30, 46)
   expect tab.texts(css("[aria-current] small")) == ["Round 1"]
   expect tab.attribute(css(".ripple.amber"), "transform") == "translate(0.0 0.0)"
@@ -124,10 +118,7 @@ test "the round moves on once both have played, and the latest move is ringed" {
 }
 
 test "losing to the page is told as a loss, and no stronger rival is offered" {
-  tab = open_blank_tab()
-  moves: List<Move> = [:shift(30, 21), :shift(78, 85), :shift(21, 30), :shift(85, 78)]
-  tab.store(:local, "duel", json.encode(Saved { moves: moves + moves + moves + moves }))
-  tab.visit("/")
+  tab = open_saved(Saved { moves: sample_duel() }, is_muted: false)
   expect tab.texts(css(".verdict h2, .banner")) == ["Flicker wins", "Flicker wins, 36 to 32"]
   expect tab.texts(css(".verdict button")) == ["Rematch", "Play it back"]
 }

@@ -1,18 +1,10 @@
-import test_tabs { BrowserTab, css, open_blank_tab, open_tab, wait }
-import ./page_helpers { coils, socket, start_duel, start_match }
+import test_tabs { BrowserTab, css, open_tab, wait }
+import ./page_helpers { coils, open_phone, socket, start_duel, start_match }
 
 with test_tabs
 
 fn is_untouched(tab: BrowserTab) -> Bool {
   coils(tab, "amber") == ["14", "30", "55"] and tab.count(css(".lifted, .ghost.coil")) == 0
-}
-
-fn open_phone() -> BrowserTab {
-  tab = open_blank_tab()
-  tab.add_touch_screen()
-  tab.resize(390, 800)
-  tab.visit("/")
-  tab
 }
 
 test "a coil can be dragged to an empty socket" {
@@ -49,7 +41,7 @@ test "Escape abandons a drag" {
 }
 
 test "a first tap previews a move, and a second on the same socket makes it" {
-  tab = open_phone()
+  tab = open_phone(390, 800)
   tab.tap(socket(1))
   tab.tap(socket(59))
   expect tab.texts(css(".ghost.coil")) == ["59"] and coils(tab, "amber").size == 3
@@ -59,7 +51,7 @@ test "a first tap previews a move, and a second on the same socket makes it" {
 }
 
 test "a finger drags a coil, unless the touch is interrupted" {
-  tab = open_phone()
+  tab = open_phone(390, 800)
   tab.finger_down(socket(30), 10.0, 10.0)
   tab.finger_move(socket(59), 10.0, 10.0)
   tab.cancel_touch()
@@ -72,7 +64,7 @@ test "a finger drags a coil, unless the touch is interrupted" {
 }
 
 test "a second finger puts a dragged coil back, and one finger can then drag it again" {
-  tab = open_phone()
+  tab = open_phone(390, 800)
   start_duel(tab, "A friend")
   tab.finger_down(socket(30), 10.0, 10.0)
   tab.finger_move(socket(59), 10.0, 10.0)
@@ -98,8 +90,7 @@ test "a pinch that touches a coil plays nothing, and leaves no coil lifted" {
     (socket(14), socket(55), -60.0),
   )
 
-  tab = open_phone()
-  tab.resize(390, 844)
+  tab = open_phone(390, 844)
   start_match(tab, "Surge")
   tab.finger_down(first, 15.0, 15.0)
   tab.finger_down(second, 15.0, 15.0, finger: 2)
@@ -112,7 +103,7 @@ test "a pinch that touches a coil plays nothing, and leaves no coil lifted" {
 
 // The browser tells only the element itself that such a finger has lifted.
 test "a pinch ends when its last finger lifts, even from words that have gone" {
-  tab = open_phone()
+  tab = open_phone(390, 800)
   tab.finger_down(socket(30), 10.0, 10.0)
   tab.finger_move(socket(21), 10.0, 10.0)
   wait(1s)

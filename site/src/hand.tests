@@ -2,7 +2,9 @@
 import random
 import test_tabs { BrowserTab, css, open_blank_tab, open_tab, role, wait }
 import ./game { Game }
-import ./page_helpers { Silent, saved_game, socket, start_duel, start_match, wait_for_reply }
+import ./page_helpers {
+  Silent, open_duel, prompt, saved_game, socket, start_duel, start_match, wait_for_reply,
+}
 import ./risk { Risk }
 import ./rivals { Rival }
 import ./speaker { Speaker }
@@ -10,14 +12,6 @@ import ./stage
 import ./wording
 
 with test_tabs, Speaker = Silent {}
-
-fn open_duel(rival: Str) -> BrowserTab {
-  tab = open_tab("/")
-  start_duel(tab, rival)
-  tab
-}
-
-fn prompt(tab: BrowserTab) -> Text { tab.texts(css(".prompt"))[0] }
 
 fn told(tab: BrowserTab) -> List<Text> { tab.texts(css(".turn")) }
 

@@ -1,10 +1,9 @@
-import json
 import random
-import test_tabs { BrowserTab, css, open_blank_tab, open_tab, role, wait }
+import test_tabs { BrowserTab, css, open_tab, role, wait }
 import ./board { Move }
 import ./game { Game }
 import ./openings
-import ./page_helpers { Silent, draw_move, socket, start_duel }
+import ./page_helpers { Silent, draw_move, open_duel, open_saved, socket, start_duel }
 import ./saved { Saved }
 import ./speaker { Speaker }
 
@@ -106,8 +105,7 @@ test "every note that a preview sounds is on the harp, which marks the whole cha
   set_time_limit(120s)
   var dice = random.new(each(0..3))
   var game = Game(openings.board(0))
-  tab = open_tab("/")
-  start_duel(tab, "A friend")
+  tab = open_duel("A friend")
   while not game.is_over() {
     (move, present) = (draw_move(game, edit dice), as_drawn(game.board().arcs))
     expect game.play(move)
@@ -168,10 +166,7 @@ test "a small phone has room for nine new arcs" {
     :plant(74), :plant(45), :plant(50), :plant(42), :plant(8), :plant(57), :plant(13), :plant(9),
   ]
 
-  tab = open_blank_tab()
-  tab.store(:local, "duel", json.encode(Saved { rival: :friend, moves }))
-  tab.resize(320, 640)
-  tab.visit("/")
+  tab = open_saved(Saved { rival: :friend, moves }, is_muted: false, window: (320, 640))
   tab.click(socket(36))
   tab.hover(socket(64))
   expect drawn(tab, ".new-arc").size == 9

@@ -1,5 +1,8 @@
+// The boards, moves and saves that several tests start from.
 import ./board { Board, Move }
 import ./record { Outcome }
+import ./rivals { Rival }
+import ./saved { Saved }
 import ./stage { Socket }
 import ./web { Arc, Coil }
 
@@ -15,7 +18,8 @@ pub fn pairs(arcs: [Arc]) -> List<(Socket, Socket)> {
 
 fn four_times(moves: [Move]) -> List<Move> { moves + moves + moves + moves }
 
-// From the first opening, Blue takes this 36 to 32.
+// From the first opening, Blue takes this 36 to 32. Amber's 14–55 is worth 4 throughout, and Blue's
+// arc is worth 4 when it ends at 78, and 5 when it ends at 85.
 pub fn sample_duel() -> List<Move> {
   four_times([:shift(30, 21), :shift(78, 85), :shift(21, 30), :shift(85, 78)])
 }
@@ -36,6 +40,16 @@ pub fn second_duel(outcome: Outcome) -> List<Move> {
     :lost => return_duel()[..14] + [Move.plant(33), Move.plant(1)]
   }
 }
+
+// A match whose first duel was the sample duel, and whose second hasn't begun.
+pub fn between_duels(rival: Rival) -> Saved {
+  Saved { rival, moves: sample_duel(), match_id: "a match" }
+}
+
+pub fn plantings(sockets: [Socket]) -> List<Move> { sockets.map(socket => Move.plant(socket)) }
+
+// These leave Amber to move in a huddle, where a preview can make or undo many ties.
+pub fn huddle() -> List<Move> { plantings([45, 46, 35, 57, 47, 36, 56, 58]) }
 
 // A number alone is a planting, and 62>58 moves 62 to 58.
 pub fn moves_in(text: Str) -> List<Move> {

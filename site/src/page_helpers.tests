@@ -1,8 +1,10 @@
+// Ways to open the page, play on it and read it back.
 import json
 import random
-import test_tabs { BrowserTab, css, open_blank_tab, role, wait }
+import test_tabs { BrowserTab, css, open_blank_tab, open_tab, role, wait }
 import ./board { Move }
 import ./game { Game }
+import ./helpers { sample_duel }
 import ./saved { Saved }
 import ./speaker { Speaker }
 import ./stage
@@ -25,6 +27,8 @@ pub fn wait_for_reply() { wait(2s) }
 pub fn coils(tab: BrowserTab, owner: Str) -> List<Text> {
   tab.texts(css(".coil.{owner}:not(.ghost)"))
 }
+
+pub fn prompt(tab: BrowserTab) -> Text { tab.texts(css(".prompt"))[0] }
 
 pub fn scores(tab: BrowserTab) -> List<Text> { tab.texts(css(".score")) }
 
@@ -55,12 +59,35 @@ pub fn open_muted() -> BrowserTab {
   tab
 }
 
-pub fn open_saved(saved: Saved) -> BrowserTab {
+pub fn open_duel(rival: Str) -> BrowserTab {
+  tab = open_tab("/")
+  start_duel(tab, rival)
+  tab
+}
+
+// Opens the page with this text as its saved duel. `window` is a width and a height.
+pub fn open_stored(
+  text: Str,
+  is_muted: Bool = true,
+  window: (Int, Int)? = none,
+  has_touch_screen: Bool = false,
+) -> BrowserTab {
   tab = open_blank_tab()
-  tab.store(:local, "muted", "true")
-  tab.store(:local, "duel", json.encode(saved))
+  if has_touch_screen { tab.add_touch_screen() }
+  if is_muted { tab.store(:local, "muted", "true") }
+  tab.store(:local, "duel", text)
+  if window is some((width, height)) { tab.resize(width, height) }
   tab.visit("/")
   tab
+}
+
+pub fn open_saved(saved: Saved, is_muted: Bool = true, window: (Int, Int)? = none) -> BrowserTab {
+  open_stored(json.encode(saved), is_muted: is_muted, window: window)
+}
+
+// The sound is on.
+pub fn open_phone(width: Int, height: Int, saved: Saved = Saved {}) -> BrowserTab {
+  open_stored(json.encode(saved), is_muted: false, window: (width, height), has_touch_screen: true)
 }
 
 pub fn shift(tab: BrowserTab, from: Int, to: Int) {
@@ -68,16 +95,9 @@ pub fn shift(tab: BrowserTab, from: Int, to: Int) {
   tab.click(socket(to))
 }
 
-// Plays all eight rounds of the first opening, between friends. Amber's 14–55 is worth 4
-// throughout, and Blue's arc is worth 4 when it ends at 78, and 5 when it ends at 85.
 pub fn play_friendly_duel(tab: BrowserTab) {
   start_duel(tab, "A friend")
-  for _ in 0..4 {
-    shift(tab, 30, 21)
-    shift(tab, 78, 85)
-    shift(tab, 21, 30)
-    shift(tab, 85, 78)
-  }
+  make_moves(tab, sample_duel())
 }
 
 // Plants while there's a spare coil, so that the stage fills up.

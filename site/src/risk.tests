@@ -1,6 +1,6 @@
 import random
-import ./helpers { return_duel, sample_duel }
-import ./openings { Opening }
+import ./helpers { plantings, return_duel, sample_duel }
+import ./openings
 import ./page_helpers { draw_move }
 import ./stage
 import ./web { Player }
@@ -59,7 +59,7 @@ test "a move that's worth nothing isn't risky, and nor is one that isn't allowed
 }
 
 test "a rival with no spare coil can still wipe a move out, by moving one" {
-  game = after_moves([1, 91, 6, 86, 41, 51, 88, 4].map(socket => Move.plant(socket)))
+  game = after_moves(plantings([1, 91, 6, 86, 41, 51, 88, 4]))
   expect worth(game, :shift(1, 3)) == 6 and is_found(game, :shift(1, 3))
   expect wipeouts(game, :shift(1, 3)).has(:shift(78, 25))
   expect worth(game, :shift(1, 2)) == 9 and least_score(game, :shift(1, 2)) == 3

@@ -1,9 +1,9 @@
 // The rival who's chosen is the one who plays. After Amber plants at 11, each replies in its own
 // way.
-import test_tabs { BrowserTab, css, open_blank_tab, open_tab }
+import test_tabs { BrowserTab, css }
 import ./helpers { close_duel, moves_in }
 import ./page_helpers {
-  Silent, open_saved, saved_game, shift, socket, start_duel, totals, wait_for_reply,
+  Silent, open_duel, open_saved, open_stored, saved_game, shift, socket, totals, wait_for_reply,
 }
 import ./saved { Saved }
 import ./speaker { Speaker }
@@ -25,12 +25,6 @@ fn replies(tab: BrowserTab, count: Int) -> List<Reply> {
   }
 
   seen
-}
-
-fn open_duel(rival: Str) -> BrowserTab {
-  tab = open_tab("/")
-  start_duel(tab, rival)
-  tab
 }
 
 // Several replies leave Blue this far ahead, and none leaves it further.
@@ -60,9 +54,7 @@ test "Tempest always finds the safest reply" {
 
 test "a rival who's restored from a save keeps their skill" {
   set_time_limit(120s)
-  tab = open_blank_tab()
-  tab.store(:local, "duel", `{"rival":"tempest"}`)
-  tab.visit("/")
+  tab = open_stored(`{"rival":"tempest"}`, is_muted: false)
   expect replies(tab, 3).all(reply => reply.told == "Tempest {safest_reply}")
 }
 

@@ -2,15 +2,15 @@ import random
 import test_tabs { BrowserTab, css, open_blank_tab, open_tab, wait }
 import ./helpers { return_duel, sample_duel }
 import ./page_helpers {
-  coils, open_muted, play_friendly_duel, scores, socket, start_duel, wait_for_reply,
+  coils, open_duel, open_muted, open_saved, open_stored, play_friendly_duel, scores, socket,
+  start_duel, wait_for_reply,
 }
 
 // These use the real speaker. A reload silences the chord, and a fake can't be called just then.
 with test_tabs
 
 test "a reload keeps the duel, and the page makes the reply that it owed" {
-  tab = open_tab("/")
-  start_duel(tab, "Surge")
+  tab = open_duel("Surge")
   tab.click(socket(7))
   tab.reload()
   expect coils(tab, "amber") == ["14", "30", "55", "7"] and scores(tab) == ["0", "4"]
@@ -33,9 +33,7 @@ test "a reload keeps a later opening, and doesn't bring back a move that was und
 
 test "a saved duel is restored only as far as its moves are allowed" {
   saved = Saved { rival: :friend, moves: [:plant(7), :shift(14, 1), :plant(2)] }
-  tab = open_blank_tab()
-  tab.store(:local, "duel", json.encode(saved))
-  tab.visit("/")
+  tab = open_saved(saved, is_muted: false)
   expect tab.texts(css(".turn")) == ["Amber planted at 7. Blue scored 4."]
 }
 
@@ -48,9 +46,8 @@ test "a second duel is restored only after the whole first duel of a match" {
 }
 
 test "a save that can't be read gives a fresh duel" {
-  tab = open_blank_tab()
-  tab.store(:local, "duel", each("not JSON", `{"opening":6}`, `{"moves":[{"plant":92}]}`))
-  tab.visit("/")
+  text = each("not JSON", `{"opening":6}`, `{"moves":[{"plant":92}]}`)
+  tab = open_stored(text, is_muted: false)
   expect coils(tab, "amber") == ["14", "30", "55"]
 }
 

@@ -2,8 +2,8 @@ import test_tabs { BrowserTab, css, open_tab, role, wait }
 import ./board { Move }
 import ./helpers { pairs, return_duel, sample_duel }
 import ./page_helpers {
-  Silent, make_moves, start_match, play_friendly_duel, saved_game, shift, socket, start_duel,
-  wait_for_reply,
+  Silent, make_moves, open_duel, play_friendly_duel, saved_game, shift, socket, start_duel,
+  start_match, wait_for_reply,
 }
 import ./pitch
 import ./risk { Risk }
@@ -103,8 +103,7 @@ test "the winner's arcs are plucked when the duel ends, and again after a playba
 }
 
 test "the salute runs up through all the winner's arcs, from the lowest" {
-  tab = open_tab("/")
-  start_duel(tab, "A friend")
+  tab = open_duel("A friend")
   tab.click(socket(1))
   shift(tab, 62, 71)
   for _ in 0..3 {
@@ -314,8 +313,7 @@ test "a click that wakes the sound as it plays a risky move doesn't growl" {
 }
 
 test "an aim that's taken while the page thinks only growls once it's previewed" {
-  tab = open_tab("/")
-  start_duel(tab, "Surge")
+  tab = open_duel("Surge")
   tab.click(socket(59))
   tab.hover(socket(1))
   wait(1s)
@@ -325,15 +323,13 @@ test "an aim that's taken while the page thinks only growls once it's previewed"
 }
 
 test "with fourteen coils, a move growls if the rival could move a coil to wipe it out" {
-  tab = open_tab("/")
-  start_duel(tab, "A friend")
+  tab = open_duel("A friend")
   for number in [1, 91, 6, 86, 41, 51, 88, 4, 1] { tab.click(socket(number)) }
   expect growls_at(tab, 3) == 1 and growls_at(tab, 2) == 0
 }
 
 test "both friends' moves growl, but not a duel's last, and nor does its playback" {
-  tab = open_tab("/")
-  start_duel(tab, "A friend")
+  tab = open_duel("A friend")
   heard = growls_through(tab, sample_duel())
   expect [heard[3], heard[14], heard[15]] == [1, 1, 0]
   before = growls()

@@ -1,6 +1,5 @@
 import test_tabs { BrowserTab, css, wait }
-import ./board { Move }
-import ./helpers { board_with }
+import ./helpers { board_with, huddle, plantings }
 import ./page_helpers { open_saved, socket }
 import ./saved { Saved }
 import ./stage
@@ -61,10 +60,6 @@ test "a tag stands beside a lone short arc, but on its own arc rather than on an
   expect place(packed.arcs, packed).map(tag => tag.point.x) == [-60.0]
 }
 
-fn open_huddle(sockets: [Socket]) -> BrowserTab {
-  open_saved(Saved { rival: :friend, moves: sockets.map(number => Move.plant(number)) })
-}
-
 fn expect_numbers_clear(tab: BrowserTab) {
   wait(1s)
   tags = tab.bounding_boxes(css(".tag:not(.doomed) rect"))
@@ -79,7 +74,7 @@ fn expect_numbers_clear(tab: BrowserTab) {
 test "in a huddle, no tag covers a coil's number or another tag, and none moves for a preview"
     with test_tabs {
   window = each((390, 800), (320, 640), (667, 375), (1280, 800))
-  tab = open_huddle([45, 46, 35, 57, 47, 36, 56, 58])
+  tab = open_saved(Saved { rival: :friend, moves: huddle() })
   tab.resize(window.0, window.1)
   expect_numbers_clear(tab)
   standing = tab.bounding_boxes(css(".tag rect"))
@@ -93,7 +88,7 @@ test "in a huddle, no tag covers a coil's number or another tag, and none moves 
 
 test "the tag of a new arc that passes over the lifted coil leaves its number clear"
     with test_tabs {
-  tab = open_huddle([44, 91, 45, 90, 46, 89])
+  tab = open_saved(Saved { rival: :friend, moves: plantings([44, 91, 45, 90, 46, 89]) })
   tab.resize(390, 800)
   tab.click(socket(55))
   tab.click(socket(1))

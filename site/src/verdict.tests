@@ -1,7 +1,7 @@
 // A match on the page, from New duel to its verdict.
 import test_tabs { BrowserTab, css, role, wait }
 import ./board { Move }
-import ./helpers { return_duel, sample_duel, winning_return_duel }
+import ./helpers { between_duels, return_duel, sample_duel, winning_return_duel }
 import ./page_helpers {
   coils, finish_duel, make_moves, open_muted, open_saved, play_friendly_duel, scores, socket,
   start_match, totals, wait_for_reply,
@@ -9,10 +9,6 @@ import ./page_helpers {
 import ./saved { Saved }
 
 with test_tabs
-
-fn between_duels(rival: Rival) -> Saved {
-  Saved { rival, moves: sample_duel(), match_id: "a match" }
-}
 
 fn expect_warning(tab: BrowserTab) {
   tab.press("n")

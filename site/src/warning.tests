@@ -1,13 +1,11 @@
 import random
-import test_tabs { BrowserTab, css, open_tab, role, wait }
+import test_tabs { css, role, wait }
 import ./page_helpers {
-  Silent, draw_move, make_move, open_muted, saved_game, socket, start_duel, wait_for_reply,
+  Silent, draw_move, open_duel, open_muted, prompt, saved_game, socket, wait_for_reply,
 }
 import ./speaker { Speaker }
 
 with test_tabs, Speaker = Silent {}
-
-fn prompt(tab: BrowserTab) -> Text { tab.texts(css(".prompt"))[0] }
 
 test "once the aim has settled on a risky move, the prompt says so, even with the sound off" {
   tab = open_muted()
@@ -42,8 +40,7 @@ test "the warning draws nothing on the stage, and changes no word but its own" {
 
 test "through a whole duel, the prompt warns of just the risky moves" {
   set_time_limit(120s)
-  tab = open_tab("/")
-  start_duel(tab, each("A friend", "Flicker"))
+  tab = open_duel(each("A friend", "Flicker"))
   var dice = random.new(1), warnings = Set<Bool>()
   while tab.count(css(".verdict")) == 0 {
     game = saved_game(tab)
