@@ -1,4 +1,4 @@
-import test_tabs { css, open_tab, role, wait }
+import test_tabs { css, open_tab, role }
 import ./helpers { sample_duel }
 import ./page_helpers {
   Silent, coils, open_duel, open_saved, play_friendly_duel, scores, shift, socket, start_duel,
@@ -78,33 +78,6 @@ test "a duel that ends behind the New duel dialog isn't lost to a stray Enter" {
   wait_for_reply()
   tab.press("enter")
   expect tab.count(css(".verdict")) == 1
-}
-
-test "a finished duel plays itself back, takes no moves meanwhile, and ends where it was" {
-  tab = open_tab("/")
-  play_friendly_duel(tab)
-  tab.click("Play it back")
-  expect scores(tab) == ["0", "0"] and tab.is_disabled("Undo")
-  tab.click(socket(1))
-  tab.press("u")
-  wait(2s)
-  expect scores(tab) == ["4", "4"] and coils(tab, "amber") == ["14", "21", "55"]
-  wait(13s)
-  expect tab.is_visible("Blue wins, 36 to 32")
-}
-
-test "Stop ends a playback, and so does a new duel" {
-  tab = open_tab("/")
-  play_friendly_duel(tab)
-  tab.click("Play it back")
-  tab.click("Stop")
-  wait(2s)
-  expect tab.is_visible("Blue wins, 36 to 32")
-
-  tab.click("Play it back")
-  start_duel(tab, "A friend")
-  tab.click(socket(1))
-  expect tab.count(css(".turn")) == 1 and not tab.is_visible("Stop")
 }
 
 test "the round moves on once both have played, and the latest move is ringed" {

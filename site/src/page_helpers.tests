@@ -138,3 +138,11 @@ pub fn finish_duel(tab: BrowserTab, seed: Int = 0) {
     }
   }
 }
+
+// New duel warns that a match would be given up, and a stray Enter doesn't give it up.
+pub fn expect_warning(tab: BrowserTab) {
+  tab.press("n")
+  expect tab.has_text(role(:dialog), "This gives up the match that you’re playing.")
+  tab.press("enter")
+  tab.click("Cancel")
+}

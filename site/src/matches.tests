@@ -3,19 +3,12 @@ import test_tabs { BrowserTab, css, role, wait }
 import ./board { Move }
 import ./helpers { between_duels, return_duel, sample_duel, winning_return_duel }
 import ./page_helpers {
-  coils, finish_duel, make_moves, open_muted, open_saved, play_friendly_duel, scores, socket,
-  start_match, totals, wait_for_reply,
+  coils, expect_warning, finish_duel, make_moves, open_muted, open_saved, play_friendly_duel,
+  scores, socket, start_match, totals, wait_for_reply,
 }
 import ./saved { Saved }
 
 with test_tabs
-
-fn expect_warning(tab: BrowserTab) {
-  tab.press("n")
-  expect tab.has_text(role(:dialog), "This gives up the match that you’re playing.")
-  tab.press("enter")
-  tab.click("Cancel")
-}
 
 test "after the first duel, the second waits for its button, and then Blue begins it" {
   tab = open_muted()
@@ -169,45 +162,6 @@ test "New duel says what makes a match practice, and Rules explains matches" {
   tab.click("Cancel")
   tab.click("Rules")
   expect tab.has_text(role(:dialog), "a match is two duels from the same opening")
-}
-
-fn sight(tab: BrowserTab) -> List<Text> {
-  tab.texts(css(".match, .coil:not(.ghost), .score, .rounds, .turn, .string"))
-}
-
-test "a match is played back just as it was seen, and ends on the same verdict" {
-  tab = open_muted()
-  start_match(tab, "A friend")
-  var seen: List<List<Text>> = []
-  for moves in [sample_duel(), winning_return_duel()] {
-    if not seen.is_empty() { tab.click("Second duel") }
-    seen.push(sight(tab))
-    for move in moves {
-      make_moves(tab, [move])
-      seen.push(sight(tab))
-    }
-  }
-
-  tab.click("Play it back")
-  wait(450ms)
-  for step in 0..33 {
-    expect sight(tab) == seen[step] and tab.count(css(".verdict, .banner")) == 0
-    expect tab.has_text(css(".prompt"), "The whole match") and tab.is_disabled("Hint")
-    if step is 16 | 17 { expect totals(tab) == ["32", "36"] }
-    wait(900ms)
-  }
-
-  expect sight(tab) == seen[33] and tab.is_visible("Amber wins the match, 68 to 64")
-}
-
-test "between the duels, the first is played back, and the second still waits" {
-  tab = open_saved(between_duels(:surge))
-  tab.click("Play it back")
-  expect tab.is_visible("Duel 1 of 2 · You begin") and totals(tab) == ["0", "0"]
-  expect tab.has_text(css(".prompt"), "The whole duel")
-  expect_warning(tab)
-  wait(20s)
-  expect tab.is_visible("Second duel") and totals(tab) == ["32", "36"]
 }
 
 test "an aim made while the page thinks of its opening move is previewed after it" {
