@@ -1,14 +1,12 @@
 #!/usr/bin/env node
 // Checks that nothing is saved up while the browser holds the sound back.
 import assert from "node:assert/strict"
-import { after, test } from "node:test"
-import { openBrowser } from "./support/chromium.mjs"
+import { test } from "node:test"
 import { dice } from "./support/dice.mjs"
+import { socket, startBrowser } from "./support/page.mjs"
 import { Clip, installTape, sampleRate } from "./support/tape.mjs"
 
-setTimeout(() => assert.fail("the script is stuck"), 300_000).unref()
-const browser = await openBrowser()
-after(() => browser.close())
+const openDuel = await startBrowser(300)
 
 // This runs in the page. It notes the pitch of each oscillator that's started.
 function watchVoices() {
@@ -34,13 +32,13 @@ async function untilRunning(tab) {
 // These keys reach the page, but Chromium's live audio stays suspended until a click.
 for (const key of ["Alt", "Control", "Shift", "Meta", "Escape"]) {
   test(`after ${key}, a click on a safe move brings no growl or pluck from an earlier preview`, async () => {
-    const tab = await browser.openTab(`localStorage.duel = '{"rival":"friend"}'; (${watchVoices})()`)
+    const tab = await openDuel({}, { prepare: `(${watchVoices})()` })
     await tab.press(key)
-    await tab.hover("#socket-6")
+    await tab.hover(socket(6))
     assert.deepEqual(await tab.texts(".risky"), [" Risky!"])
-    await tab.hover("#socket-83")
+    await tab.hover(socket(83))
     assert.equal(await tab.run(() => audio.state), "suspended")
-    await tab.click("#socket-83")
+    await tab.click(socket(83))
     await untilRunning(tab)
     assert.match((await tab.texts(".turn"))[0], /^Amber planted at 83/)
     const heard = await tab.run(() => voices)
@@ -51,10 +49,10 @@ for (const key of ["Alt", "Control", "Shift", "Meta", "Escape"]) {
 }
 
 test("a risky move that's still previewed when the sound is let through growls then, once", async () => {
-  const tab = await browser.openTab(`localStorage.duel = '{"rival":"friend"}'; (${watchVoices})()`)
+  const tab = await openDuel({}, { prepare: `(${watchVoices})()` })
   await tab.press("Alt")
-  await tab.hover("#socket-59")
-  await tab.hover("#socket-6")
+  await tab.hover(socket(59))
+  await tab.hover(socket(6))
   await tab.press("x")
   await untilRunning(tab)
   const heard = await tab.run(() => voices.sort((a, b) => a - b))
@@ -65,11 +63,7 @@ test("a risky move that's still previewed when the sound is let through growls t
 // Aims at `before` just as the sound is held back, and at each of `during` while it is. Returns
 // what's heard from when it's let through.
 async function tapeHold(before, during) {
-  const tab = await browser.openTab(`
-    localStorage.duel = '{"rival":"friend"}'
-    ;(${installTape})(${sampleRate}, 2)
-  `)
-
+  const tab = await openDuel({}, { prepare: `(${installTape})(${sampleRate}, 2)` })
   await tab.click("h1")
   await tab.run(() => tape.advance(1))
   if (before) await tab.hover(before)
@@ -83,7 +77,7 @@ async function tapeHold(before, during) {
 }
 
 // Two risky moves, two safe ones, a string of the harp, and nothing.
-const targets = ["#socket-6", "#socket-59", "#socket-83", "#socket-33", ".string", "h1"]
+const targets = [socket(6), socket(59), socket(83), socket(33), ".string", "h1"]
 
 for (const [i, last] of targets.entries()) {
   test(`once a hold ends on ${last}, what's heard owes nothing to any earlier aim`, async () => {

@@ -2,23 +2,15 @@
 // Plays the built page in Chromium, and measures the sound that it makes. A page test can't do
 // this, since its own lines can't reach Web Audio.
 import assert from "node:assert/strict"
-import { after, test } from "node:test"
-import { openBrowser } from "./support/chromium.mjs"
+import { test } from "node:test"
+import { movesIn, sampleDuel, socket, startBrowser } from "./support/page.mjs"
 import { Clip, installTape, sampleRate } from "./support/tape.mjs"
 
-setTimeout(() => assert.fail("the script is stuck"), 300_000).unref()
-const browser = await openBrowser()
-after(() => browser.close())
+const openDuel = await startBrowser(300)
 
-// Opens a duel between friends after these moves, each a socket or a pair, and wakes its sound.
-async function openDuel(moves, seconds) {
-  const saved = moves.map(move => (Array.isArray(move) ? { shift: move } : { plant: move }))
-  const tab = await browser.openTab(`
-    localStorage.clear()
-    localStorage.duel = '${JSON.stringify({ rival: "friend", moves: saved })}'
-    ;(${installTape})(${sampleRate}, ${seconds})
-  `)
-
+// Opens a duel between friends after these moves, and wakes its sound.
+async function openOnTape(moves, seconds) {
+  const tab = await openDuel({ moves }, { prepare: `(${installTape})(${sampleRate}, ${seconds})` })
   const played = await tab.run(() => document.querySelectorAll(".points b").length)
   assert.equal(played, moves.length)
   await tab.click("h1")
@@ -71,11 +63,11 @@ const newDuelButton = ".toolbar button:last-child"
 const openingChord = ["E4", "C4", "A3"]
 
 // These leave arcs from one step long to over seven.
-const farApart = [[14, 1], [78, 91], [30, 2], [62, 89], [55, 15], [37, 78]]
+const farApart = movesIn("14>1 78>91 30>2 62>89 55>15 37>78")
 
 test("each string sounds the harp's note, which is that of a string so long", async () => {
   for (const moves of [[], farApart]) {
-    const tab = await openDuel(moves, 20)
+    const tab = await openOnTape(moves, 20)
     const strings = await readHarp(tab)
     await advance(tab, 4)
     for (const [i, string] of strings.entries()) {
@@ -94,9 +86,9 @@ test("each string sounds the harp's note, which is that of a string so long", as
 })
 
 test("the web hums its chord, and a move drops the notes of the arcs that it breaks", async () => {
-  const tab = await openDuel([], 9)
+  const tab = await openOnTape([], 9)
   await advance(tab, 4)
-  await tab.click("#socket-46")
+  await tab.click(socket(46))
   await advance(tab, 4)
   const notes = (await readHarp(tab)).map(string => string.note)
   const clip = await finish(tab)
@@ -108,7 +100,7 @@ test("the web hums its chord, and a move drops the notes of the arcs that it bre
 test("an arc that stays in place but changes hands takes its new owner's voice", async () => {
   // Arc 22–55 is shared here, and is Amber's in the next opening. It sings B3, and only Amber's
   // brassy voice has an overtone an octave up.
-  const tab = await openDuel([[30, 21], [62, 22]], 9)
+  const tab = await openOnTape(movesIn("30>21 62>22"), 9)
   await advance(tab, 4)
   await tab.click(newDuelButton)
   await tab.click("[aria-label='A friend']")
@@ -122,13 +114,13 @@ test("an arc that stays in place but changes hands takes its new owner's voice",
 })
 
 test("muting ends all sound, whatever is done next, and unmuting brings the chord back", async () => {
-  const tab = await openDuel([], 12)
+  const tab = await openOnTape([], 12)
   await advance(tab, 1)
   await tab.click(soundButton)
   await advance(tab, 3)
-  await tab.hover("#socket-59")
+  await tab.hover(socket(59))
   await tab.hover(".string")
-  await tab.click("#socket-59")
+  await tab.click(socket(59))
   await advance(tab, 1)
   await tab.click(undoButton)
   await advance(tab, 2)
@@ -141,7 +133,7 @@ test("muting ends all sound, whatever is done next, and unmuting brings the chor
 })
 
 test("muting cuts off the chord at once", async () => {
-  const tab = await openDuel([], 3)
+  const tab = await openOnTape([], 3)
   await advance(tab, 0.5)
   await tab.click(soundButton)
   const peak = (await finish(tab)).cut(0.6, 2).peak()
@@ -149,16 +141,16 @@ test("muting cuts off the chord at once", async () => {
 })
 
 const sounds = {
-  "a strum": tab => tab.click("#socket-59"),
-  "a preview": tab => tab.hover("#socket-83"),
-  "a preview that growls": tab => tab.hover("#socket-59"),
+  "a strum": tab => tab.click(socket(59)),
+  "a preview": tab => tab.hover(socket(83)),
+  "a preview that growls": tab => tab.hover(socket(59)),
   "a harp string": tab => tab.hover(".string"),
 }
 
 for (const [sound, make] of Object.entries(sounds)) {
   test(`muting cuts off ${sound} and its echo, however far it has got`, async () => {
     for (const seconds of [0.05, 0.4]) {
-      const tab = await openDuel([], 7)
+      const tab = await openOnTape([], 7)
       await advance(tab, 4)
       await make(tab)
       const start = await advance(tab, seconds)
@@ -172,7 +164,7 @@ for (const [sound, make] of Object.entries(sounds)) {
 }
 
 test("the fullest chord doesn't clip, even with its strings plucked", async () => {
-  const tab = await openDuel([1, 91, 6, 86, 41, 51, 46, 3], 4)
+  const tab = await openOnTape(movesIn("1 91 6 86 41 51 46 3"), 4)
   assert.equal((await readHarp(tab)).length, 13)
   for (let i = 1; i <= 13; i++) {
     await tab.hover(`li:nth-child(${i}) > .string`)
@@ -184,27 +176,25 @@ test("the fullest chord doesn't clip, even with its strings plucked", async () =
 })
 
 test("the fullest chord doesn't clip with a growl and its plucks", async () => {
-  const tab = await openDuel([1, 91, 6, 86, 41, 51, 88, 4], 2)
-  await tab.click("#socket-1")
+  const tab = await openOnTape(movesIn("1 91 6 86 41 51 88 4"), 2)
+  await tab.click(socket(1))
   await advance(tab, 0.4)
-  await tab.hover("#socket-3")
+  await tab.hover(socket(3))
   assert.ok(await isRisky(tab))
   const peak = (await finish(tab)).peak()
   assert.ok(peak > 0.05 && peak < 1, `the peak is ${peak}`)
 })
-
-const sampleDuel = Array(4).fill([[30, 21], [78, 85], [21, 30], [85, 78]]).flat()
 
 // Aims Blue's 85 at each socket in turn, from the fourth second. The web is the same in rounds 2
 // and 8, where it's the last move, so the two tapes differ by just the growls.
 async function tapeGrowls(sockets) {
   const clips = []
   for (const turns of [3, 15]) {
-    const tab = await openDuel(sampleDuel.slice(0, turns), 7)
-    await tab.click("#socket-85")
+    const tab = await openOnTape(sampleDuel.slice(0, turns), 7)
+    await tab.click(socket(85))
     await advance(tab, 4)
-    for (const socket of sockets) {
-      await tab.hover(`#socket-${socket}`)
+    for (const number of sockets) {
+      await tab.hover(socket(number))
       assert.equal(await isRisky(tab), turns === 3)
       await advance(tab, 0.08)
     }

@@ -2,17 +2,15 @@
 // Checks that a pinch zooms, and never plays. A page test can't do this, since it can't read the
 // zoom, or put a finger where the zoom has moved things from.
 import assert from "node:assert/strict"
-import { after, test } from "node:test"
-import { openBrowser } from "./support/chromium.mjs"
+import { test } from "node:test"
 import { dice } from "./support/dice.mjs"
+import { socket, startBrowser } from "./support/page.mjs"
 
-setTimeout(() => assert.fail("the script is stuck"), 300_000).unref()
-const browser = await openBrowser()
-after(() => browser.close())
+const openDuel = await startBrowser(300)
 
 async function openTouchScreen(width, height) {
-  const tab = await browser.openTab(`localStorage.muted = true; localStorage.duel = '{"rival":"friend"}'`)
-  await tab.send("Emulation.setDeviceMetricsOverride", { width, height, deviceScaleFactor: 1, mobile: true })
+  const tab = await openDuel({}, { isMuted: true })
+  await tab.resize(width, height, { mobile: true })
   await tab.send("Emulation.setTouchEmulationEnabled", { enabled: true, maxTouchPoints: 5 })
 
   // A swipe would otherwise go back to the blank page.
@@ -59,15 +57,15 @@ class Fingers {
 }
 
 // The first press may only preview the move.
-async function playByKey(tab, socket) {
-  await tab.run(socket => document.getElementById(`socket-${socket}`).focus({ preventScroll: true }), socket)
+async function playByKey(tab, number) {
+  await tab.run(selector => document.querySelector(selector).focus({ preventScroll: true }), socket(number))
   await tab.press("Enter")
   await tab.press("Enter")
 }
 
 test("a pinch that touches none of the player's coils zooms the page", async () => {
   const tab = await openTouchScreen(390, 844)
-  const [lower, upper] = [await tab.middleOf("#socket-66"), await tab.middleOf("#socket-45")]
+  const [lower, upper] = [await tab.middleOf(socket(66)), await tab.middleOf(socket(45))]
   const fingers = new Fingers(tab)
   await fingers.put(0, lower)
   await fingers.put(1, upper)
@@ -82,7 +80,7 @@ test("a pinch that touches none of the player's coils zooms the page", async () 
 })
 
 // Amber's coils, one of Blue's, empty sockets, words, and a button that keeps its events to itself.
-const targets = [30, 55, 14, 37, 6, 59].map(socket => `#socket-${socket}`)
+const targets = [30, 55, 14, 37, 6, 59].map(socket)
 targets.push(".prompt", ".toolbar [aria-pressed]")
 const besideThePage = { x: 20, y: 500 }
 
@@ -97,11 +95,11 @@ for (const seed of [1, 2, 3, 4, 5, 6, 7, 8, 9, 10, 11, 23]) {
 
     // Taps may have previewed a move, with or without lifting a coil.
     const fingers = new Fingers(tab)
-    for (const socket of [[], [6], [30, 6]][seed % 3]) await fingers.tap(await tab.middleOf(`#socket-${socket}`))
+    for (const number of [[], [6], [30, 6]][seed % 3]) await fingers.tap(await tab.middleOf(socket(number)))
     const held = await tab.texts(".lifted")
 
     await fingers.put(0, drawPlace())
-    if (below(2)) await fingers.slide(0, await tab.middleOf("#socket-58"))
+    if (below(2)) await fingers.slide(0, await tab.middleOf(socket(58)))
     await fingers.put(1, drawPlace())
     while (fingers.down.size > 0) {
       const [id, step] = [below(3), below(6)]
@@ -120,7 +118,7 @@ for (const seed of [1, 2, 3, 4, 5, 6, 7, 8, 9, 10, 11, 23]) {
     if (seed % 2 || (await tab.run(() => visualViewport.scale)) > 1) {
       await playByKey(tab, 91)
     } else {
-      for (let i = 0; i < 2; i++) await fingers.tap(await tab.middleOf("#socket-91"))
+      for (let i = 0; i < 2; i++) await fingers.tap(await tab.middleOf(socket(91)))
     }
 
     assert.match((await tab.texts(".turn")).join(), /^Amber planted at 91/)

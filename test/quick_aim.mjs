@@ -2,14 +2,12 @@
 // Checks that trying every reply doesn't hold up the page, even with fourteen coils. A page test
 // can't do this, since its clock stands still while the page works.
 import assert from "node:assert/strict"
-import { after, test } from "node:test"
-import { openBrowser } from "./support/chromium.mjs"
+import { test } from "node:test"
+import { movesIn, socket, startBrowser } from "./support/page.mjs"
 
-setTimeout(() => assert.fail("the script is stuck"), 120_000).unref()
-const browser = await openBrowser()
-after(() => browser.close())
+const openDuel = await startBrowser(120)
 
-const moves = [1, 91, 6, 86, 41, 51, 88, 4].map(plant => ({ plant }))
+const moves = movesIn("1 91 6 86 41 51 88 4")
 
 // This runs in the page. It notes the longest that the page is busy as each aim settles.
 function watchPauses() {
@@ -29,11 +27,11 @@ function watchPauses() {
 }
 
 test("a safe move, whose every reply is tried, holds the page up for less than two frames", async () => {
-  const tab = await browser.openTab(`localStorage.duel = '${JSON.stringify({ rival: "friend", moves })}'`)
-  await tab.click("#socket-1")
+  const tab = await openDuel({ moves })
+  await tab.click(socket(1))
   await tab.run(watchPauses)
   for (let i = 0; i < 20; i++) {
-    await tab.hover(i % 2 ? "#socket-2" : "#socket-7")
+    await tab.hover(i % 2 ? socket(2) : socket(7))
     assert.match(await tab.run(() => document.querySelector(".prompt").innerText), /worth [1-9]\d*\.$/)
   }
 

@@ -2,15 +2,13 @@
 // Checks that the stage stays put when a preview brings a scroll bar. A page test can't do this,
 // since its scroll bars take no room.
 import assert from "node:assert/strict"
-import { after, test } from "node:test"
-import { openBrowser } from "./support/chromium.mjs"
+import { test } from "node:test"
+import { movesIn, socket, startBrowser } from "./support/page.mjs"
 
-setTimeout(() => assert.fail("the script is stuck"), 120_000).unref()
-const browser = await openBrowser()
-after(() => browser.close())
+const openDuel = await startBrowser(120)
 
 // Planting at 46 would close this ring of coils, and make many ties.
-const moves = [47, 36, 35, 45, 56, 57].map(plant => ({ plant }))
+const moves = movesIn("47 36 35 45 56 57")
 
 const measure = () => ({
   stage: document.querySelector(".arena").getBoundingClientRect().toJSON(),
@@ -20,19 +18,16 @@ const measure = () => ({
 
 for (const width of [360, 430, 700, 900, 1280, 1920]) {
   test(`a scroll bar doesn't shift the stage in a window ${width} wide`, async () => {
-    const saved = JSON.stringify({ rival: "friend", moves })
-    const tab = await browser.openTab(`localStorage.duel = '${saved}'`)
-    const resize = height =>
-      tab.send("Emulation.setDeviceMetricsOverride", { width, height, deviceScaleFactor: 1, mobile: false })
+    const tab = await openDuel({ moves })
 
     // The window is made just high enough for the page, which can grow with it.
-    await resize(600)
+    await tab.resize(width, 600)
     while ((await tab.run(measure)).scrolls) {
-      await resize(await tab.run(() => document.documentElement.scrollHeight + 1))
+      await tab.resize(width, await tab.run(() => document.documentElement.scrollHeight + 1))
     }
 
     const before = await tab.run(measure)
-    await tab.hover("#socket-46")
+    await tab.hover(socket(46))
 
     // A narrow window keeps its scroll bar.
     assert.equal(before.hasScrollBar, width <= 860)

@@ -2,24 +2,18 @@
 // Checks the preview and the click of a mouse that stays still while the page or the aim moves. A
 // page test can't do this, since it moves the mouse to wherever it turns the wheel.
 import assert from "node:assert/strict"
-import { after, test } from "node:test"
-import { openBrowser } from "./support/chromium.mjs"
+import { test } from "node:test"
 import { dice } from "./support/dice.mjs"
+import { socket, startBrowser } from "./support/page.mjs"
 
-setTimeout(() => assert.fail("the script is stuck"), 300_000).unref()
-const browser = await openBrowser()
-after(() => browser.close())
+const openDuel = await startBrowser(300)
 
 // Friends have a person to move at every turn.
-async function openDuel() {
-  const tab = await browser.openTab(`localStorage.muted = true; localStorage.duel = '{"rival":"friend"}'`)
-  await resize(tab, 1366)
-  return tab
-}
-
-async function resize(tab, width) {
-  await tab.send("Emulation.setDeviceMetricsOverride", { width, height: 500, deviceScaleFactor: 1, mobile: false })
+async function openShortWindow() {
+  const tab = await openDuel({}, { isMuted: true })
+  await tab.resize(1366, 500)
   await tab.settle()
+  return tab
 }
 
 async function sendMouse(tab, point, type, details = { button: "left", clickCount: 1 }) {
@@ -30,8 +24,8 @@ async function sendMouse(tab, point, type, details = { button: "left", clickCoun
 const turnWheel = (tab, point, deltaY) => sendMouse(tab, point, "mouseWheel", { deltaX: 0, deltaY })
 
 // Moves are written as the page saves them, such as {"shift":[55,33]}.
-function moveOf(lifted, socket) {
-  return JSON.stringify(lifted ? { shift: [Number(lifted), Number(socket)] } : { plant: Number(socket) })
+function moveOf(lifted, target) {
+  return JSON.stringify(lifted ? { shift: [Number(lifted), Number(target)] } : { plant: Number(target) })
 }
 
 async function previewed(tab) {
@@ -42,9 +36,9 @@ async function previewed(tab) {
 // The move that could be made at this point, or null if there's none.
 async function moveAt(tab, point) {
   const label = await tab.run(({ x, y }) => document.elementFromPoint(x, y)?.ariaLabel, point)
-  const socket = label?.match(/^Socket (\d+)$/)?.[1]
+  const target = label?.match(/^Socket (\d+)$/)?.[1]
   const [[lifted], [spare]] = [await tab.texts(".lifted"), await tab.texts(".to-move .spare")]
-  return socket && (lifted || !spare.startsWith("0")) ? moveOf(lifted, socket) : null
+  return target && (lifted || !spare.startsWith("0")) ? moveOf(lifted, target) : null
 }
 
 const played = tab => tab.run(() => JSON.parse(sessionStorage.duel).moves.map(move => JSON.stringify(move)))
@@ -67,14 +61,14 @@ async function checkClick(tab, point, meanwhile) {
 for (let seed = 1; seed <= 4; seed++) {
   test(`the preview follows the mouse only while it aims, and a click keeps to it (${seed})`, async () => {
     const below = dice(seed)
-    const tab = await openDuel()
-    let point = await tab.middleOf("#socket-33")
+    const tab = await openShortWindow()
+    let point = await tab.middleOf(socket(33))
     let isMouseAiming = true
     await sendMouse(tab, point, "mouseMoved", {})
     for (let step = 0; step < 24; step++) {
       const kind = below(8)
       if (kind === 0) {
-        point = await tab.middleOf(`#socket-${[15, 24, 35, 46, 57, 68][below(6)]}`)
+        point = await tab.middleOf(socket([15, 24, 35, 46, 57, 68][below(6)]))
         point = { x: point.x + below(9) - 4, y: Math.max(point.y, 5) }
         await sendMouse(tab, point, "mouseMoved", {})
         isMouseAiming ||= await tab.run(({ x, y }) => !!document.elementFromPoint(x, y).closest(".arena button"), point)
@@ -98,8 +92,8 @@ for (let seed = 1; seed <= 4; seed++) {
 }
 
 test("a scroll takes the stage from under the mouse, and brings it back", async () => {
-  const tab = await openDuel()
-  const point = await tab.middleOf("#socket-88")
+  const tab = await openShortWindow()
+  const point = await tab.middleOf(socket(88))
   await sendMouse(tab, point, "mouseMoved", {})
   await turnWheel(tab, point, 100)
   assert.equal(await previewed(tab), null)
@@ -109,8 +103,8 @@ test("a scroll takes the stage from under the mouse, and brings it back", async 
 })
 
 test("the preview follows a dragged coil through a scroll, and a still mouse through a resize", async () => {
-  const tab = await openDuel()
-  const point = await tab.middleOf("#socket-14")
+  const tab = await openShortWindow()
+  const point = await tab.middleOf(socket(14))
   await sendMouse(tab, point, "mouseMoved", {})
   await sendMouse(tab, point, "mousePressed")
   await sendMouse(tab, { x: point.x + 2, y: point.y }, "mouseMoved", { button: "left", buttons: 1 })
@@ -121,14 +115,15 @@ test("the preview follows a dragged coil through a scroll, and a still mouse thr
 
   await sendMouse(tab, { x: point.x + 1, y: point.y }, "mouseMoved", {})
   assert.equal(await previewed(tab), moveOf(null, 32))
-  await resize(tab, 1200)
+  await tab.resize(1200, 500)
+  await tab.settle()
   assert.equal(await previewed(tab), moveOf(null, 34))
   await tab.close()
 })
 
 test("a hint that comes during a click isn't played, and nor is the click's move", async () => {
-  const tab = await openDuel()
-  const point = await tab.middleOf("#socket-33")
+  const tab = await openShortWindow()
+  const point = await tab.middleOf(socket(33))
   await sendMouse(tab, point, "mouseMoved", {})
   await checkClick(tab, point, () => tab.press("h"))
   assert.deepEqual(await played(tab), [])
@@ -136,8 +131,8 @@ test("a hint that comes during a click isn't played, and nor is the click's move
 })
 
 test("a click that the page is scrolled under plays nothing", async () => {
-  const tab = await openDuel()
-  const point = await tab.middleOf("#socket-33")
+  const tab = await openShortWindow()
+  const point = await tab.middleOf(socket(33))
   await sendMouse(tab, point, "mouseMoved", {})
   await checkClick(tab, point, () => turnWheel(tab, point, 70))
   assert.deepEqual(await played(tab), [])

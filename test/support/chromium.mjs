@@ -105,6 +105,10 @@ class Tab {
     return this.run(() => new Promise(done => requestAnimationFrame(() => setTimeout(done, 150))))
   }
 
+  resize(width, height, { mobile = false } = {}) {
+    return this.send("Emulation.setDeviceMetricsOverride", { width, height, deviceScaleFactor: 1, mobile })
+  }
+
   texts(selector) {
     return this.run(selector => [...document.querySelectorAll(selector)].map(it => it.textContent), selector)
   }
