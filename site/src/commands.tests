@@ -1,5 +1,9 @@
 import test_tabs { BrowserTab, css, open_tab, role }
-import ./page_helpers { Silent, coils, open_duel, scores, socket, wait_for_reply }
+import ./helpers { plantings, sample_duel }
+import ./page_helpers {
+  Silent, coils, make_moves, open_duel, open_saved, prompt, scores, socket, wait_for_reply,
+}
+import ./saved { Saved }
 import ./speaker { Speaker }
 
 with test_tabs, Speaker = Silent {}
@@ -29,6 +33,30 @@ test "between friends, Undo takes back one move" {
   tab.click(socket(91))
   tab.click("Undo")
   expect tab.texts(css(".turn")) == ["Amber planted at 7. Blue scored 4."]
+}
+
+test "Undo reopens a single duel that the page has finished, before both last moves" {
+  tab = open_saved(Saved { rival: :surge, moves: sample_duel() })
+  expect tab.is_visible("Surge wins, 36 to 32")
+  tab.click("Undo")
+  expect prompt(tab).starts_with("Your turn.")
+  expect tab.texts(css("[aria-current] small")) == ["Round 8"] and scores(tab) == ["28", "31"]
+  expect coils(tab, "amber") == ["14", "21", "55"]
+}
+
+test "Escape drops a hint, and the same one is given again, even after a reload" {
+  hint = "Move 55 to 49: Blue scores 5, and Amber’s arcs are worth 15."
+  tab = open_saved(Saved { rival: :friend })
+  make_moves(tab, plantings([1, 91, 6, 86, 41, 51]))
+  tab.press("h")
+  expect prompt(tab) == hint and tab.count(css(".lifted, .hinted")) == 2
+  tab.press("escape")
+  expect tab.count(css(".lifted, .hinted")) == 0
+  tab.press("h")
+  expect prompt(tab) == hint
+  tab.reload()
+  tab.press("h")
+  expect prompt(tab) == hint
 }
 
 test "a hint lines up a move without making it, and Enter then makes it" {

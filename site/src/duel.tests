@@ -4,6 +4,7 @@ import ./page_helpers {
   Silent, coils, open_duel, open_saved, play_friendly_duel, scores, shift, socket, start_duel,
   wait_for_reply,
 }
+import ./saved { Saved }
 import ./speaker { Speaker }
 
 with test_tabs, Speaker = Silent {}
@@ -54,6 +55,21 @@ test "a new duel forgets the reply that the page was thinking of" {
   wait_for_reply()
   expect coils(tab, "blue") == ["89", "70", "37"] and tab.count(css(".turn")) == 0
   expect tab.texts(css(".player h2")) == ["You", "Surge"]
+}
+
+test "an opening is kept until a move is left on it, and the first follows the sixth" {
+  tab = open_saved(Saved { rival: :friend, opening: 5 })
+  start_duel(tab, "A friend")
+  expect coils(tab, "amber") == ["8", "30", "44"]
+
+  tab.click(socket(1))
+  tab.click("Undo")
+  start_duel(tab, "A friend")
+  expect coils(tab, "amber") == ["8", "30", "44"]
+
+  tab.click(socket(1))
+  start_duel(tab, "A friend")
+  expect coils(tab, "amber") == ["14", "30", "55"]
 }
 
 test "a new duel puts down the coil that was lifted" {

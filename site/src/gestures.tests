@@ -1,5 +1,6 @@
 import test_tabs { BrowserTab, css, open_tab, wait }
-import ./page_helpers { coils, open_phone, socket, start_duel, start_match }
+import ./page_helpers { coils, open_duel, open_phone, prompt, socket, start_duel, start_match }
+import ./saved { Saved }
 
 with test_tabs
 
@@ -28,6 +29,23 @@ test "sliding off an empty socket or a rival's coil makes no move" {
   expect is_untouched(tab) and coils(tab, "blue") == ["78", "62", "37"]
 }
 
+// Presses the middle of a socket, and lets go a third of a step to the right.
+fn click_unsteadily(tab: BrowserTab, number: Int) {
+  box = tab.bounding_box(socket(number))
+  tab.point_at(socket(number), box.width / 2.0, box.height / 2.0)
+  tab.pointer_down()
+  tab.point_at(socket(number), box.width / 2.0 + box.width / 3.0, box.height / 2.0)
+  tab.pointer_up()
+}
+
+test "an unsteady click is still a click" {
+  tab = open_duel("A friend")
+  click_unsteadily(tab, 30)
+  expect tab.texts(css(".lifted")) == ["30"] and tab.count(css(".turn")) == 0
+  click_unsteadily(tab, 6)
+  expect coils(tab, "amber") == ["14", "6", "55"] and tab.count(css(".turn")) == 1
+}
+
 test "Escape abandons a drag" {
   tab = open_tab("/")
   tab.hover(socket(30))
@@ -48,6 +66,15 @@ test "a first tap previews a move, and a second on the same socket makes it" {
   expect tab.has_text(css(".prompt"), "Tap again to play it.")
   tab.tap(socket(59))
   expect coils(tab, "amber") == ["14", "30", "55", "59"]
+}
+
+test "after a tap on the stage, a hint asks for a tap too, until a key is used there" {
+  tab = open_phone(390, 800)
+  tab.tap(socket(1))
+  tab.tap("Hint")
+  expect tab.count(css(".hinted")) == 1 and prompt(tab).ends_with("Tap again to play it.")
+  tab.press("left")
+  expect tab.count(css(".ghost.coil")) == 1 and not prompt(tab).contains("Tap again")
 }
 
 test "a finger drags a coil, unless the touch is interrupted" {
@@ -99,6 +126,22 @@ test "a pinch that touches a coil plays nothing, and leaves no coil lifted" {
   tab.finger_up()
   tab.finger_up(finger: 2)
   expect is_untouched(tab) and tab.count(css(".turn, .practice")) == 0
+}
+
+test "a coil that a tap has lifted stays lifted through a pinch, and two taps then move it" {
+  tab = open_phone(390, 844, Saved { rival: :friend })
+  tab.tap(socket(30))
+  tab.finger_down(socket(66), 15.0, 15.0)
+  tab.finger_down(socket(45), 15.0, 15.0, finger: 2)
+  tab.finger_up()
+  tab.finger_up(finger: 2)
+  expect tab.texts(css(".lifted")) == ["30"]
+  tab.tap(socket(6))
+  wait(1s)
+  expect prompt(tab)
+    == "Move 30 to 6: Blue scores 4, and Amber’s arcs are worth 4. Risky! Tap again to play it."
+  tab.tap(socket(6))
+  expect coils(tab, "amber") == ["14", "6", "55"] and tab.count(css(".turn")) == 1
 }
 
 // The browser tells only the element itself that such a finger has lifted.

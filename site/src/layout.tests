@@ -206,3 +206,36 @@ test "a desktop has the scores beside the stage, and an upright phone has them a
     expect (arena.y >= cards.y + cards.height) == (width == 390)
   }
 }
+
+type Side = above | below | beside
+
+// Where the first part lies from the second, in a window of this size.
+fn side(tab: BrowserTab, width: Int, height: Int, first: Str, second: Str) -> Side {
+  tab.resize(width, height)
+  (part, other) = (tab.bounding_box(css(first)), tab.bounding_box(css(second)))
+  if part.x >= other.x + other.width { return :beside }
+  if part.y >= other.y + other.height { return :below }
+  expect part.y + part.height <= other.y
+  :above
+}
+
+test "the rounds are below the prompt in a window up to 430 wide and 800 high" {
+  tab = open_saved(Saved { rival: :friend })
+  expect side(tab, 430, 800, ".rounds", ".prompt") == :below
+  expect side(tab, 430, 801, ".rounds", ".prompt") == :above
+  expect side(tab, 431, 800, ".rounds", ".prompt") == :above
+}
+
+test "the scores are above the stage in a window up to 860 wide" {
+  tab = open_saved(Saved { rival: :friend })
+  expect side(tab, 860, 900, ".scores", ".arena") == :above
+  expect side(tab, 861, 900, ".scores", ".arena") == :beside
+}
+
+test "the title is beside the stage in a window from 560 to 1000 wide, and up to 500 high" {
+  tab = open_saved(Saved { rival: :friend })
+  for width in [560, 1000] { expect side(tab, width, 500, "h1", ".arena") == :beside }
+  for (width, height) in [(559, 500), (560, 501), (1001, 500), (1000, 501)] {
+    expect side(tab, width, height, "h1", ".arena") == :above
+  }
+}
