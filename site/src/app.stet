@@ -23,8 +23,8 @@ claim never uses Speaker.growl except [sound.growl]
 // A person's moves all go through this function, which is proved to play none during a pinch.
 claim never uses duel.play except [hand.play]
 
-// They come from a click, a drop or a key, and each of those is proved to keep to the preview.
-claim never uses hand.play except [gestures.click, hand.drop, hand.confirm]
+// They come from a click, a drag or a key, and each of those is proved to keep to the preview.
+claim never uses hand.play except [gestures.click, hand.end_drag, hand.press_key_on]
 
 // The record is only cleared when a person has said yes.
 claim before record_book.clear() { dialog.confirm returned true }

@@ -78,7 +78,7 @@ fn make(move: Move) {
 var is_due = false
 
 // Changing the record can run a slot's handlers. As a task, that stays out of the move itself, and
-// so out of what hand.confirm claims about it.
+// so out of what hand.press_key_on claims about it.
 task enter_the_match {
   run while @is_due
 

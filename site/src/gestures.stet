@@ -4,6 +4,7 @@ import ./duel
 import ./hand { Aimer }
 import ./picture { Point }
 import ./pinch
+import ./socket_id
 import ./stage { Direction, Socket }
 
 // A press only becomes a drag this far from its socket, so that an unsteady click is still a click.
@@ -82,7 +83,7 @@ fn drag(origin: Socket, point: Point) {
 pub fn pointer_up(socket: Socket, event: PointerEvent) {
   if @pressing != event.id { return }
   @pressing = none
-  if @has_dragged and hand.lifted == socket { hand.drop() }
+  if @has_dragged and hand.lifted == socket { hand.end_drag() }
 }
 
 pub fn pointer_cancel(event: PointerEvent) {
@@ -141,7 +142,7 @@ pub fn click(socket: Socket, event: PointerEvent) {
   if is_surprise or (aimer != :mouse and hand.needs_preview(socket)) {
     hand.aim_at(socket, aimer)
   } else {
-    hand.choose(socket)
+    hand.click_on(socket)
   }
 }
 
@@ -166,17 +167,17 @@ table arrow_direction(key: Str) -> Direction? {
 
 pub fn key_down(socket: Socket, event: KeyEvent) {
   // A key never plays a move that isn't being previewed.
-  claim never uses duel.play except [hand.confirm]
+  claim never uses duel.play except [hand.press_key_on]
 
   if event.alt or event.ctrl or event.meta { return }
   if arrow_direction(event.key) is some(direction) {
     @is_touching = false
     reached = stage.neighbor(socket, direction) else socket
     hand.aim_at(reached, :keys)
-    Window.focus("socket-{reached}")
+    Window.focus(socket_id.of(reached))
   } else if event.key is "Enter" | " " {
     @is_touching = false
-    if not event.repeat { hand.confirm(socket) }
+    if not event.repeat { hand.press_key_on(socket) }
   } else {
     return
   }

@@ -3,6 +3,7 @@ import ./board { Board, Move }
 import ./duel
 import ./opponent
 import ./pinch
+import ./socket_id
 import ./stage { Socket }
 import ./ties { ties_in }
 import ./web { Arc }
@@ -77,20 +78,12 @@ pub fn play(move: Move) {
   if not pinch.is_under_way { duel.play(move) }
 }
 
-// Sets the lifted coil down where it's aimed, or puts it back if it can't go there.
-pub fn drop() {
-  claim before duel.play(move) { move == old @preview?.move }
-
-  if @preview is some(preview) { play(preview.move) }
-  put_back()
-}
-
-// Whether choosing this socket would make a move that isn't being previewed.
+// Whether a click on this socket would make a move that isn't being previewed.
 pub fn needs_preview(socket: Socket) -> Bool {
   duel.is_persons_turn and @aim != socket and try_out(socket) is not none
 }
 
-// Whether choosing this socket would make a move, and not the one that was shown.
+// Whether a click on this socket would make a move, and not the one that was shown.
 pub fn strays_from(socket: Socket, shown: Move?) -> Bool {
   shown is some(move) and move != move_to(socket) and try_out(socket) is not none
 }
@@ -103,11 +96,11 @@ pub fn suggest() {
   @lifted = move.source()
   aim_at(move.target(), :hint)
   @hinted = move.target()
-  Window.focus("socket-{move.target()}")
+  Window.focus(socket_id.of(move.target()))
 }
 
-// Lifts one's own coil, puts it back, or plays to an empty socket.
-pub fn choose(socket: Socket) {
+// A click or a tap lifts one's own coil, puts it back, or plays to an empty socket.
+pub fn click_on(socket: Socket) {
   if can_lift(socket) {
     lift_or_put_back(socket)
   } else if try_out(socket) is some(trial) {
@@ -115,8 +108,9 @@ pub fn choose(socket: Socket) {
   }
 }
 
-// Plays the move that's previewed, wherever it is. With none, it only lines one up at this socket.
-pub fn confirm(socket: Socket) {
+// Enter or Space plays the move that's previewed, wherever it is. With none, it only lines one up
+// at this socket.
+pub fn press_key_on(socket: Socket) {
   claim before duel.play(move) { move == old @preview?.move }
 
   if @preview is some(preview) {
@@ -126,6 +120,15 @@ pub fn confirm(socket: Socket) {
   } else if needs_preview(socket) {
     aim_at(socket, :keys)
   }
+}
+
+// The end of a drag sets the lifted coil down where it's aimed, or puts it back if it can't go
+// there.
+pub fn end_drag() {
+  claim before duel.play(move) { move == old @preview?.move }
+
+  if @preview is some(preview) { play(preview.move) }
+  put_back()
 }
 
 fn lift_or_put_back(socket: Socket) {

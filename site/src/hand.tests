@@ -109,7 +109,7 @@ fn marked(tab: BrowserTab, selector: Str) -> Socket? {
 
 fn focused(tab: BrowserTab) -> Socket {
   id = tab.attribute(css(".arena :focus"), "id") else ""
-  Socket(id.replace("socket-", "").to_int() else panic("the focus isn't on the stage"))
+  socket_id.parse(id) else panic("the focus isn't on the stage")
 }
 
 fn move_of(from: Socket?, to: Socket) -> Move {

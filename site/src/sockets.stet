@@ -4,6 +4,7 @@ import ./gestures
 import ./hand
 import ./picture
 import ./rivals
+import ./socket_id
 import ./stage { Socket }
 
 pub view SocketButtons() {
@@ -26,7 +27,7 @@ view SocketButton(socket: Socket) {
   live center = picture.center(socket)
 
   <button
-    id="socket-{socket}"
+    id={socket_id.of(socket)}
     class="plain"
     class.hinted={hand.hinted == socket}
     class.own={hand.can_lift(socket)}

@@ -2,6 +2,7 @@
 import browser
 import ./gestures
 import ./hand
+import ./socket_id
 import ./stage { Socket }
 
 // Where the mouse is in the window, while it's over the page.
@@ -32,6 +33,4 @@ task follow_the_page {
   })
 }
 
-fn socket_of(element: Element?) -> Socket? {
-  Socket.of(try (try (try element).id.strip_prefix("socket-")).to_int())
-}
+fn socket_of(element: Element?) -> Socket? { socket_id.parse((try element).id) }
