@@ -10,24 +10,31 @@ import ./stage { Direction, Socket }
 // A press only becomes a drag this far from its socket, so that an unsteady click is still a click.
 const drag_distance: F64 = 0.75 * picture.step
 
-// The id of the pointer that's down.
-var pressing: Int? = none
+// All that's known of one press of the mouse or a finger.
+data Press {
+  // Its pointer's id, for as long as that's down.
+  pointer: Int? = none,
+  // The move that was being previewed as it began, before it aimed at its own.
+  shown: Move? = none,
+  has_dragged: Bool = false,
+  // It began while the page was thinking, or a pinch has overlapped it. So it plays nothing, even
+  // if it ends after the reply or the pinch.
+  is_void: Bool = false,
+}
 
 // The browser sends a click after a drag too, which mustn't count as a second move.
-var has_dragged = false
+fn Press.is_a_click(self) -> Bool { not @has_dragged and not @is_void }
 
-// A press that began while the page was thinking plays nothing, even if it ends after the reply.
-var is_early = false
-
-// Nor does one that a pinch has overlapped, even if it ends after the pinch.
-var is_pinched = false
-
-// The move that was being previewed as the press began, before the press aimed at its own.
-var shown_at_press: Move? = none
+// The latest press. It's kept until the next begins, since its click comes after it has ended.
+var press = Press {}
+live is_pressed = @press.pointer is not none
+live is_dragging = @is_pressed and @press.has_dragged
 
 // A finger can't hover, so its first tap on a socket previews the move, and its second makes it.
-var is_touching = false
-pub live needs_second_tap = @is_touching and not @has_dragged
+// The stage works that way from a finger's press until the mouse or a key is used on it. That can
+// span many presses and many aims, such as Hint's, so it isn't what `hand.aimer` says.
+var is_in_touch_mode = false
+pub live needs_second_tap = @is_in_touch_mode and not @press.has_dragged
 
 // The one socket that Tab stops at.
 pub var cursor: Socket = stage.middle
@@ -42,14 +49,10 @@ fn position(socket: Socket, event: PointerEvent) -> Point {
 }
 
 pub fn pointer_down(socket: Socket, event: PointerEvent) {
-  is_second_pointer = @pressing is not none and @pressing != event.id and @has_dragged
+  is_second_pointer = @is_dragging and @press.pointer != event.id
   if event.button != 0 or is_second_pointer or pinch.is_under_way { return }
-  @pressing = event.id
-  @is_pinched = false
-  @has_dragged = false
-  @is_early = duel.is_pages_turn
-  @shown_at_press = hand.preview?.move
-  @is_touching = event.touch
+  @press = Press { pointer: event.id, shown: hand.preview?.move, is_void: duel.is_pages_turn }
+  @is_in_touch_mode = event.touch
   if not event.touch {
     hand.aim_at(socket, :mouse)
   } else if hand.aimer is :mouse | :keys {
@@ -59,47 +62,47 @@ pub fn pointer_down(socket: Socket, event: PointerEvent) {
 }
 
 pub fn pointer_move(socket: Socket, event: PointerEvent) {
-  if @pressing == event.id {
+  if @press.pointer == event.id {
     drag(socket, position(socket, event))
-  } else if @pressing is none and not event.touch {
-    @is_touching = false
+  } else if not @is_pressed and not event.touch {
+    @is_in_touch_mode = false
     hand.aim_at(socket, :mouse)
   }
 }
 
 fn drag(origin: Socket, point: Point) {
-  if not @has_dragged and point.distance_to(picture.center(origin)) > drag_distance {
-    @has_dragged = true
-    if not @is_early { hand.lift(origin) }
+  if not @press.has_dragged and point.distance_to(picture.center(origin)) > drag_distance {
+    @press.has_dragged = true
+    if not @press.is_void { hand.lift(origin) }
   }
 
-  if @has_dragged {
-    is_aiming = hand.lifted == origin or (@is_early and not @is_touching)
+  if @press.has_dragged {
+    is_aiming = hand.lifted == origin or (@press.is_void and not @is_in_touch_mode)
     target = if is_aiming { picture.socket_at(point) } else { none }
-    hand.aim_at(target, if @is_touching { :finger } else { :mouse })
+    hand.aim_at(target, if @is_in_touch_mode { :finger } else { :mouse })
   }
 }
 
 pub fn pointer_up(socket: Socket, event: PointerEvent) {
-  if @pressing != event.id { return }
-  @pressing = none
-  if @has_dragged and hand.lifted == socket { hand.end_drag() }
+  if @press.pointer != event.id { return }
+  @press.pointer = none
+  if @press.has_dragged and hand.lifted == socket { hand.end_drag() }
 }
 
 pub fn pointer_cancel(event: PointerEvent) {
-  if @pressing == event.id { abandon_press() }
+  if @press.pointer == event.id { abandon_press() }
 }
 
 fn abandon_press() {
-  @pressing = none
-  if @has_dragged { hand.put_back() }
+  @press.pointer = none
+  if @press.has_dragged { hand.put_back() }
 }
 
 task give_way_to_a_pinch {
   run while pinch.is_under_way
 
-  @is_pinched = true
-  if @pressing is not none { abandon_press() }
+  @press.is_void = true
+  if @is_pressed { abandon_press() }
 }
 
 pub fn pointer_leave(event: PointerEvent) {
@@ -108,8 +111,7 @@ pub fn pointer_leave(event: PointerEvent) {
 
 // The page has moved, and left this socket under the mouse. A drag hears of that as a move.
 pub fn slide_under_mouse(socket: Socket?) {
-  is_dragging = @pressing is not none and @has_dragged
-  if hand.aimer == :mouse and not is_dragging { hand.aim_at(socket, :mouse) }
+  if hand.aimer == :mouse and not @is_dragging { hand.aim_at(socket, :mouse) }
 }
 
 // The stage is a hexagon, so the corners of the box that holds its buttons are off it too.
@@ -129,16 +131,16 @@ pub fn click(socket: Socket, event: PointerEvent) {
 
   // Nor if another was as its press began.
   claim before duel.play(move) {
-    event.click_count <= 0 or old @shown_at_press is none or move == old @shown_at_press
+    event.click_count <= 0 or old @press.shown is none or move == old @press.shown
   }
 
   // A screen reader may click with no pointer, which like a finger hasn't aimed first.
   has_pointer = event.click_count > 0
-  if has_pointer and (@has_dragged or @is_early or @is_pinched) { return }
-  aimer: Aimer = if not has_pointer { :keys } else if @is_touching { :finger } else { :mouse }
+  if has_pointer and not @press.is_a_click() { return }
+  aimer: Aimer = if not has_pointer { :keys } else if @is_in_touch_mode { :finger } else { :mouse }
   is_surprise = hand.strays_from(socket, hand.preview?.move)
-    or (has_pointer and hand.strays_from(socket, @shown_at_press))
-  @shown_at_press = none
+    or (has_pointer and hand.strays_from(socket, @press.shown))
+  @press.shown = none
   if is_surprise or (aimer != :mouse and hand.needs_preview(socket)) {
     hand.aim_at(socket, aimer)
   } else {
@@ -150,7 +152,7 @@ pub fn focus(socket: Socket) {
   @cursor = socket
 
   // A click or a hint brings the focus to where it has already aimed.
-  if not @is_touching and hand.aim != socket { hand.aim_at(socket, :keys) }
+  if not @is_in_touch_mode and hand.aim != socket { hand.aim_at(socket, :keys) }
 }
 
 pub fn blur(socket: Socket) {
@@ -171,12 +173,12 @@ pub fn key_down(socket: Socket, event: KeyEvent) {
 
   if event.alt or event.ctrl or event.meta { return }
   if arrow_direction(event.key) is some(direction) {
-    @is_touching = false
+    @is_in_touch_mode = false
     reached = stage.neighbor(socket, direction) else socket
     hand.aim_at(reached, :keys)
     Window.focus(socket_id.of(reached))
   } else if event.key is "Enter" | " " {
-    @is_touching = false
+    @is_in_touch_mode = false
     if not event.repeat { hand.press_key_on(socket) }
   } else {
     return

@@ -18,8 +18,10 @@ pub const settling_time = 70ms
 
 pub var lifted: Socket? = none
 
-// The socket that's aimed at, even while the page thinks, and what aimed last.
+// The socket that's aimed at, even while the page thinks.
 pub var aim: Socket? = none
+
+// What aimed last, which decides what can move that aim or take it away.
 pub var aimer = Aimer.mouse
 
 // The socket that a hint chose, which stays marked while the pointer makes its way there.
