@@ -6,11 +6,11 @@ import ./duel
 import ./gestures
 import ./hand
 import ./harp { Harp }
+import ./mouse
 import ./record_book
 import ./scoreboard { Rounds, Scoreboard }
 import ./sound
 import ./speaker { Speaker, WebAudio }
-import ./still_mouse
 import ./toolbar { Toolbar }
 
 with Speaker = WebAudio {}
@@ -32,9 +32,9 @@ claim before record_book.clear() { dialog.confirm returned true }
 view Page() {
   <div
     class="page"
-    on.pointerover={still_mouse.pointer_move(event)}
-    on.pointermove={still_mouse.pointer_move(event)}
-    on.pointerleave={still_mouse.pointer_leave(event)}
+    on.pointerover={mouse.move_on_page(event)}
+    on.pointermove={mouse.move_on_page(event)}
+    on.pointerleave={mouse.leave_page(event)}
     on.pointerup={sound.wake()}
     on.keydown={
       sound.wake()

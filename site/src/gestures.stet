@@ -1,4 +1,5 @@
-// Turns clicks, drags, taps and keys on the stage's buttons into what the hand does.
+// Turns clicks, drags, taps and keys on the stage's buttons into what the hand does. A mouse
+// that only hovers is in mouse.stet.
 import ./board { Move }
 import ./duel
 import ./hand { Aimer }
@@ -27,14 +28,16 @@ fn Press.is_a_click(self) -> Bool { not @has_dragged and not @is_void }
 
 // The latest press. It's kept until the next begins, since its click comes after it has ended.
 var press = Press {}
-live is_pressed = @press.pointer is not none
-live is_dragging = @is_pressed and @press.has_dragged
+pub live is_pressed = @press.pointer is not none
+pub live is_dragging = @is_pressed and @press.has_dragged
 
 // A finger can't hover, so its first tap on a socket previews the move, and its second makes it.
 // The stage works that way from a finger's press until the mouse or a key is used on it. That can
 // span many presses and many aims, such as Hint's, so it isn't what `hand.aimer` says.
 var is_in_touch_mode = false
 pub live needs_second_tap = @is_in_touch_mode and not @press.has_dragged
+
+pub fn leave_touch_mode() { @is_in_touch_mode = false }
 
 // The one socket that Tab stops at.
 pub var cursor: Socket = stage.middle
@@ -61,16 +64,9 @@ pub fn pointer_down(socket: Socket, event: PointerEvent) {
   }
 }
 
-pub fn pointer_move(socket: Socket, event: PointerEvent) {
-  if @press.pointer == event.id {
-    drag(socket, position(socket, event))
-  } else if not @is_pressed and not event.touch {
-    @is_in_touch_mode = false
-    hand.aim_at(socket, :mouse)
-  }
-}
-
-fn drag(origin: Socket, point: Point) {
+pub fn drag(origin: Socket, event: PointerEvent) {
+  if @press.pointer != event.id { return }
+  point = position(origin, event)
   if not @press.has_dragged and point.distance_to(picture.center(origin)) > drag_distance {
     @press.has_dragged = true
     if not @press.is_void { hand.lift(origin) }
@@ -103,26 +99,6 @@ task give_way_to_a_pinch {
 
   @press.is_void = true
   if @is_pressed { abandon_press() }
-}
-
-pub fn pointer_leave(event: PointerEvent) {
-  if not event.touch and hand.aimer == :mouse { hand.aim_at(none, :mouse) }
-}
-
-// The page has moved, and left this socket under the mouse. A drag hears of that as a move.
-pub fn slide_under_mouse(socket: Socket?) {
-  if hand.aimer == :mouse and not @is_dragging { hand.aim_at(socket, :mouse) }
-}
-
-// The stage is a hexagon, so the corners of the box that holds its buttons are off it too.
-pub fn pointer_move_in_box(event: PointerEvent) {
-  if not event.target_is_self { return }
-  point = Point {
-    x: (event.x / event.width - 0.5) * picture.width,
-    y: (event.y / event.height - 0.5) * picture.height,
-  }
-
-  if picture.socket_at(point) is none { pointer_leave(event) }
 }
 
 pub fn click(socket: Socket, event: PointerEvent) {
@@ -173,12 +149,12 @@ pub fn key_down(socket: Socket, event: KeyEvent) {
 
   if event.alt or event.ctrl or event.meta { return }
   if arrow_direction(event.key) is some(direction) {
-    @is_in_touch_mode = false
+    leave_touch_mode()
     reached = stage.neighbor(socket, direction) else socket
     hand.aim_at(reached, :keys)
     Window.focus(socket_id.of(reached))
   } else if event.key is "Enter" | " " {
-    @is_in_touch_mode = false
+    leave_touch_mode()
     if not event.repeat { hand.press_key_on(socket) }
   } else {
     return

@@ -2,6 +2,7 @@
 import ./duel
 import ./gestures
 import ./hand
+import ./mouse
 import ./picture
 import ./rivals
 import ./socket_id
@@ -11,8 +12,8 @@ pub view SocketButtons() {
   <div
     role="group"
     aria-label="The stage"
-    on.pointermove={gestures.pointer_move_in_box(event)}
-    on.pointerleave={gestures.pointer_leave(event)}
+    on.pointermove={mouse.move_in_box(event)}
+    on.pointerleave={mouse.leave_stage(event)}
   >
     for socket in stage.sockets { <SocketButton socket={socket}/> }
   </div>
@@ -37,7 +38,10 @@ view SocketButton(socket: Socket) {
     aria-pressed={if hand.can_lift(socket) { some(hand.lifted == socket) } else { none }}
     tabindex={if gestures.cursor == socket { 0 } else { -1 }}
     on.pointerdown={gestures.pointer_down(socket, event)}
-    on.pointermove={gestures.pointer_move(socket, event)}
+    on.pointermove={
+      gestures.drag(socket, event)
+      mouse.move_on_socket(socket, event)
+    }
     on.pointerup={gestures.pointer_up(socket, event)}
     on.pointercancel={gestures.pointer_cancel(event)}
     on.lostpointercapture={gestures.pointer_cancel(event)}
