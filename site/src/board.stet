@@ -99,6 +99,50 @@ pub fn Board.after(self, player: Player, move: Move) -> Board? {
   Board { arcs: web.weave(coils), coils }
 }
 
+pub fn Board.allowed_moves(self, player: Player) -> List<Move> {
+  claim every move: Move { result.has(move) == @allows(player, move) }
+
+  var moves = List<Move>()
+  for number in 1..stage.socket_count + 1 {
+    invariant every move: Move {
+      moves.has(move) == (move.target() < number and @allows(player, move))
+    }
+
+    moves.append(@moves_to(player, number))
+  }
+
+  moves
+}
+
+fn Board.moves_to(self, player: Player, to: Socket) -> List<Move> {
+  claim every move: Move {
+    result.has(move) == (move.target() == to and @allows(player, move))
+  }
+
+  if @owner_at(to) is not none { return [] }
+  var moves = @coils.filter(coil => coil.owner == player).map(coil => Move.shift(coil.socket, to))
+  if @spare_coils(player) > 0 { moves.push(:plant(to)) }
+  moves
+}
+
+// Fourteen coils can't fill the first fifteen sockets, and a player with no coil to move has one to
+// plant.
+pub proof fn has_a_move(board: Board, player: Player) {
+  claim any move: Move { board.allows(player, move) }
+
+  spec numbers = range_list(1, 16)
+  spec taken = board.coils.map(coil => Int(coil.socket))
+  if numbers.first_where(number => not taken.has(number)) is some(empty) {
+    if board.coils.first_where(coil => coil.owner == player) is some(coil) {
+      prove board.allows(player, :shift(coil.socket, empty))
+    } else {
+      prove board.allows(player, :plant(empty))
+    }
+  } else {
+    pigeonhole(numbers, number => number, taken)
+  }
+}
+
 // An arc is worth its length, to the nearest step.
 pub fn points(arc: Arc) -> Int {
   claim 0 <= result <= 13

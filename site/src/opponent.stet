@@ -1,8 +1,7 @@
 // The page's players. Each judges a move by making it, and looking at the whole rewired web.
 import random
-import ./board { Board, Move }
+import ./board { Board, Move, has_a_move }
 import ./game { Game, turn_count }
-import ./stage { Socket }
 import ./web { Player }
 
 pub type Skill = glancing | thorough | farsighted
@@ -134,58 +133,13 @@ fn moves_to_try(board: Board, player: Player, skill: Skill, seed: Int) -> List<M
     every move: Move { result.has(move) == board.allows(player, move) }
   }
 
-  claim if skill == :glancing { result.size == min(12, allowed_moves(board, player).size) }
+  claim if skill == :glancing { result.size == min(12, board.allowed_moves(player).size) }
 
   proof has_a_move(board, player)
-  var moves = allowed_moves(board, player)
+  var moves = board.allowed_moves(player)
   var dice = random.new(seed)
   dice.shuffle(edit moves)
   if skill == :glancing { moves.truncate(glance_size) }
-  moves
-}
-
-// Fourteen coils can't fill the first fifteen sockets, and a player with no coil to move has one to
-// plant.
-proof fn has_a_move(board: Board, player: Player) {
-  claim any move: Move { board.allows(player, move) }
-
-  spec numbers = range_list(1, 16)
-  spec taken = board.coils.map(coil => Int(coil.socket))
-  if numbers.first_where(number => not taken.has(number)) is some(empty) {
-    if board.coils.first_where(coil => coil.owner == player) is some(coil) {
-      prove board.allows(player, :shift(coil.socket, empty))
-    } else {
-      prove board.allows(player, :plant(empty))
-    }
-  } else {
-    pigeonhole(numbers, number => number, taken)
-  }
-}
-
-pub fn allowed_moves(board: Board, player: Player) -> List<Move> {
-  claim every move: Move { result.has(move) == board.allows(player, move) }
-
-  var moves = List<Move>()
-  for number in 1..stage.socket_count + 1 {
-    invariant every move: Move {
-      moves.has(move) == (move.target() < number and board.allows(player, move))
-    }
-
-    moves.append(moves_to(board, player, number))
-  }
-
-  moves
-}
-
-fn moves_to(board: Board, player: Player, to: Socket) -> List<Move> {
-  claim every move: Move {
-    result.has(move) == (move.target() == to and board.allows(player, move))
-  }
-
-  if board.owner_at(to) is not none { return [] }
-  var moves =
-    board.coils.filter(coil => coil.owner == player).map(coil => Move.shift(coil.socket, to))
-  if board.spare_coils(player) > 0 { moves.push(:plant(to)) }
   moves
 }
 
@@ -222,7 +176,7 @@ fn outlook(game: Game, board: Board) -> Int {
 
   (player, is_ending) = (game.to_move(), game.turns.size == turn_count - 2)
   proof has_a_move(board, player.rival())
-  replies = try_each(board, player.rival(), allowed_moves(board, player.rival()))
+  replies = try_each(board, player.rival(), board.allowed_moves(player.rival()))
   standings = replies.map(reply => {
     left = if is_ending { 0 } else { margin(reply.board, player, false) }
     2 * reply.board.worth(player) + left

@@ -1,5 +1,6 @@
 import ./helpers { board_with, close_duel }
 import ./openings { Opening }
+import ./stage
 
 fn after_choice(game: Game, skill: Skill, seed: Int) -> Game {
   var next = game

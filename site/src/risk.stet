@@ -1,7 +1,6 @@
 // Whether one reply could wipe out all that a move would be worth.
 import ./board { Board, Move }
 import ./game { Game, turn_count }
-import ./opponent
 import ./web { Player }
 
 // The mover's arcs would be worth something, and some allowed reply would leave them scoring 0.
@@ -29,7 +28,7 @@ pub fn Risk.of(game: Game, move: Move) -> Risk? {
   mover = game.to_move()
   moved = try game.board().after(mover, move)
   if game.turns.size + 1 >= turn_count or moved.worth(mover) == 0 { return none }
-  replies = opponent.allowed_moves(moved, mover.rival())
+  replies = moved.allowed_moves(mover.rival())
   if replies.any(reply => moved.after(mover.rival(), reply)?.worth(mover) == 0) {
     Risk { game, move }
   } else {
