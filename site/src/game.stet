@@ -60,6 +60,15 @@ pub fn Game.to_move(self) -> Player {
   if @turns.size % 2 == 0 { @starter } else { @starter.rival() }
 }
 
+// It counts the turn that's about to be taken.
+pub fn Game.turns_left(self) -> Int { turn_count - @turns.size }
+
+// Claims say how near the end is by these three, and the code by turns_left, so that one slip can't
+// change both. Each is about the move that's to be made next.
+pub spec fn Game.is_last_move(self) -> Bool { @turns.size + 1 == turn_count }
+pub spec fn Game.has_a_reply(self) -> Bool { @turns.size + 1 < turn_count }
+pub spec fn Game.reply_is_last(self) -> Bool { @turns.size + 2 == turn_count }
+
 // Counts from 1, and stays at the last round once the duel is over.
 pub fn Game.round(self) -> Int { min(@turns.size / 2 + 1, round_count) }
 

@@ -1,7 +1,7 @@
 // The page's players. Each judges a move by making it, and looking at the whole rewired web.
 import random
 import ./board { Board, Move, has_a_move }
-import ./game { Game, turn_count }
+import ./game { Game }
 import ./web { Player }
 
 pub type Skill = glancing | thorough | farsighted
@@ -20,7 +20,7 @@ data Trial { move: Move, board: Board }
 pub spec fn gain(game: Game, move: Move) -> Int {
   player = game.to_move()
   rewired = game.board().after(player, move) else return 0
-  own = if game.turns.size + 1 == turn_count { 0 } else { rewired.worth(player) }
+  own = if game.is_last_move() { 0 } else { rewired.worth(player) }
   own - rewired.worth(player.rival())
 }
 
@@ -61,7 +61,7 @@ pub fn choose(game: Game, skill: Skill, seed: Int) -> Move? {
   claim if result is some(move) { game.board().allows(game.to_move(), move) }
 
   // Unless it looks further ahead, it plays the best of the moves that it tries.
-  claim if result is some(move) and (skill != :farsighted or game.turns.size + 1 == turn_count) {
+  claim if result is some(move) and (skill != :farsighted or game.is_last_move()) {
     every other in moves_to_try(game.board(), game.to_move(), skill, seed) {
       gain(game, other) <= gain(game, move)
     }
@@ -74,7 +74,7 @@ pub fn choose(game: Game, skill: Skill, seed: Int) -> Move? {
   }
 
   // A farsighted player takes, of the 24 moves that gain the most, one with the best outlook.
-  claim if result is some(move) and skill == :farsighted and game.turns.size + 1 < turn_count {
+  claim if result is some(move) and skill == :farsighted and game.has_a_reply() {
     if best_first(game, skill, seed) returns trials {
       any i, chosen in trials {
         i < 24 and chosen.move == move and every j, other in trials {
@@ -85,7 +85,7 @@ pub fn choose(game: Game, skill: Skill, seed: Int) -> Move? {
   }
 
   // With only the reply left, none of those 24 is sure of a better final margin than its own move.
-  claim if result is some(move) and skill == :farsighted and game.turns.size + 2 == turn_count {
+  claim if result is some(move) and skill == :farsighted and game.reply_is_last() {
     if best_first(game, skill, seed) returns trials {
       every j, other in trials { j >= 24 or is_as_sure(game, move, other.move) }
     }
@@ -93,10 +93,10 @@ pub fn choose(game: Game, skill: Skill, seed: Int) -> Move? {
 
   if game.is_over() { return none }
   var trials = best_first(game, skill, seed)
-  if skill != :farsighted or game.turns.size == turn_count - 1 { return trials.first()?.move }
+  if skill != :farsighted or game.turns_left() == 1 { return trials.first()?.move }
   trials.truncate(shortlist_size)
   chosen = try trials.max_by(trial => outlook(game, trial.board))
-  if game.turns.size + 2 == turn_count {
+  if game.turns_left() == 2 {
     prove every other in trials { is_as_sure(game, chosen.move, other.move) } by {
       outlook_ranks_endings(game, chosen, other)
     }
@@ -121,7 +121,7 @@ fn best_first(game: Game, skill: Skill, seed: Int) -> List<Trial> {
     every j, later in result { i >= j or gain(game, earlier.move) >= gain(game, later.move) }
   }
 
-  (board, player, is_last) = (game.board(), game.to_move(), game.turns.size == turn_count - 1)
+  (board, player, is_last) = (game.board(), game.to_move(), game.turns_left() == 1)
   var trials = try_each(board, player, moves_to_try(board, player, skill, seed))
   trials.sort_by(trial => -margin(trial.board, player, is_last))
   trials
@@ -174,7 +174,7 @@ fn outlook(game: Game, board: Board) -> Int {
     board.after(rival, move) is some(next) and result == standing(game, board, next)
   }
 
-  (player, is_ending) = (game.to_move(), game.turns.size == turn_count - 2)
+  (player, is_ending) = (game.to_move(), game.turns_left() == 2)
   proof has_a_move(board, player.rival())
   replies = try_each(board, player.rival(), board.allowed_moves(player.rival()))
   standings = replies.map(reply => {
@@ -192,12 +192,12 @@ spec fn standing(game: Game, board: Board, replied: Board) -> Int {
   player = game.to_move()
   scored = replied.worth(player) - board.worth(player.rival())
   left = replied.worth(player) - replied.worth(player.rival())
-  2 * scored + if game.turns.size + 2 == turn_count { 0 } else { left }
+  2 * scored + if game.reply_is_last() { 0 } else { left }
 }
 
 // With only the reply left, the better outlook has the better final margin.
 proof fn outlook_ranks_endings(game: Game, better: Trial, worse: Trial) {
-  require game.turns.size + 2 == turn_count
+  require game.reply_is_last()
   require game.board().after(game.to_move(), better.move) == better.board
   require game.board().after(game.to_move(), worse.move) == worse.board
   require outlook(game, worse.board) <= outlook(game, better.board)
@@ -214,7 +214,7 @@ proof fn outlook_ranks_endings(game: Game, better: Trial, worse: Trial) {
 
 // With only the reply left, a move's outlook says just which final leads it's sure of.
 proof fn outlook_is_sure(game: Game, trial: Trial, lead: Int) {
-  require game.turns.size + 2 == turn_count
+  require game.reply_is_last()
   require game.board().after(game.to_move(), trial.move) == trial.board
   claim is_sure_of(game, trial.move, lead)
     == (2 * (lead - lead_of(game, game.to_move())) <= outlook(game, trial.board))
@@ -234,7 +234,7 @@ spec fn standing_is_final(game: Game, trial: Trial, reply: Move) -> Bool {
 }
 
 proof fn standing_foretells(game: Game, trial: Trial, reply: Move) {
-  require game.turns.size + 2 == turn_count
+  require game.reply_is_last()
   require game.board().after(game.to_move(), trial.move) == trial.board
   claim standing_is_final(game, trial, reply)
 }

@@ -1,3 +1,4 @@
+import ./game { turn_count }
 import ./helpers { board_with, close_duel }
 import ./openings { Opening }
 import ./stage

@@ -1,13 +1,13 @@
 // Whether one reply could wipe out all that a move would be worth.
 import ./board { Board, Move }
-import ./game { Game, turn_count }
+import ./game { Game }
 import ./web { Player }
 
 // The mover's arcs would be worth something, and some allowed reply would leave them scoring 0.
 pub spec fn is_risky(game: Game, move: Move) -> Bool {
   mover = game.to_move()
   moved = game.board().after(mover, move) else return false
-  game.turns.size + 1 < turn_count
+  game.has_a_reply()
     and moved.worth(mover) > 0
     and any reply: Move { wipes_out(moved, mover, reply) }
 }
@@ -27,7 +27,7 @@ pub fn Risk.of(game: Game, move: Move) -> Risk? {
 
   mover = game.to_move()
   moved = try game.board().after(mover, move)
-  if game.turns.size + 1 >= turn_count or moved.worth(mover) == 0 { return none }
+  if game.turns_left() <= 1 or moved.worth(mover) == 0 { return none }
   replies = moved.allowed_moves(mover.rival())
   if replies.any(reply => moved.after(mover.rival(), reply)?.worth(mover) == 0) {
     Risk { game, move }
