@@ -2,7 +2,7 @@ import widgets/dialog
 import ./arena { Arena }
 import ./commands
 import ./commentary { Commentary, TieNotes }
-import ./duel
+import ./current
 import ./gestures
 import ./hand
 import ./harp { Harp }
@@ -21,7 +21,7 @@ claim never uses Speaker.pluck except [sound.pluck]
 claim never uses Speaker.growl except [sound.growl]
 
 // A person's moves all go through this function, which is proved to play none during a pinch.
-claim never uses duel.play except [hand.play]
+claim never uses current.play except [hand.play]
 
 // They come from a click, a drag or a key, and each of those is proved to keep to the preview.
 claim never uses hand.play except [gestures.click, hand.end_drag, hand.press_key_on]

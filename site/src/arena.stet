@@ -1,6 +1,6 @@
 // The stage, with everything that stands on it.
 import ./board { Board }
-import ./duel
+import ./current
 import ./game { Turn }
 import ./hand { Preview }
 import ./harp
@@ -14,32 +14,32 @@ import ./web { Coil }
 const view_box: Text =
   "{-picture.width / 2.0} {-picture.height / 2.0} {picture.width} {picture.height}"
 
-live web_tags = tags.place(duel.board.arcs, duel.board)
+live web_tags = tags.place(current.board.arcs, current.board)
 
 pub view Arena() {
   <div class="arena">
     <svg viewBox={view_box} aria-hidden="true">
       <Floor/>
       for tie in hand.ties key tie.loser.rank() { <LostTie arc={tie.loser}/> }
-      for arc in duel.board.arcs key arc.rank() {
+      for arc in current.board.arcs key arc.rank() {
         <Bolt arc={arc} class.doomed={hand.doomed.has(arc)} class.spotlit={harp.spotlit == arc}/>
       }
 
       // A coil keeps its place in the list when it moves, so it slides to its new socket.
-      for i, coil in duel.board.coils key i {
+      for i, coil in current.board.coils key i {
         <CoilFigure coil={coil} class.lifted={hand.lifted == coil.socket}/>
       }
       for tag in @web_tags key tag.arc.rank() {
         <PointsTag tag={tag} class.doomed={hand.doomed.has(tag.arc)}/>
       }
-      if duel.game.turns.last() is some(turn) {
-        played = duel.game.turns.size
-        <Aftermath key={played} before={duel.game.rewound_to(played - 1).board()} turn={turn}/>
+      if current.game.turns.last() is some(turn) {
+        played = current.game.turns.size
+        <Aftermath key={played} before={current.game.rewound_to(played - 1).board()} turn={turn}/>
       }
       if hand.preview is some(preview) { <Forecast preview={preview}/> }
     </svg>
     <SocketButtons/>
-    if duel.has_verdict { <Banner/> }
+    if current.has_verdict { <Banner/> }
   </div>
 }
 
@@ -62,7 +62,7 @@ view Forecast(preview: Preview) {
 
   for arc in hand.fresh key arc.rank() { <Trace arc={arc} class.planned={true}/> }
   <CoilFigure
-    coil={Coil { socket: preview.move.target(), owner: duel.game.to_move() }}
+    coil={Coil { socket: preview.move.target(), owner: current.game.to_move() }}
     class.ghost={true}
   />
   for tag in @fresh_tags key tag.arc.rank() { <PointsTag tag={tag} class.planned={true}/> }

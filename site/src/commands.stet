@@ -1,6 +1,6 @@
 // What the toolbar's buttons and the keyboard's shortcuts do.
 import widgets/shortcuts { Command }
-import ./duel
+import ./current
 import ./hand
 import ./sound
 
@@ -29,7 +29,7 @@ pub fn press(event: KeyEvent) {
 pub fn run(action: Action) {
   match action {
     :hint => hand.suggest()
-    :undo => duel.undo()
+    :undo => current.undo()
     :sound => sound.toggle()
     :new_duel => @open_sheet = :new_duel
     :rules => @open_sheet = :rules

@@ -1,5 +1,5 @@
 // The words beside the stage: what to do next, and the last two turns.
-import ./duel
+import ./current
 import ./gestures
 import ./hand
 import ./rivals
@@ -9,23 +9,23 @@ import ./warning
 import ./wording
 
 fn prompt() -> Text {
-  player = duel.game.to_move()
-  if duel.is_pages_turn { return "{duel.rival.title} is thinking…" }
+  player = current.game.to_move()
+  if current.is_pages_turn { return "{current.rival.title} is thinking…" }
   if hand.preview is some(preview) {
-    return wording.forecast(preview.move, preview.board, player, duel.rival)
+    return wording.forecast(preview.move, preview.board, player, current.rival)
   }
 
   if hand.lifted is some(socket) {
     return "Choose an empty socket for coil {socket}, or put it back."
   }
 
-  turn = if duel.rival == :friend {
-    "{rivals.name(duel.rival, player)}’s turn."
+  turn = if current.rival == :friend {
+    "{rivals.name(current.rival, player)}’s turn."
   } else {
     "Your turn."
   }
 
-  if duel.board.spare_coils(player) == 0 {
+  if current.board.spare_coils(player) == 0 {
     return "{turn} You have no spare coils, so pick one up to move it."
   }
 
@@ -33,18 +33,18 @@ fn prompt() -> Text {
 }
 
 pub view Commentary() {
-  live played = duel.game.turns.size
+  live played = current.game.turns.size
 
   <section aria-label="Commentary">
-    if duel.has_verdict {
+    if current.has_verdict {
       <Verdict/>
-    } else if duel.is_encore {
+    } else if current.is_encore {
       <p class="prompt shared">
-        "The whole {if duel.shown.is_match() and duel.is_finished { "match" } else { "duel" }}, chord by chord."
-        <button autofocus on.click={duel.stop_encore()}>"Stop"</button>
+        "The whole {if current.shown.is_match() and current.is_finished { "match" } else { "duel" }}, chord by chord."
+        <button autofocus on.click={current.stop_encore()}>"Stop"</button>
       </p>
     } else {
-      <p class="prompt {tone(duel.game.to_move())}" role="status">
+      <p class="prompt {tone(current.game.to_move())}" role="status">
         <span>
           {prompt()}
           if warning.is_risky { <strong class="risky">" Risky!"</strong> }
@@ -55,22 +55,22 @@ pub view Commentary() {
     <div class="log" role="log">
       if @played == 0 { <Primer/> }
       for index in max(@played - 2, 0)..@played {
-        turn = duel.game.turns.get(index) else continue
-        <p class="turn {tone(turn.player)}">{wording.recap(duel.game, index, duel.rival)}</p>
+        turn = current.game.turns.get(index) else continue
+        <p class="turn {tone(turn.player)}">{wording.recap(current.game, index, current.rival)}</p>
       }
     </div>
   </section>
 }
 
 view Primer() {
-  live target = duel.game.to_move().rival()
+  live target = current.game.to_move().rival()
 
   <p class="primer {tone(@target)}">
     "The arcs always join every coil by the shortest route. An arc between two of your coils scores its length, if it survives the reply. "
-    if duel.shown.is_person(duel.game.to_move()) {
+    if current.shown.is_person(current.game.to_move()) {
       <b>"Try planting a coil on the {@target.name} arc."</b>
     } else {
-      <b>"{duel.rival.title} begins, and may go for the {@target.name} arc."</b>
+      <b>"{current.rival.title} begins, and may go for the {@target.name} arc."</b>
     }
   </p>
 }

@@ -1,7 +1,7 @@
 // Turns clicks, drags, taps and keys on the stage's buttons into what the hand does. A mouse
 // that only hovers is in mouse.stet.
 import ./board { Move }
-import ./duel
+import ./current
 import ./hand { Aimer }
 import ./picture { Point }
 import ./pinch
@@ -54,7 +54,7 @@ fn position(socket: Socket, event: PointerEvent) -> Point {
 pub fn pointer_down(socket: Socket, event: PointerEvent) {
   is_second_pointer = @is_dragging and @press.pointer != event.id
   if event.button != 0 or is_second_pointer or pinch.is_under_way { return }
-  @press = Press { pointer: event.id, shown: hand.preview?.move, is_void: duel.is_pages_turn }
+  @press = Press { pointer: event.id, shown: hand.preview?.move, is_void: current.is_pages_turn }
   @is_in_touch_mode = event.touch
   if not event.touch {
     hand.aim_at(socket, :mouse)
@@ -103,10 +103,10 @@ task give_way_to_a_pinch {
 
 pub fn click(socket: Socket, event: PointerEvent) {
   // A click never plays one move while another is being previewed.
-  claim before duel.play(move) { old hand.preview is none or move == old hand.preview?.move }
+  claim before current.play(move) { old hand.preview is none or move == old hand.preview?.move }
 
   // Nor if another was as its press began.
-  claim before duel.play(move) {
+  claim before current.play(move) {
     event.click_count <= 0 or old @press.shown is none or move == old @press.shown
   }
 
@@ -145,7 +145,7 @@ table arrow_direction(key: Str) -> Direction? {
 
 pub fn key_down(socket: Socket, event: KeyEvent) {
   // A key never plays a move that isn't being previewed.
-  claim never uses duel.play except [hand.press_key_on]
+  claim never uses current.play except [hand.press_key_on]
 
   if event.alt or event.ctrl or event.meta { return }
   if arrow_direction(event.key) is some(direction) {

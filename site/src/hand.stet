@@ -1,6 +1,6 @@
 // What a person is in the middle of doing: the coil that they've lifted, and where they're aiming.
 import ./board { Board, Move }
-import ./duel
+import ./current
 import ./opponent
 import ./pinch
 import ./socket_id
@@ -27,25 +27,25 @@ pub var aimer = Aimer.mouse
 // The socket that a hint chose, which stays marked while the pointer makes its way there.
 pub var hinted: Socket? = none
 
-pub live preview: Preview? = if duel.is_persons_turn { try_out(@aim) } else { none }
+pub live preview: Preview? = if current.is_persons_turn { try_out(@aim) } else { none }
 
 // The arcs that the previewed move would break, and those that it would make. The stage, the harp
 // and the sound all go by these.
-pub live doomed: List<Arc> = duel.board.arcs_missing_from(@preview?.board else duel.board)
-pub live fresh: List<Arc> = (@preview?.board else duel.board).arcs_missing_from(duel.board)
+pub live doomed: List<Arc> = current.board.arcs_missing_from(@preview?.board else current.board)
+pub live fresh: List<Arc> = (@preview?.board else current.board).arcs_missing_from(current.board)
 
 // The ties are those of the move that's being previewed, so that none comes as a surprise.
-pub live ties = ties_in(@preview?.board else duel.board)
+pub live ties = ties_in(@preview?.board else current.board)
 
 fn try_out(socket: Socket?) -> Preview? {
   move = move_to(try socket)
-  Preview { move, board: try duel.board.after(duel.game.to_move(), move) }
+  Preview { move, board: try current.board.after(current.game.to_move(), move) }
 }
 
 // A coil that was lifted may not be there once the board has changed. None can be lifted while the
 // page thinks, so its reply leaves the hand alone, and the aim is then previewed on the new web.
 task empty_hand {
-  restart on duel.persons_turns
+  restart on current.persons_turns
 
   put_back()
 }
@@ -66,7 +66,7 @@ fn move_to(socket: Socket) -> Move {
 }
 
 pub fn can_lift(socket: Socket) -> Bool {
-  duel.is_persons_turn and duel.board.owner_at(socket) == duel.game.to_move()
+  current.is_persons_turn and current.board.owner_at(socket) == current.game.to_move()
 }
 
 pub fn lift(socket: Socket) {
@@ -75,14 +75,14 @@ pub fn lift(socket: Socket) {
 
 // Every move that a person makes goes through here.
 pub fn play(move: Move) {
-  claim before duel.play(_) { not pinch.is_under_way }
+  claim before current.play(_) { not pinch.is_under_way }
 
-  if not pinch.is_under_way { duel.play(move) }
+  if not pinch.is_under_way { current.play(move) }
 }
 
 // Whether a click on this socket would make a move that isn't being previewed.
 pub fn needs_preview(socket: Socket) -> Bool {
-  duel.is_persons_turn and @aim != socket and try_out(socket) is not none
+  current.is_persons_turn and @aim != socket and try_out(socket) is not none
 }
 
 // Whether a click on this socket would make a move, and not the one that was shown.
@@ -92,9 +92,9 @@ pub fn strays_from(socket: Socket, shown: Move?) -> Bool {
 
 // Lines up the move that gains the most at once, and leaves it to the person to make.
 pub fn suggest() {
-  if not duel.is_persons_turn { return }
-  move = opponent.choose(duel.game, :thorough, duel.game.turns.size) else return
-  duel.take_hint()
+  if not current.is_persons_turn { return }
+  move = opponent.choose(current.game, :thorough, current.game.turns.size) else return
+  current.take_hint()
   @lifted = move.source()
   aim_at(move.target(), :hint)
   @hinted = move.target()
@@ -113,7 +113,7 @@ pub fn click_on(socket: Socket) {
 // Enter or Space plays the move that's previewed, wherever it is. With none, it only lines one up
 // at this socket.
 pub fn press_key_on(socket: Socket) {
-  claim before duel.play(move) { move == old @preview?.move }
+  claim before current.play(move) { move == old @preview?.move }
 
   if @preview is some(preview) {
     play(preview.move)
@@ -127,7 +127,7 @@ pub fn press_key_on(socket: Socket) {
 // The end of a drag sets the lifted coil down where it's aimed, or puts it back if it can't go
 // there.
 pub fn end_drag() {
-  claim before duel.play(move) { move == old @preview?.move }
+  claim before current.play(move) { move == old @preview?.move }
 
   if @preview is some(preview) { play(preview.move) }
   put_back()

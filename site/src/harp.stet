@@ -1,7 +1,7 @@
 // The chord, drawn as a harp with a string for each arc, so that it can be read with the sound off.
 import widgets/tooltips
 import ./board
-import ./duel
+import ./current
 import ./hand
 import ./pitch
 import ./rivals
@@ -9,7 +9,7 @@ import ./tone { tone }
 import ./web { Arc }
 import ./wording
 
-live arcs = duel.board.arcs.sorted_by(arc => arc.rank())
+live arcs = current.board.arcs.sorted_by(arc => arc.rank())
 
 // The rank of the string that's being pointed at, and its arc, which the stage picks out.
 var pointed: Int? = none
@@ -29,7 +29,7 @@ fn steps(arc: Arc) -> F64 { F64(arc.squared_length()).sqrt() }
 
 fn description(arc: Arc) -> Text {
   worth = match arc.owner() {
-    some(owner) => "worth {board.points(arc)} to {rivals.possessive(duel.rival, owner)} side"
+    some(owner) => "worth {board.points(arc)} to {rivals.possessive(current.rival, owner)} side"
     none => "shared"
   }
 
@@ -47,7 +47,7 @@ pub view Harp() {
     <header>
       <h2 id="chord-title">"The chord"</h2>
       <p>
-        "{@arcs.size} arcs join {duel.board.coils.size} coils · length {@arcs.sum(arc => steps(arc)).to_fixed(1)}"
+        "{@arcs.size} arcs join {current.board.coils.size} coils · length {@arcs.sum(arc => steps(arc)).to_fixed(1)}"
       </p>
     </header>
     <ol>

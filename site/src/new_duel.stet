@@ -1,13 +1,13 @@
 // The dialog in which a person chooses whom to play, in a single duel or a match.
 import widgets/dialog
-import ./duel
+import ./current
 import ./hand
 import ./record_book
 import ./rivals { Rival }
 
 pub view NewDuel(on.close) {
   // This is fixed as the dialog opens, so that the page's last move can't shift the focus.
-  var has_duel_to_lose = duel.is_under_way
+  var has_duel_to_lose = current.is_under_way
   var is_match = false
 
   action ask_to_clear() {
@@ -29,9 +29,9 @@ pub view NewDuel(on.close) {
   <dialog.Dialog aria-labelledby="new-duel-title" on.close={on.close()}>
     // While there's a duel to lose, the focus starts here, where a stray Enter does nothing.
     <h2 id="new-duel-title" tabindex="-1" autofocus={@has_duel_to_lose}>"Choose your rival"</h2>
-    if duel.is_under_way {
+    if current.is_under_way {
       <p>
-        "This gives up the {if duel.shown.is_match() { "match" } else { "duel" }} that you’re playing."
+        "This gives up the {if current.shown.is_match() { "match" } else { "duel" }} that you’re playing."
       </p>
     }
     <div class="formats" role="radiogroup" aria-label="What to play">
@@ -59,10 +59,10 @@ pub view NewDuel(on.close) {
           class="plain rival"
           aria-label={rival.title}
           aria-describedby="style-{rival.name}"
-          autofocus={rival == duel.rival and not @has_duel_to_lose}
+          autofocus={rival == current.rival and not @has_duel_to_lose}
           on.click={
             hand.put_back()
-            duel.start(rival, @is_match)
+            current.start(rival, @is_match)
             on.close()
           }
         >

@@ -1,5 +1,5 @@
 // Each player's score, spare coils and points by round, and how a match stands.
-import ./duel
+import ./current
 import ./game { round_count }
 import ./hand
 import ./rivals
@@ -8,7 +8,7 @@ import ./web { Player }
 
 pub view Scoreboard() {
   <section class="scoreboard" aria-label="Scores">
-    if duel.shown.is_match() { <MatchCard/> }
+    if current.shown.is_match() { <MatchCard/> }
     <PlayerCard player={:amber}/>
     <PlayerCard player={:blue}/>
   </section>
@@ -19,7 +19,7 @@ pub view Rounds() {
     <div class="legend" aria-hidden="true">
       <small>"Round"</small>
       for player in Player.all {
-        <span class={tone(player)}>{rivals.name(duel.rival, player)}</span>
+        <span class={tone(player)}>{rivals.name(current.rival, player)}</span>
       }
     </div>
     <ol aria-label="Points by round">
@@ -29,16 +29,16 @@ pub view Rounds() {
 }
 
 view MatchCard() {
-  live starter = duel.game.starter
-  live verb = if rivals.is_you(duel.rival, @starter) { "begin" } else { "begins" }
+  live starter = current.game.starter
+  live verb = if rivals.is_you(current.rival, @starter) { "begin" } else { "begins" }
 
   <div class="match">
     <p>
       <span class="which">
-        "Duel {duel.shown.duels().size} of 2 · {rivals.name(duel.rival, @starter)} {@verb}"
+        "Duel {current.shown.duels().size} of 2 · {rivals.name(current.rival, @starter)} {@verb}"
       </span>
       <span role="status">
-        if duel.shown.exclusion == :practice { <b class="practice">"Practice"</b> }
+        if current.shown.exclusion == :practice { <b class="practice">"Practice"</b> }
       </span>
     </p>
     <p class="totals">
@@ -46,7 +46,7 @@ view MatchCard() {
       for player in Player.all {
         " "
         <span class="total {tone(player)}">
-          "{rivals.name(duel.rival, player)} " <b>"{duel.shown.total(player)}"</b>
+          "{rivals.name(current.rival, player)} " <b>"{current.shown.total(player)}"</b>
         </span>
       }
     </p>
@@ -54,15 +54,15 @@ view MatchCard() {
 }
 
 view PlayerCard(player: Player) {
-  live score = duel.game.score(player)
-  live worth = duel.board.worth(player)
-  live spare = duel.board.spare_coils(player)
+  live score = current.game.score(player)
+  live worth = current.board.worth(player)
+  live spare = current.board.spare_coils(player)
 
   <div
     class="player {tone(player)}"
-    class.to-move={not duel.game.is_over() and duel.game.to_move() == player}
+    class.to-move={not current.game.is_over() and current.game.to_move() == player}
   >
-    <h2>{rivals.name(duel.rival, player)}</h2>
+    <h2>{rivals.name(current.rival, player)}</h2>
     <p class="score" key={@score}>"{@score}"</p>
     <p class="worth">
       "Arcs worth " <b>"{@worth}"</b>
@@ -80,14 +80,14 @@ view PlayerCard(player: Player) {
 view Round(round: Int) {
   <li
     aria-current={
-      if not duel.game.is_over() and duel.game.round() == round { some("step") } else { none }
+      if not current.game.is_over() and current.game.round() == round { some("step") } else { none }
     }
   >
     <small><span class="sr-only">"Round "</span>"{round}"</small>
     for player in Player.all {
       <span class="points {tone(player)}">
-        if duel.game.round_score(player, round) is some(points) {
-          <span class="sr-only">"{rivals.name(duel.rival, player)}: "</span>
+        if current.game.round_score(player, round) is some(points) {
+          <span class="sr-only">"{rivals.name(current.rival, player)}: "</span>
           <b>"{points}"</b>
         }
       </span>

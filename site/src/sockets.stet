@@ -1,5 +1,5 @@
 // The unseen buttons that lie over the stage, one for each socket.
-import ./duel
+import ./current
 import ./gestures
 import ./hand
 import ./mouse
@@ -20,8 +20,8 @@ pub view SocketButtons() {
 }
 
 fn label(socket: Socket) -> Text {
-  owner = duel.board.owner_at(socket) else return "Socket {socket}"
-  "Socket {socket}, {rivals.possessive(duel.rival, owner)} coil"
+  owner = current.board.owner_at(socket) else return "Socket {socket}"
+  "Socket {socket}, {rivals.possessive(current.rival, owner)} coil"
 }
 
 view SocketButton(socket: Socket) {

@@ -1,6 +1,6 @@
 // What's heard, and when. Nothing that's drawn depends on this file, apart from the Sound button.
 import storage
-import ./duel
+import ./current
 import ./hand
 import ./harp
 import ./risk
@@ -44,7 +44,7 @@ fn growl() {
 
   // It's never a false alarm.
   claim before Speaker.growl() {
-    hand.preview is some(preview) and risk.is_risky(duel.game, preview.move)
+    hand.preview is some(preview) and risk.is_risky(current.game, preview.move)
   }
 
   if @is_audible and warning.is_risky { Speaker.growl() }
@@ -59,9 +59,9 @@ task watch_tab {
 
 task sing_the_web {
   run while @is_awake
-  restart on duel.board, @is_audible
+  restart on current.board, @is_audible
 
-  sing(duel.board.arcs)
+  sing(current.board.arcs)
 }
 
 // The arcs that a move would make are heard faintly, once the pointer has settled on it.
@@ -88,10 +88,10 @@ task growl_at_a_risk {
 
 // The winner's arcs run up from the lowest, after the last chord has been struck.
 task salute_the_winner {
-  run while duel.has_verdict
+  run while current.has_verdict
 
   await sleep(1200ms)
-  arcs = duel.board.arcs.filter(arc => arc.owner() == duel.shown.leader())
+  arcs = current.board.arcs.filter(arc => arc.owner() == current.shown.leader())
   for arc in arcs.sorted_by(arc => -arc.rank()) {
     pluck([arc], 1.0)
     await sleep(140ms)

@@ -2,17 +2,17 @@
 import icons { Icon }
 import widgets/dialog
 import ./commands { Action }
-import ./duel
+import ./current
 import ./new_duel { NewDuel }
 import ./rules_sheet { RulesSheet }
 import ./sound
 
 pub view Toolbar() {
   <div class="toolbar">
-    <Tool command={:hint} label="Hint" disabled={not duel.is_persons_turn}>
+    <Tool command={:hint} label="Hint" disabled={not current.is_persons_turn}>
       <Icon name={icons.lightbulb}/>
     </Tool>
-    <Tool command={:undo} label="Undo" disabled={not duel.can_undo}>
+    <Tool command={:undo} label="Undo" disabled={not current.can_undo}>
       <Icon name={icons.undo_2}/>
     </Tool>
 
