@@ -2,6 +2,7 @@
 import ./current
 import ./gestures
 import ./hand
+import ./playback
 import ./rivals
 import ./tone { tone }
 import ./verdict { Verdict }
@@ -38,10 +39,10 @@ pub view Commentary() {
   <section aria-label="Commentary">
     if current.has_verdict {
       <Verdict/>
-    } else if current.is_encore {
+    } else if playback.is_under_way {
       <p class="prompt shared">
         "The whole {if current.shown.is_match() and current.is_finished { "match" } else { "duel" }}, chord by chord."
-        <button autofocus on.click={current.stop_encore()}>"Stop"</button>
+        <button autofocus on.click={playback.stop()}>"Stop"</button>
       </p>
     } else {
       <p class="prompt {tone(current.game.to_move())}" role="status">

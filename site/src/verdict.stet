@@ -1,5 +1,6 @@
 // How the duel or the match ended, and what to do next.
 import ./current
+import ./playback
 import ./record_book
 import ./rivals { Rival }
 import ./tone { tone }
@@ -38,7 +39,7 @@ pub view Verdict() {
           "Rematch"
         </button>
       }
-      <button on.click={current.encore()}>"Play it back"</button>
+      <button on.click={playback.start(current.shown.step_count())}>"Play it back"</button>
     </div>
   </div>
 }
