@@ -8,7 +8,9 @@ import ./hand
 import ./harp { Harp }
 import ./mouse
 import ./record_book
+import ./reply  // Its task starts with the page.
 import ./scoreboard { Rounds, Scoreboard }
+import ./scorekeeper  // So does this one's.
 import ./sound
 import ./speaker { Speaker, WebAudio }
 import ./toolbar { Toolbar }
@@ -25,6 +27,9 @@ claim never uses current.play except [hand.play]
 
 // They come from a click, a drag or a key, and each of those is proved to keep to the preview.
 claim never uses hand.play except [gestures.click, hand.end_drag, hand.press_key_on]
+
+// The page's own moves are the only others.
+claim never uses current.play_for_page except [reply.think_and_move]
 
 // The record is only cleared when a person has said yes.
 claim before record_book.clear() { dialog.confirm returned true }

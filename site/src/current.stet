@@ -1,20 +1,20 @@
-// The duel or the match in progress, and the page's turns in it.
+// The duel or the match that this tab is playing, and each way that it can change.
 import page
-import worker
 import ./board { Move }
-import ./contest { Contest }
+import ./contest { Contest, Exclusion }
 import ./openings
-import ./opponent
 import ./playback
-import ./record_book
 import ./rivals { Rival }
 import ./slots
 
-// The page waits this long, so that a person can see and hear what their own move did.
-const thinking_time = 1400ms
-
-var played = slots.restored.contest()
+pub var played = slots.restored.contest()
 pub live rival = @played.rival
+
+// What a tab opens with is its own, even before anyone has moved in it.
+task adopt_the_contest { slots.adopt(@played) }
+
+// How many moves have been made since the page opened. scorekeeper.stet saves each of them.
+pub var moves_made = 0
 
 // The contest as it's shown, and its present duel.
 pub live shown = if playback.steps_shown is some(count) {
@@ -57,30 +57,13 @@ pub fn play(move: Move) {
   if @is_persons_turn { make(move) }
 }
 
+pub fn play_for_page(move: Move) {
+  if @is_pages_turn { make(move) }
+}
+
 fn make(move: Move) {
-  if not @played.play(move) { return }
-  if @played.is_match_against_page() and @played.is_over() {
-    @is_due = true
-  } else {
-    slots.save(@played)
-  }
+  if @played.play(move) { @moves_made += 1 }
 }
-
-// Only its last move makes a match due for the record, so no reload or playback enters it again.
-var is_due = false
-
-// Changing the record can run a slot's handlers. As a task, that stays out of the move itself, and
-// so out of what hand.press_key_on claims about it.
-task enter_the_match {
-  run while @is_due
-
-  if record_book.enter(@played) is some(reason) { @played.exclude(reason) }
-  slots.save(@played)
-  @is_due = false
-}
-
-// What a tab opens with is its own, even before anyone has moved in it.
-task adopt_the_contest { slots.adopt(@played) }
 
 pub fn undo() {
   if not @can_undo { return }
@@ -95,16 +78,5 @@ pub fn take_hint() {
   slots.save(@played)
 }
 
-task answer {
-  run while @is_pages_turn
-  restart on @played
-
-  skill = @rival.skill else return
-  await sleep(thinking_time)
-  (position, seed) = (@played.game(), Random.below(1_000_000_000))
-
-  // If no worker can be started, the page thinks on its own thread.
-  choice = await worker.run(() => opponent.choose(position, skill, seed))
-    else opponent.choose(position, skill, seed)
-  make(choice else panic("there's always a move until the duel is over"))
-}
+// Notes why the record didn't take the match that has just ended.
+pub fn exclude(reason: Exclusion) { @played.exclude(reason) }
