@@ -42,7 +42,7 @@ test "the totals decide a match, and not who won each duel" {
   expect drawn.is_over() and totals(drawn) == (68, 68) and drawn.leader() is none
 
   won = in_second_duel(:friend, winning_return_duel())
-  expect won.duels().map(game => game.leader()) == [some(:blue), some(:amber)]
+  expect won.duels().map(game => (game.score(:amber), game.score(:blue))) == [(32, 36), (36, 28)]
   expect totals(won) == (68, 64) and won.leader() == :amber
 }
 

@@ -128,16 +128,6 @@ pub fn Game.round_score(self, player: Player, round: Int) -> Int? {
   @turns.get(rivals_turn)?.payout()
 }
 
-// It's none if the scores are level.
-pub fn Game.leader(self) -> Player? {
-  claim every player: Player {
-    (result == player) == (@score(player) > @score(player.rival()))
-  }
-
-  (amber, blue) = (@score(:amber), @score(:blue))
-  if amber > blue { :amber } else if blue > amber { :blue } else { none }
-}
-
 // Two duels that begin with the same opening, starter and `count` moves have the same turns so far,
 // and so the same webs and scores.
 pub proof fn moves_fix_turns(game: Game, other: Game, count: Int) {

@@ -14,12 +14,12 @@ test "arcs score after the rival's move, and not after one's own" {
 
   two_moves = played([:shift(44, 45), :shift(47, 46)])
   expect (two_moves.score(:amber), two_moves.score(:blue)) == (4, 4)
-  expect two_moves.round() == 2 and two_moves.leader() is none
+  expect two_moves.round() == 2
 }
 
 test "an arc that's broken by the reply scores nothing" {
   game = played([:plant(49), :shift(47, 46)])
-  expect (game.score(:amber), game.score(:blue), game.leader()) == (3, 0, some(:amber))
+  expect (game.score(:amber), game.score(:blue)) == (3, 0)
 }
 
 test "a player can't move twice, or move the rival's coil" {
@@ -33,7 +33,6 @@ test "the duel ends after eight rounds" {
   var game = played(there_and_back + there_and_back + there_and_back + there_and_back)
   expect game.is_over() and game.round() == 8 and not game.play(:plant(1))
   expect (game.score(:amber), game.score(:blue)) == (4 * (2 + 3), 4 * (4 + 5))
-  expect game.leader() == :blue
 }
 
 test "the rounds add up to the score" (moves: List<Move>, player: Player, starter: Player) {

@@ -60,16 +60,18 @@ test "the last move is spent on denying points" {
   }
 }
 
+fn is_won_by_blue(game: Game) -> Bool { game.score(:blue) > game.score(:amber) }
+
 test "each skill beats the one below it, even when moving second" {
   set_time_limit(120s)
-  expect play_out(0, :glancing, :thorough).leader() == :blue
-  expect play_out(0, :thorough, :farsighted).leader() == :blue
+  expect is_won_by_blue(play_out(0, :glancing, :thorough))
+  expect is_won_by_blue(play_out(0, :thorough, :farsighted))
 }
 
 test "each skill beats the one below it when Blue begins" {
   set_time_limit(120s)
-  expect play_out(0, :glancing, :thorough, starter: :blue).leader() == :blue
-  expect play_out(0, :thorough, :farsighted, starter: :blue).leader() == :blue
+  expect is_won_by_blue(play_out(0, :glancing, :thorough, starter: :blue))
+  expect is_won_by_blue(play_out(0, :thorough, :farsighted, starter: :blue))
 }
 
 fn blues_lead(board: Board) -> Int { board.worth(:blue) - board.worth(:amber) }
