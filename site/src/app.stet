@@ -1,7 +1,7 @@
 import widgets/dialog
 import ./arena { Arena }
 import ./commands
-import ./commentary { Commentary, TieNotes }
+import ./commentary { Commentary }
 import ./current
 import ./gestures
 import ./hand
@@ -13,6 +13,7 @@ import ./scoreboard { Rounds, Scoreboard }
 import ./scorekeeper  // So does this one's.
 import ./sound
 import ./speaker { Speaker, WebAudio }
+import ./tie_notes { TieNotes }
 import ./toolbar { Toolbar }
 
 with Speaker = WebAudio {}

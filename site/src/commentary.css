@@ -34,11 +34,6 @@ p { margin: 0 }
   background: var(--tone);
 }
 
-.ties { text-wrap: wrap; min-height: 2.6rem; padding: 0.5rem 0.2rem 0; color: var(--dim); font-size: 0.8rem; line-height: 1.35 }
-.tie, .room { display: inline-block; min-width: 16.2ch }
-.tie { color: var(--ink); white-space: nowrap }
-.tie b { color: var(--tone) }
-
 @media (min-width: 560px) and (max-width: 1000px) and (max-height: 500px) {
   .prompt { padding: 0 0.6rem; font-size: 0.875rem; line-height: 1.15 }
   .log { font-size: 0.875rem }
