@@ -1,7 +1,7 @@
 // The stage, with everything that stands on it.
 import ./board { Board }
 import ./current
-import ./game { Turn }
+import ./duel { Turn }
 import ./hand { Preview }
 import ./harp
 import ./picture
@@ -32,9 +32,9 @@ pub view Arena() {
       for tag in @web_tags key tag.arc.rank() {
         <PointsTag tag={tag} class.doomed={hand.doomed.has(tag.arc)}/>
       }
-      if current.game.turns.last() is some(turn) {
-        played = current.game.turns.size
-        <Aftermath key={played} before={current.game.rewound_to(played - 1).board()} turn={turn}/>
+      if current.duel.turns.last() is some(turn) {
+        played = current.duel.turns.size
+        <Aftermath key={played} before={current.duel.rewound_to(played - 1).board()} turn={turn}/>
       }
       if hand.preview is some(preview) { <Forecast preview={preview}/> }
     </svg>
@@ -62,7 +62,7 @@ view Forecast(preview: Preview) {
 
   for arc in hand.fresh key arc.rank() { <Trace arc={arc} class.planned={true}/> }
   <CoilFigure
-    coil={Coil { socket: preview.move.target(), owner: current.game.to_move() }}
+    coil={Coil { socket: preview.move.target(), owner: current.duel.to_move() }}
     class.ghost={true}
   />
   for tag in @fresh_tags key tag.arc.rank() { <PointsTag tag={tag} class.planned={true}/> }

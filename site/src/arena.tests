@@ -3,7 +3,7 @@
 import random
 import test_tabs { BrowserTab, css, open_tab }
 import ./board
-import ./game { Game }
+import ./duel { Duel }
 import ./helpers { sample_duel }
 import ./openings
 import ./page_helpers {
@@ -33,13 +33,13 @@ fn expect_path(tab: BrowserTab, path: Str, arc: Arc, within: F64) {
   expect end.distance_to(picture.center(arc.high())) < within
 }
 
-fn expect_shown(tab: BrowserTab, game: Game) {
-  now = game.board()
+fn expect_shown(tab: BrowserTab, duel: Duel) {
+  now = duel.board()
   for player in Player.all {
     own = now.coils.filter(coil => coil.owner == player)
     expect coils(tab, player.name) == own.map(coil => "{coil.socket}")
     expect tab.count(css(".{player.name} .spare i")) == 7 - own.size
-    expect scores(tab)[Int(player)] == "{game.score(player)}"
+    expect scores(tab)[Int(player)] == "{duel.score(player)}"
   }
 
   expect tab.count(css(".bolt")) == now.coils.size - 1
@@ -64,7 +64,7 @@ test "the stage, the scores and the harp follow the rules through a whole duel, 
   set_time_limit(120s)
   var dice = random.new(each(0..3))
   starter = each(Player.amber, Player.blue)
-  var game = Game(openings.board(0), starter), tie_count = 0
+  var duel = Duel(openings.board(0), starter), tie_count = 0
   tab = open_tab("/")
   if starter == :amber {
     start_duel(tab, "A friend")
@@ -74,11 +74,11 @@ test "the stage, the scores and the harp follow the rules through a whole duel, 
     tab.click("Second duel")
   }
 
-  while not game.is_over() {
-    move = draw_move(game, edit dice)
+  while not duel.is_over() {
+    move = draw_move(duel, edit dice)
     make_move(tab, move)
-    expect game.play(move)
-    expect_shown(tab, game)
+    expect duel.play(move)
+    expect_shown(tab, duel)
     tie_count += tab.count(css(".tied"))
   }
 
@@ -88,14 +88,14 @@ test "the stage, the scores and the harp follow the rules through a whole duel, 
 test "an arc is picked out just while its string has the focus, however the web changes" {
   set_time_limit(120s)
   var dice = random.new(each(0..2))
-  var game = Game(openings.board(0))
+  var duel = Duel(openings.board(0))
   tab = open_duel("A friend")
   for _ in 0..4 {
-    earlier = game.board().arcs.map(arc => arc.rank())
-    move = draw_move(game, edit dice)
-    expect game.play(move)
+    earlier = duel.board().arcs.map(arc => arc.rank())
+    move = draw_move(duel, edit dice)
+    expect duel.play(move)
     make_move(tab, move)
-    for arc in game.board().arcs {
+    for arc in duel.board().arcs {
       tab.focus(css("[aria-label^='Arc {arc.low()}–{arc.high()}:']"))
       tab.press("u")
       lit = if earlier.has(arc.rank()) { 1 } else { 0 }

@@ -10,7 +10,7 @@ import ./warning
 import ./wording
 
 fn prompt() -> Text {
-  player = current.game.to_move()
+  player = current.duel.to_move()
   if current.is_pages_turn { return "{current.rival.title} is thinking…" }
   if hand.preview is some(preview) {
     return wording.forecast(preview.move, preview.board, player, current.rival)
@@ -34,7 +34,7 @@ fn prompt() -> Text {
 }
 
 pub view Commentary() {
-  live played = current.game.turns.size
+  live played = current.duel.turns.size
 
   <section aria-label="Commentary">
     if current.has_verdict {
@@ -45,7 +45,7 @@ pub view Commentary() {
         <button autofocus on.click={playback.stop()}>"Stop"</button>
       </p>
     } else {
-      <p class="prompt {tone(current.game.to_move())}" role="status">
+      <p class="prompt {tone(current.duel.to_move())}" role="status">
         <span>
           {prompt()}
           if warning.is_risky { <strong class="risky">" Risky!"</strong> }
@@ -56,19 +56,19 @@ pub view Commentary() {
     <div class="log" role="log">
       if @played == 0 { <Primer/> }
       for index in max(@played - 2, 0)..@played {
-        turn = current.game.turns.get(index) else continue
-        <p class="turn {tone(turn.player)}">{wording.recap(current.game, index, current.rival)}</p>
+        turn = current.duel.turns.get(index) else continue
+        <p class="turn {tone(turn.player)}">{wording.recap(current.duel, index, current.rival)}</p>
       }
     </div>
   </section>
 }
 
 view Primer() {
-  live target = current.game.to_move().rival()
+  live target = current.duel.to_move().rival()
 
   <p class="primer {tone(@target)}">
     "The arcs always join every coil by the shortest route. An arc between two of your coils scores its length, if it survives the reply. "
-    if current.shown.is_person(current.game.to_move()) {
+    if current.shown.is_person(current.duel.to_move()) {
       <b>"Try planting a coil on the {@target.name} arc."</b>
     } else {
       <b>"{current.rival.title} begins, and may go for the {@target.name} arc."</b>

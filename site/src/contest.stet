@@ -1,6 +1,6 @@
 // What's being played, and against whom: a single duel, or a match of two.
 import ./board { Move }
-import ./game { Game, turn_count }
+import ./duel { Duel, turn_count }
 import ./openings { Opening }
 import ./rivals { Rival }
 import ./web { Player }
@@ -13,21 +13,21 @@ pub type Contest {
   pub readonly opening: Opening,
   // A single duel has none. Tabs that have taken up one match have the same.
   pub readonly match_id: Text?,
-  pub readonly first: Game,
-  pub readonly second: Game?,
+  pub readonly first: Duel,
+  pub readonly second: Duel?,
   pub readonly exclusion: Exclusion? = none,
 }
   // Amber begins the first duel. Blue begins the second, from the same opening, once that's over.
   claim @first.starter == :amber and @first.opening == openings.board(@opening)
-  claim if @second is some(game) {
-    game.starter == :blue
-      and game.opening == @first.opening
+  claim if @second is some(duel) {
+    duel.starter == :blue
+      and duel.opening == @first.opening
       and @match_id is not none
       and @first.turns.size == turn_count
   }
 
 pub fn Contest.new(rival: Rival, opening: Opening, match_id: Text? = none) -> Contest {
-  Contest { rival, opening, match_id, first: Game(openings.board(opening)), second: none }
+  Contest { rival, opening, match_id, first: Duel(openings.board(opening)), second: none }
 }
 
 // A second duel is left out unless it follows the finished first duel of a match.
@@ -35,12 +35,12 @@ pub fn Contest.resumed(
   rival: Rival,
   opening: Opening,
   match_id: Text?,
-  first: Game,
-  second: Game?,
+  first: Duel,
+  second: Duel?,
   exclusion: Exclusion?,
 ) -> Contest {
   proved require first.starter == :amber and first.opening == openings.board(opening)
-  proved require if second is some(game) { game.starter == :blue and game.opening == first.opening }
+  proved require if second is some(duel) { duel.starter == :blue and duel.opening == first.opening }
 
   has_second = match_id is not none and first.is_over()
   Contest {
@@ -70,7 +70,7 @@ pub fn Contest.exclude(edit self, reason: Exclusion) {
 }
 
 // The present duel.
-pub fn Contest.game(self) -> Game { @second else @first }
+pub fn Contest.duel(self) -> Duel { @second else @first }
 
 pub fn Contest.is_between_duels(self) -> Bool {
   @is_match() and @first.is_over() and @second is none
@@ -79,7 +79,7 @@ pub fn Contest.is_between_duels(self) -> Bool {
 pub fn Contest.is_over(self) -> Bool {
   claim result == (@first.is_over() and (not @is_match() or @second?.is_over() == true))
 
-  @game().is_over() and not @is_between_duels()
+  @duel().is_over() and not @is_between_duels()
 }
 
 // The page plays Blue, unless a friend does.
@@ -87,29 +87,29 @@ pub fn Contest.is_person(self, player: Player) -> Bool { player == :amber or @ri
 
 // Returns false, and changes nothing, if the move isn't allowed in the present duel.
 pub fn Contest.play(edit self, move: Move) -> Bool {
-  claim result == old (not @game().is_over() and @game().board().allows(@game().to_move(), move))
+  claim result == old (not @duel().is_over() and @duel().board().allows(@duel().to_move(), move))
   claim if result {
-    @game().turns.map(turn => turn.move) == old @game().turns.map(turn => turn.move) + [move]
+    @duel().turns.map(turn => turn.move) == old @duel().turns.map(turn => turn.move) + [move]
   }
 
   claim if old @second is not none { @first == old @first } else { @second is none }
   claim self == Contest { ..old self, first: @first, second: @second }
   claim if not result { self == old self }
 
-  if edit @second is some(game) { game.play(move) } else { @first.play(move) }
+  if edit @second is some(duel) { duel.play(move) } else { @first.play(move) }
 }
 
 pub fn Contest.begin_second(edit self) {
   claim if old @is_between_duels() { @second?.turns.size == 0 } else { self == old self }
   claim self == Contest { ..old self, second: @second }
 
-  if @is_between_duels() { @second = Game(@first.opening, :blue) }
+  if @is_between_duels() { @second = Duel(@first.opening, :blue) }
 }
 
 // How many turns of the present duel Undo would leave, or none if it can do nothing.
 pub fn Contest.undo_point(self) -> Size? {
   if @is_match() and @is_over() { return none }
-  @game().turns.find_last_where(turn => @is_person(turn.player))
+  @duel().turns.find_last_where(turn => @is_person(turn.player))
 }
 
 // Goes back to before a person's last move, which takes back the page's reply to it too.
@@ -130,13 +130,13 @@ pub fn Contest.undo(edit self) {
 
   count = @undo_point() else return
   @exclude(:practice)
-  earlier = @game().rewound_to(count)
+  earlier = @duel().rewound_to(count)
   if @second is none { @first = earlier } else { @second = earlier }
 }
 
 // A step is a turn, or the start of the second duel.
 pub fn Contest.step_count(self) -> Size {
-  @first.turns.size + if @second is some(game) { 1 + game.turns.size } else { 0 }
+  @first.turns.size + if @second is some(duel) { 1 + duel.turns.size } else { 0 }
 }
 
 // The contest as it stood after its first `steps` steps.
@@ -151,11 +151,11 @@ pub fn Contest.rewound_to(self, steps: Size) -> Contest {
 pub fn Contest.total(self, player: Player) -> Int {
   claim result == @first.score(player) + (@second?.score(player) else 0)
 
-  @duels().sum(game => game.score(player))
+  @duels().sum(duel => duel.score(player))
 }
 
-pub fn Contest.duels(self) -> List<Game> {
-  if @second is some(game) { [@first, game] } else { [@first] }
+pub fn Contest.duels(self) -> List<Duel> {
+  if @second is some(duel) { [@first, duel] } else { [@first] }
 }
 
 // It's none if the totals are level.

@@ -31,10 +31,10 @@ test "the second duel can't begin early or twice, and takes no move until it has
   var contest = after_first_duel(:friend)
   expect contest.is_between_duels() and not contest.is_over() and not contest.play(:plant(1))
   contest.begin_second()
-  expect contest.game() == Game(openings.board(0), :blue) and totals(contest) == (32, 36)
+  expect contest.duel() == Duel(openings.board(0), :blue) and totals(contest) == (32, 36)
   expect contest.play(:plant(1))
   contest.begin_second()
-  expect contest.game().turns.size == 1
+  expect contest.duel().turns.size == 1
 }
 
 test "the totals decide a match, and not who won each duel" {
@@ -42,7 +42,7 @@ test "the totals decide a match, and not who won each duel" {
   expect drawn.is_over() and totals(drawn) == (68, 68) and drawn.leader() is none
 
   won = in_second_duel(:friend, winning_return_duel())
-  expect won.duels().map(game => (game.score(:amber), game.score(:blue))) == [(32, 36), (36, 28)]
+  expect won.duels().map(duel => (duel.score(:amber), duel.score(:blue))) == [(32, 36), (36, 28)]
   expect totals(won) == (68, 64) and won.leader() == :amber
 }
 
@@ -55,7 +55,7 @@ test "Undo reopens the first duel only until the second has begun" {
 fn turns_after_undo(rival: Rival, count: Size) -> Int {
   var contest = in_second_duel(rival, return_duel()[..count])
   contest.undo()
-  contest.game().turns.size
+  contest.duel().turns.size
 }
 
 test "Undo takes back a friend's opening move, but not the page's" {

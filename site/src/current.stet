@@ -23,20 +23,20 @@ pub live shown = if playback.steps_shown is some(count) {
   @played
 }
 
-pub live game = @shown.game()
-pub live board = @game.board()
+pub live duel = @shown.duel()
+pub live board = @duel.board()
 
 // A playback passes the end of a match's first duel without stopping for its result.
-pub live has_verdict = @game.is_over() and not playback.is_under_way
+pub live has_verdict = @duel.is_over() and not playback.is_under_way
 
 // The turns that people took, without the page's.
-pub live persons_turns = @game.turns.filter(turn => @shown.is_person(turn.player))
+pub live persons_turns = @duel.turns.filter(turn => @shown.is_person(turn.player))
 
 pub live is_finished = @played.is_over()
 pub live is_under_way = @played.step_count() > 0 and not @is_finished
 pub live can_undo = @played.undo_point() is not none and not playback.is_under_way
-live is_in_play = not playback.is_under_way and not @game.is_over()
-pub live is_persons_turn = @is_in_play and @played.is_person(@game.to_move())
+live is_in_play = not playback.is_under_way and not @duel.is_over()
+pub live is_persons_turn = @is_in_play and @played.is_person(@duel.to_move())
 pub live is_pages_turn = @is_in_play and not @is_persons_turn
 
 // An opening is used again if nobody has played from it.

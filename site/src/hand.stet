@@ -39,7 +39,7 @@ pub live ties = ties_in(@preview?.board else current.board)
 
 fn try_out(socket: Socket?) -> Preview? {
   move = move_to(try socket)
-  Preview { move, board: try current.board.after(current.game.to_move(), move) }
+  Preview { move, board: try current.board.after(current.duel.to_move(), move) }
 }
 
 // A coil that was lifted may not be there once the board has changed. None can be lifted while the
@@ -66,7 +66,7 @@ fn move_to(socket: Socket) -> Move {
 }
 
 pub fn can_lift(socket: Socket) -> Bool {
-  current.is_persons_turn and current.board.owner_at(socket) == current.game.to_move()
+  current.is_persons_turn and current.board.owner_at(socket) == current.duel.to_move()
 }
 
 pub fn lift(socket: Socket) {
@@ -93,7 +93,7 @@ pub fn strays_from(socket: Socket, shown: Move?) -> Bool {
 // Lines up the move that gains the most at once, and leaves it to the person to make.
 pub fn suggest() {
   if not current.is_persons_turn { return }
-  move = opponent.choose(current.game, :thorough, current.game.turns.size) else return
+  move = opponent.choose(current.duel, :thorough, current.duel.turns.size) else return
   current.take_hint()
   @lifted = move.source()
   aim_at(move.target(), :hint)

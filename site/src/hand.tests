@@ -1,9 +1,9 @@
 // A player can trust the preview: it's there when they aim, and it's what a key plays.
 import random
 import test_tabs { BrowserTab, css, open_blank_tab, open_tab, role, wait }
-import ./game { Game }
+import ./duel { Duel }
 import ./page_helpers {
-  Silent, open_duel, prompt, saved_game, socket, start_duel, start_match, wait_for_reply,
+  Silent, open_duel, prompt, saved_duel, socket, start_duel, start_match, wait_for_reply,
 }
 import ./risk { Risk }
 import ./rivals { Rival }
@@ -98,9 +98,9 @@ test "after Hint, a click where the mouse was left only previews, and a second c
   tab.press("h")
   expect prompt(tab).starts_with("Move 55 to 49")
   click_in_place(tab)
-  expect saved_game(tab).turns.size == 6 and prompt(tab).starts_with("Move 55 to 33")
+  expect saved_duel(tab).turns.size == 6 and prompt(tab).starts_with("Move 55 to 33")
   click_in_place(tab)
-  expect saved_game(tab).turns[6].move == :shift(55, 33)
+  expect saved_duel(tab).turns[6].move == :shift(55, 33)
 }
 
 fn marked(tab: BrowserTab, selector: Str) -> Socket? {
@@ -120,14 +120,14 @@ fn move_of(from: Socket?, to: Socket) -> Move {
 // It only warns of a risk once the aim has settled.
 fn previewed(tab: BrowserTab, rival: Rival, is_settled: Bool = false) -> Move? {
   move = move_of(marked(tab, ".lifted"), try marked(tab, ".ghost.coil"))
-  now = saved_game(tab)
+  now = saved_duel(tab)
   after = now.board().after(now.to_move(), move) else panic("the preview isn't allowed")
   warning = if is_settled and Risk.of(now, move) is not none { " Risky!" } else { "" }
   expect prompt(tab) == wording.forecast(move, after, now.to_move(), rival) + warning
   move
 }
 
-fn if_allowed(now: Game, move: Move) -> Move? {
+fn if_allowed(now: Duel, move: Move) -> Move? {
   if now.board().after(now.to_move(), move) is none { none } else { move }
 }
 
@@ -136,7 +136,7 @@ fn pick<T: Copy>(choices: [T], edit dice: random.Rng) -> T { choices[dice.below(
 const arrows: List<Text> = ["left", "right", "up", "down"]
 const play_keys: List<Text> = ["enter", "space", "shift+enter"]
 
-fn aim_somehow(tab: BrowserTab, now: Game, edit dice: random.Rng) {
+fn aim_somehow(tab: BrowserTab, now: Duel, edit dice: random.Rng) {
   coil = pick(now.board().coils, edit dice)
   match dice.below(8) {
     0 | 1 => tab.hover(socket(pick(stage.sockets, edit dice)))
@@ -154,10 +154,10 @@ test "however a player aims, a key plays the previewed move and no other, throug
   var dice = random.new(each(0..4))
   tab = open_duel("A friend")
   tab.focus(socket(46))
-  var expected = saved_game(tab)
+  var expected = saved_duel(tab)
   while not expected.is_over() {
     for _ in 0..dice.below(4) { aim_somehow(tab, expected, edit dice) }
-    expect saved_game(tab) == expected
+    expect saved_duel(tab) == expected
 
     (shown, held, at) = (previewed(tab, :friend), marked(tab, ".lifted"), focused(tab))
     tab.press(pick(play_keys, edit dice))
@@ -169,7 +169,7 @@ test "however a player aims, a key plays the previewed move and no other, throug
       expect previewed(tab, :friend) == if_allowed(expected, move_of(held, at))
     }
 
-    expect saved_game(tab) == expected
+    expect saved_duel(tab) == expected
   }
 }
 
@@ -194,7 +194,7 @@ test "the socket that's aimed at while the page thinks is previewed once it has 
   if each(true, false) { tab.hover(socket(1)) } else { arrow_from_59_to_1(tab) }
   expect prompt(tab) == "Surge is thinking…"
   wait_for_reply()
-  expect saved_game(tab).turns[1].move.target() is 3 | 9
+  expect saved_duel(tab).turns[1].move.target() is 3 | 9
   expect prompt(tab) == settled_at_1
 }
 
@@ -204,7 +204,7 @@ test "a click that's begun while the page thinks plays nothing when it's let go 
   tab.pointer_down()
   wait_for_reply()
   tab.pointer_up()
-  expect saved_game(tab).turns.size == 2 and prompt(tab) == settled_at_1
+  expect saved_duel(tab).turns.size == 2 and prompt(tab) == settled_at_1
 }
 
 test "taps while the page thinks neither play nor preview, so the next tap only previews" {
@@ -214,9 +214,9 @@ test "taps while the page thinks neither play nor preview, so the next tap only 
   start_duel(tab, "Surge")
   for number in [59, 59, 1, 1] { tab.tap(socket(number)) }
   wait_for_reply()
-  expect saved_game(tab).turns.size == 2 and tab.count(css(".ghost.coil")) == 0
+  expect saved_duel(tab).turns.size == 2 and tab.count(css(".ghost.coil")) == 0
   tab.tap(socket(1))
-  expect saved_game(tab).turns.size == 2 and prompt(tab) == "{forecast_at_1} Tap again to play it."
+  expect saved_duel(tab).turns.size == 2 and prompt(tab) == "{forecast_at_1} Tap again to play it."
   tab.tap(socket(1))
   expect told(tab)[1] == "You planted at 1. Surge scored 4."
 }
@@ -230,7 +230,7 @@ test "a drag that's begun while the page thinks moves no coil, and aims where th
   tab.hover(socket(1))
   if is_dragged_early { wait_for_reply() }
   tab.pointer_up()
-  expect saved_game(tab).turns.size == 2
+  expect saved_duel(tab).turns.size == 2
   expect prompt(tab) == if is_dragged_early { settled_at_1 } else { forecast_at_1 }
 }
 
@@ -239,7 +239,7 @@ test "the first tap after the reply only previews, even where the mouse or the k
   if each(true, false) { tab.hover(socket(1)) } else { arrow_from_59_to_1(tab) }
   wait_for_reply()
   tab.tap(socket(1))
-  expect saved_game(tab).turns.size == 2 and prompt(tab) == "{forecast_at_1} Tap again to play it."
+  expect saved_duel(tab).turns.size == 2 and prompt(tab) == "{forecast_at_1} Tap again to play it."
 }
 
 test "a mouse that rests in a corner beside the stage has left it" {
@@ -271,7 +271,7 @@ test "Undo drops the aim, before the reply or after it" {
 // Takes drawn steps, and returns where the mouse or the arrow keys were last left aiming.
 fn fidget(tab: BrowserTab, edit dice: random.Rng) -> Socket? {
   // A coil's socket isn't allowed, unless the reply leaves it empty.
-  taken = saved_game(tab).board().coils.map(coil => coil.socket)
+  taken = saved_duel(tab).board().coils.map(coil => coil.socket)
   var aimed: Socket? = none, is_by_mouse = false
   for _ in 0..=dice.below(4) {
     number = if dice.below(4) == 0 {
@@ -316,7 +316,7 @@ test "whatever is done while the page thinks, the last aim is previewed and noth
     tab.key_repeat(held)
     tab.key_up(held)
 
-    now = saved_game(tab)
+    now = saved_duel(tab)
     expect now.turns.size == 2 * round
     expect previewed(tab, :flicker, is_settled: true)
       == if aimed is some(to) { if_allowed(now, :plant(to)) } else { none }

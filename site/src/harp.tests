@@ -1,7 +1,7 @@
 import random
 import test_tabs { BrowserTab, css, open_tab, role, wait }
 import ./board { Move }
-import ./game { Game }
+import ./duel { Duel }
 import ./openings
 import ./page_helpers { Silent, draw_move, open_duel, open_saved, socket, start_duel }
 import ./saved { Saved }
@@ -104,12 +104,12 @@ fn as_drawn(web: [Arc]) -> List<Text> {
 test "every note that a preview sounds is on the harp, which marks the whole change to the web" {
   set_time_limit(120s)
   var dice = random.new(each(0..3))
-  var game = Game(openings.board(0))
+  var duel = Duel(openings.board(0))
   tab = open_duel("A friend")
-  while not game.is_over() {
-    (move, present) = (draw_move(game, edit dice), as_drawn(game.board().arcs))
-    expect game.play(move)
-    next = as_drawn(game.board().arcs)
+  while not duel.is_over() {
+    (move, present) = (draw_move(duel, edit dice), as_drawn(duel.board().arcs))
+    expect duel.play(move)
+    next = as_drawn(duel.board().arcs)
     if move.source() is some(from) { tab.click(socket(from)) }
     (heading, plucked) = (tab.texts(css(".chord header")), Speaker.pluck.calls.size)
     tab.hover(socket(move.target()))

@@ -2,7 +2,7 @@
 import random
 import test_tabs { BoundingBox, BrowserTab, css, open_tab, wait }
 import ./board { Move }
-import ./game { Game }
+import ./duel { Duel }
 import ./helpers { between_duels, huddle, plantings, second_duel }
 import ./openings
 import ./page_helpers { draw_move, open_phone, open_saved, scores, socket, start_duel }
@@ -145,11 +145,11 @@ test "an upright phone that's muted shows a first tap's warning, with the stage 
 
 // A duel or a match that's partway through, with Amber to move.
 fn draw_saved(edit dice: random.Rng) -> Saved {
-  var game = Game(openings.board(0))
-  for _ in 0..2 * dice.below(8) { expect game.play(draw_move(game, edit dice)) }
+  var duel = Duel(openings.board(0))
+  for _ in 0..2 * dice.below(8) { expect duel.play(draw_move(duel, edit dice)) }
   Saved {
     rival: Rival.all[dice.below(Rival.all.size)],
-    moves: game.turns.map(turn => turn.move),
+    moves: duel.turns.map(turn => turn.move),
     match_id: if dice.below(4) == 0 { none } else { "a match" },
   }
 }
@@ -166,7 +166,7 @@ test "any upright phone has the stage, the scores and the prompt in view, and th
   place = tab.bounding_box(css(".arena"))
   expect place.width >= 300.0
 
-  move = draw_move(saved.contest().game(), edit dice)
+  move = draw_move(saved.contest().duel(), edit dice)
   taps = [move.source(), move.target()].filter_map(number => number.map(it => socket(it)))
   for target in taps + ["Hint"] {
     tab.tap(target)

@@ -3,7 +3,7 @@ import json
 import random
 import test_tabs { BrowserTab, css, open_blank_tab, open_tab, role, wait }
 import ./board { Move }
-import ./game { Game }
+import ./duel { Duel }
 import ./helpers { sample_duel }
 import ./saved { Saved }
 import ./speaker { Speaker }
@@ -101,8 +101,8 @@ pub fn play_friendly_duel(tab: BrowserTab) {
 }
 
 // Plants while there's a spare coil, so that the stage fills up.
-pub fn draw_move(game: Game, edit dice: random.Rng) -> Move {
-  (now, player) = (game.board(), game.to_move())
+pub fn draw_move(duel: Duel, edit dice: random.Rng) -> Move {
+  (now, player) = (duel.board(), duel.to_move())
   empty = stage.sockets.filter(number => now.owner_at(number) is none)
   to = empty[dice.below(empty.size)]
   if now.spare_coils(player) > 0 { return :plant(to) }
@@ -122,17 +122,17 @@ pub fn make_moves(tab: BrowserTab, moves: [Move]) {
 }
 
 // The duel that the tab has saved.
-pub fn saved_game(tab: BrowserTab) -> Game {
-  json.decode<Saved>(tab.stored(:session, "duel") else panic("no duel is saved")).contest().game()
+pub fn saved_duel(tab: BrowserTab) -> Duel {
+  json.decode<Saved>(tab.stored(:session, "duel") else panic("no duel is saved")).contest().duel()
 }
 
 // Plays to the end of the present duel against the page, without Hint or Undo.
 pub fn finish_duel(tab: BrowserTab, seed: Int = 0) {
   var dice = random.new(seed)
   while tab.count(css(".verdict")) == 0 {
-    game = saved_game(tab)
-    if game.to_move() == :amber {
-      make_move(tab, draw_move(game, edit dice))
+    duel = saved_duel(tab)
+    if duel.to_move() == :amber {
+      make_move(tab, draw_move(duel, edit dice))
     } else {
       wait_for_reply()
     }

@@ -3,7 +3,7 @@ import random
 import test_tabs { BrowserTab, css, wait }
 import ./helpers { sample_duel, second_duel }
 import ./page_helpers {
-  finish_duel, make_move, open_muted, open_saved, saved_game, socket, start_duel, start_match,
+  finish_duel, make_move, open_muted, open_saved, saved_duel, socket, start_duel, start_match,
   totals,
 }
 import ./saved { Saved }

@@ -12,7 +12,7 @@ task think_and_move {
 
   skill = current.rival.skill else return
   await sleep(thinking_time)
-  (position, seed) = (current.played.game(), Random.below(1_000_000_000))
+  (position, seed) = (current.played.duel(), Random.below(1_000_000_000))
 
   // If no worker can be started, the page thinks on its own thread.
   choice = await worker.run(() => opponent.choose(position, skill, seed))

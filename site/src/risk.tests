@@ -5,65 +5,65 @@ import ./page_helpers { draw_move }
 import ./stage
 import ./web { Player }
 
-fn after_moves(moves: [Move], starter: Player = :amber) -> Game {
-  var game = Game(openings.board(0), starter)
-  for move in moves { expect game.play(move) }
-  game
+fn after_moves(moves: [Move], starter: Player = :amber) -> Duel {
+  var duel = Duel(openings.board(0), starter)
+  for move in moves { expect duel.play(move) }
+  duel
 }
 
 // Every reply that the duel accepts, with what the mover then scores. It tries all the sockets, and
 // reads the score from the duel itself.
-fn replies(game: Game, move: Move) -> List<(Move, Int)> {
-  mover = game.to_move()
-  moved = game.after(move) else panic("the test's move isn't allowed")
+fn replies(duel: Duel, move: Move) -> List<(Move, Int)> {
+  mover = duel.to_move()
+  moved = duel.after(move) else panic("the test's move isn't allowed")
   var tried = stage.sockets.map(to => Move.plant(to))
   for coil in moved.board().coils {
     tried.append(stage.sockets.map(to => Move.shift(coil.socket, to)))
   }
 
-  tried.filter_map(reply => (reply, (try moved.after(reply)).score(mover) - game.score(mover)))
+  tried.filter_map(reply => (reply, (try moved.after(reply)).score(mover) - duel.score(mover)))
 }
 
-fn worth(game: Game, move: Move) -> Int? { game.after(move)?.board().worth(game.to_move()) }
+fn worth(duel: Duel, move: Move) -> Int? { duel.after(move)?.board().worth(duel.to_move()) }
 
-fn least_score(game: Game, move: Move) -> Int? {
-  replies(game, move).map(((_, score)) => score).min()
+fn least_score(duel: Duel, move: Move) -> Int? {
+  replies(duel, move).map(((_, score)) => score).min()
 }
 
-fn wipeouts(game: Game, move: Move) -> List<Move> {
-  replies(game, move).filter(((_, score)) => score == 0).map(((reply, _)) => reply)
+fn wipeouts(duel: Duel, move: Move) -> List<Move> {
+  replies(duel, move).filter(((_, score)) => score == 0).map(((reply, _)) => reply)
 }
 
-fn is_found(game: Game, move: Move) -> Bool { Risk.of(game, move) is not none }
+fn is_found(duel: Duel, move: Move) -> Bool { Risk.of(duel, move) is not none }
 
 test "a move is risky even if a coil on just one socket would wipe it out" {
-  game = after_moves([])
-  expect worth(game, :plant(6)) == 7 and is_found(game, :plant(6))
-  expect wipeouts(game, :plant(6)).all(reply => reply.target() == 18)
-  expect worth(game, :plant(59)) == 4 and is_found(game, :plant(59))
+  duel = after_moves([])
+  expect worth(duel, :plant(6)) == 7 and is_found(duel, :plant(6))
+  expect wipeouts(duel, :plant(6)).all(reply => reply.target() == 18)
+  expect worth(duel, :plant(59)) == 4 and is_found(duel, :plant(59))
 }
 
 test "a move that keeps something after the worst reply isn't risky" {
-  game = after_moves([])
+  duel = after_moves([])
   for (socket, before, after) in [(83, 8, 4), (33, 4, 2), (22, 1, 1)] {
     move = Move.plant(socket)
-    expect worth(game, move) == before and least_score(game, move) == after
-    expect not is_found(game, move)
+    expect worth(duel, move) == before and least_score(duel, move) == after
+    expect not is_found(duel, move)
   }
 }
 
 test "a move that's worth nothing isn't risky, and nor is one that isn't allowed" {
-  game = after_moves([])
-  expect worth(game, :shift(14, 1)) == 0 and not is_found(game, :shift(14, 1))
-  expect not is_found(game, :plant(37)) and not is_found(game, :shift(37, 6))
+  duel = after_moves([])
+  expect worth(duel, :shift(14, 1)) == 0 and not is_found(duel, :shift(14, 1))
+  expect not is_found(duel, :plant(37)) and not is_found(duel, :shift(37, 6))
 }
 
 test "a rival with no spare coil can still wipe a move out, by moving one" {
-  game = after_moves(plantings([1, 91, 6, 86, 41, 51, 88, 4]))
-  expect worth(game, :shift(1, 3)) == 6 and is_found(game, :shift(1, 3))
-  expect wipeouts(game, :shift(1, 3)).has(:shift(78, 25))
-  expect worth(game, :shift(1, 2)) == 9 and least_score(game, :shift(1, 2)) == 3
-  expect not is_found(game, :shift(1, 2))
+  duel = after_moves(plantings([1, 91, 6, 86, 41, 51, 88, 4]))
+  expect worth(duel, :shift(1, 3)) == 6 and is_found(duel, :shift(1, 3))
+  expect wipeouts(duel, :shift(1, 3)).has(:shift(78, 25))
+  expect worth(duel, :shift(1, 2)) == 9 and least_score(duel, :shift(1, 2)) == 3
+  expect not is_found(duel, :shift(1, 2))
 }
 
 test "a duel's last move is never risky, whoever began" {
@@ -76,10 +76,10 @@ test "a duel's last move is never risky, whoever began" {
 test "a risk is found just when playing out every reply finds a wipeout" {
   set_time_limit(120s)
   var dice = random.new(each(0..3))
-  var game = Game(openings.board(dice.below(openings.opening_count)), each(Player.amber, :blue))
-  while not game.is_over() {
-    move = draw_move(game, edit dice)
-    expect is_found(game, move) == (worth(game, move) != 0 and least_score(game, move) == 0)
-    expect game.play(move)
+  var duel = Duel(openings.board(dice.below(openings.opening_count)), each(Player.amber, :blue))
+  while not duel.is_over() {
+    move = draw_move(duel, edit dice)
+    expect is_found(duel, move) == (worth(duel, move) != 0 and least_score(duel, move) == 0)
+    expect duel.play(move)
   }
 }

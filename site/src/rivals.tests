@@ -3,7 +3,7 @@
 import test_tabs { BrowserTab, css }
 import ./helpers { close_duel, moves_in }
 import ./page_helpers {
-  Silent, open_duel, open_saved, open_stored, saved_game, shift, socket, totals, wait_for_reply,
+  Silent, open_duel, open_saved, open_stored, saved_duel, shift, socket, totals, wait_for_reply,
 }
 import ./saved { Saved }
 import ./speaker { Speaker }
@@ -70,7 +70,7 @@ test "Tempest's last move of a match keeps a sure draw" {
 
   expect totals(tab) == ["89", "90"]
   wait_for_reply()
-  expect saved_game(tab).turns[14].move is :shift(84 | 37, 74)
+  expect saved_duel(tab).turns[14].move is :shift(84 | 37, 74)
   shift(tab, 12, 76)
   expect totals(tab) == ["97", "97"] and tab.has_text(css(".verdict"), "The match is drawn")
 }

@@ -3,7 +3,7 @@ import widgets/dialog
 import widgets/shortcuts
 import ./board { coils_each }
 import ./commands { commands }
-import ./game { round_count }
+import ./duel { round_count }
 
 pub view RulesSheet(on.close) {
   <dialog.Dialog aria-labelledby="rules-title" class="rules" on.close={on.close()}>

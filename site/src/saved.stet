@@ -3,7 +3,7 @@
 import json { Json }
 import ./board { Board, Move }
 import ./contest { Contest, Exclusion }
-import ./game { Game, moves_fix_turns }
+import ./duel { Duel, moves_fix_turns }
 import ./openings { Opening }
 import ./rivals { Rival }
 import ./web { Player }
@@ -26,16 +26,16 @@ pub fn Saved.of(contest: Contest) -> Saved {
     opening: contest.opening,
     moves: moves_of(contest.first),
     match_id: contest.match_id,
-    second_moves: contest.second.map(game => moves_of(game)),
+    second_moves: contest.second.map(duel => moves_of(duel)),
     exclusion: contest.exclusion,
   }
 }
 
-fn moves_of(game: Game) -> List<Move> {
-  claim result.size == game.turns.size
-  claim every i, turn in game.turns { result[i] == turn.move }
+fn moves_of(duel: Duel) -> List<Move> {
+  claim result.size == duel.turns.size
+  claim every i, turn in duel.turns { result[i] == turn.move }
 
-  game.turns.map(turn => turn.move)
+  duel.turns.map(turn => turn.move)
 }
 
 pub fn Saved.contest(self) -> Contest {
@@ -46,19 +46,19 @@ pub fn Saved.contest(self) -> Contest {
 }
 
 // It stops at the first move that isn't allowed.
-fn replay(opening: Board, starter: Player, moves: [Move]) -> Game {
+fn replay(opening: Board, starter: Player, moves: [Move]) -> Duel {
   claim result.opening == opening and result.starter == starter
   claim result.turns.size <= moves.size and every i, turn in result.turns { turn.move == moves[i] }
   claim if moves.get(result.turns.size) is some(move) {
     result.is_over() or not result.board().allows(result.to_move(), move)
   }
 
-  var game = Game(opening, starter)
+  var duel = Duel(opening, starter)
   for move in moves {
-    if not game.play(move) { break }
+    if not duel.play(move) { break }
   }
 
-  game
+  duel
 }
 
 // A duel or a match that's saved comes back as the same one, against the same rival.
@@ -66,14 +66,14 @@ pub proof fn comes_back(contest: Contest) {
   claim Saved.of(contest).contest() == contest
 
   replays(contest.first)
-  if contest.second is some(game) { replays(game) }
+  if contest.second is some(duel) { replays(duel) }
 }
 
-proof fn replays(game: Game) {
-  claim replay(game.opening, game.starter, moves_of(game)) == game
+proof fn replays(duel: Duel) {
+  claim replay(duel.opening, duel.starter, moves_of(duel)) == duel
 
-  restored = replay(game.opening, game.starter, moves_of(game))
-  moves_fix_turns(game, restored, restored.turns.size)
+  restored = replay(duel.opening, duel.starter, moves_of(duel))
+  moves_fix_turns(duel, restored, restored.turns.size)
 }
 
 // So does its text in storage.

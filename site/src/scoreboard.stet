@@ -1,6 +1,6 @@
 // Each player's score, spare coils and points by round, and how a match stands.
 import ./current
-import ./game { round_count }
+import ./duel { round_count }
 import ./hand
 import ./rivals
 import ./tone { tone }
@@ -29,7 +29,7 @@ pub view Rounds() {
 }
 
 view MatchCard() {
-  live starter = current.game.starter
+  live starter = current.duel.starter
   live verb = if rivals.is_you(current.rival, @starter) { "begin" } else { "begins" }
 
   <div class="match">
@@ -54,13 +54,13 @@ view MatchCard() {
 }
 
 view PlayerCard(player: Player) {
-  live score = current.game.score(player)
+  live score = current.duel.score(player)
   live worth = current.board.worth(player)
   live spare = current.board.spare_coils(player)
 
   <div
     class="player {tone(player)}"
-    class.to-move={not current.game.is_over() and current.game.to_move() == player}
+    class.to-move={not current.duel.is_over() and current.duel.to_move() == player}
   >
     <h2>{rivals.name(current.rival, player)}</h2>
     <p class="score" key={@score}>"{@score}"</p>
@@ -80,13 +80,13 @@ view PlayerCard(player: Player) {
 view Round(round: Int) {
   <li
     aria-current={
-      if not current.game.is_over() and current.game.round() == round { some("step") } else { none }
+      if not current.duel.is_over() and current.duel.round() == round { some("step") } else { none }
     }
   >
     <small><span class="sr-only">"Round "</span>"{round}"</small>
     for player in Player.all {
       <span class="points {tone(player)}">
-        if current.game.round_score(player, round) is some(points) {
+        if current.duel.round_score(player, round) is some(points) {
           <span class="sr-only">"{rivals.name(current.rival, player)}: "</span>
           <b>"{points}"</b>
         }

@@ -44,7 +44,7 @@ fn growl() {
 
   // It's never a false alarm.
   claim before Speaker.growl() {
-    hand.preview is some(preview) and risk.is_risky(current.game, preview.move)
+    hand.preview is some(preview) and risk.is_risky(current.duel, preview.move)
   }
 
   if @is_audible and warning.is_risky { Speaker.growl() }

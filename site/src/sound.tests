@@ -2,7 +2,7 @@ import test_tabs { BrowserTab, css, open_tab, role, wait }
 import ./board { Move }
 import ./helpers { pairs, return_duel, sample_duel }
 import ./page_helpers {
-  Silent, make_moves, open_duel, play_friendly_duel, saved_game, shift, socket, start_duel,
+  Silent, make_moves, open_duel, play_friendly_duel, saved_duel, shift, socket, start_duel,
   start_match, wait_for_reply,
 }
 import ./pitch
@@ -259,9 +259,9 @@ test "Hint growls if the move that it lines up is risky" {
   var heard = Set<Int>()
   for _ in 0..8 {
     count = growls_from(() => tab.press("h"))
-    before = saved_game(tab)
+    before = saved_duel(tab)
     tab.press("enter")
-    move = saved_game(tab).turns[before.turns.size].move
+    move = saved_duel(tab).turns[before.turns.size].move
     expect count == if Risk.of(before, move) is none { 0 } else { 1 }
     heard.add(count)
   }
@@ -358,7 +358,7 @@ test "a growl is only a warning: one click plays the move, and the match isn't p
   start_match(tab, "Surge")
   expect growls_at(tab, 6) == 1
   expect growls_from(() => tab.click(socket(6))) == 0
-  expect saved_game(tab).turns.size == 2 and saved_game(tab).turns[0].move == :plant(6)
+  expect saved_duel(tab).turns.size == 2 and saved_duel(tab).turns[0].move == :plant(6)
   expect not tab.is_visible("Practice")
   tab.click("Hint")
   expect tab.is_visible("Practice")

@@ -8,7 +8,7 @@ var found: Risk? = none
 
 // What was found about another move, or at another turn, doesn't count.
 pub live is_risky =
-  @found is some(risk) and risk.move == hand.preview?.move and risk.game == current.game
+  @found is some(risk) and risk.move == hand.preview?.move and risk.duel == current.duel
 
 // There can be some 550 replies to try, so they're left until the aim has settled. They then take
 // a few milliseconds, which is less than a worker can take to start.
@@ -18,5 +18,5 @@ task weigh_the_preview {
   @found = none
   preview = hand.preview else return
   await sleep(hand.settling_time)
-  @found = Risk.of(current.game, preview.move)
+  @found = Risk.of(current.duel, preview.move)
 }

@@ -1,7 +1,7 @@
 import random
 import test_tabs { css, role, wait }
 import ./page_helpers {
-  Silent, draw_move, open_duel, open_muted, prompt, saved_game, socket, wait_for_reply,
+  Silent, draw_move, open_duel, open_muted, prompt, saved_duel, socket, wait_for_reply,
 }
 import ./speaker { Speaker }
 
@@ -43,13 +43,13 @@ test "through a whole duel, the prompt warns of just the risky moves" {
   tab = open_duel(each("A friend", "Flicker"))
   var dice = random.new(1), warnings = Set<Bool>()
   while tab.count(css(".verdict")) == 0 {
-    game = saved_game(tab)
-    move = draw_move(game, edit dice)
+    duel = saved_duel(tab)
+    move = draw_move(duel, edit dice)
     if move.source() is some(from) { tab.click(socket(from)) }
     tab.hover(socket(move.target()))
     wait(100ms)
     is_warned = prompt(tab).contains("Risky!")
-    expect is_warned == (Risk.of(game, move) is not none)
+    expect is_warned == (Risk.of(duel, move) is not none)
     warnings.add(is_warned)
     tab.click(socket(move.target()))
     wait_for_reply()

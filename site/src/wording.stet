@@ -1,17 +1,17 @@
 // The sentences that tell a person what has happened, and what a move would do.
 import ./board { Board, Move }
 import ./contest { Contest, Exclusion }
-import ./game { Game }
+import ./duel { Duel }
 import ./rivals { Rival, name, possessive }
 import ./web { Arc, Player }
 
 pub fn arc_name(arc: Arc) -> Text { "{arc.low()}–{arc.high()}" }
 
 // Tells of the turn with this index: the move, the rival's arcs that it broke, and what was scored.
-pub fn recap(game: Game, index: Size, rival: Rival) -> Text {
-  turn = game.turns[index]
+pub fn recap(duel: Duel, index: Size, rival: Rival) -> Text {
+  turn = duel.turns[index]
   other = turn.player.rival()
-  before = game.rewound_to(index).board()
+  before = duel.rewound_to(index).board()
   broken = before.arcs_missing_from(turn.board).filter(arc => arc.owner() == other)
   deed = match turn.move {
     :plant(to) => "planted at {to}"
@@ -56,8 +56,8 @@ pub fn verdict(contest: Contest) -> Text {
 }
 
 // As in "You 32, Surge 36".
-pub fn scores(game: Game, rival: Rival) -> Text {
-  Player.all.map(player => "{name(rival, player)} {game.score(player)}").join(", ")
+pub fn scores(duel: Duel, rival: Rival) -> Text {
+  Player.all.map(player => "{name(rival, player)} {duel.score(player)}").join(", ")
 }
 
 pub table why_not_counted(exclusion: Exclusion) -> Str {

@@ -16,7 +16,7 @@ pub data Turn { player: Player, move: Move, board: Board }
 // What the other player scores when this turn ends.
 pub fn Turn.payout(self) -> Int { @board.worth(@player.rival()) }
 
-pub type Game {
+pub type Duel {
   pub readonly opening: Board,
   pub readonly starter: Player,
   pub readonly turns: List<Turn>,
@@ -34,13 +34,13 @@ spec fn follows(before: Board, turn: Turn) -> Bool {
     and turn.board.coils == before.coils_after(turn.player, turn.move)
 }
 
-pub fn Game.new(opening: Board, starter: Player = :amber) -> Game {
-  Game { opening, starter, turns: [] }
+pub fn Duel.new(opening: Board, starter: Player = :amber) -> Duel {
+  Duel { opening, starter, turns: [] }
 }
 
-pub fn Game.board(self) -> Board { @turns.last()?.board else @opening }
+pub fn Duel.board(self) -> Board { @turns.last()?.board else @opening }
 
-pub fn Game.is_over(self) -> Bool {
+pub fn Duel.is_over(self) -> Bool {
   // It ends when each player has had eight turns, and no sooner.
   claim result == every player: Player { @turns.count(turn => turn.player == player) == 8 }
 
@@ -56,24 +56,24 @@ proof fn turns_are_shared(turns: [Turn], starter: Player) {
   if turns.size > 0 { turns_are_shared(turns[..turns.size - 1], starter) }
 }
 
-pub fn Game.to_move(self) -> Player {
+pub fn Duel.to_move(self) -> Player {
   if @turns.size % 2 == 0 { @starter } else { @starter.rival() }
 }
 
 // It counts the turn that's about to be taken.
-pub fn Game.turns_left(self) -> Int { turn_count - @turns.size }
+pub fn Duel.turns_left(self) -> Int { turn_count - @turns.size }
 
 // Claims say how near the end is by these three, and the code by turns_left, so that one slip can't
 // change both. Each is about the move that's to be made next.
-pub spec fn Game.is_last_move(self) -> Bool { @turns.size + 1 == turn_count }
-pub spec fn Game.has_a_reply(self) -> Bool { @turns.size + 1 < turn_count }
-pub spec fn Game.reply_is_last(self) -> Bool { @turns.size + 2 == turn_count }
+pub spec fn Duel.is_last_move(self) -> Bool { @turns.size + 1 == turn_count }
+pub spec fn Duel.has_a_reply(self) -> Bool { @turns.size + 1 < turn_count }
+pub spec fn Duel.reply_is_last(self) -> Bool { @turns.size + 2 == turn_count }
 
 // Counts from 1, and stays at the last round once the duel is over.
-pub fn Game.round(self) -> Int { min(@turns.size / 2 + 1, round_count) }
+pub fn Duel.round(self) -> Int { min(@turns.size / 2 + 1, round_count) }
 
 // Returns false, and changes nothing, if the move isn't allowed.
-pub fn Game.play(edit self, move: Move) -> Bool {
+pub fn Duel.play(edit self, move: Move) -> Bool {
   claim result == old (not @is_over() and @board().allows(@to_move(), move))
   claim if result {
     @turns.size == old @turns.size + 1
@@ -92,32 +92,32 @@ pub fn Game.play(edit self, move: Move) -> Bool {
 }
 
 // The duel once the move has been made, or none if it isn't allowed.
-pub fn Game.after(self, move: Move) -> Game? {
+pub fn Duel.after(self, move: Move) -> Duel? {
   var next = self
   if next.play(move) { next } else { none }
 }
 
 // The duel as it stood after its first `count` turns.
-pub fn Game.rewound_to(self, count: Size) -> Game {
+pub fn Duel.rewound_to(self, count: Size) -> Duel {
   claim result.opening == @opening and result.turns == @turns[..min(count, @turns.size)]
   claim result.starter == @starter
 
-  Game { opening: @opening, starter: @starter, turns: @turns[..min(count, @turns.size)] }
+  Duel { opening: @opening, starter: @starter, turns: @turns[..min(count, @turns.size)] }
 }
 
 // What the player's arcs were worth after each of the rival's moves, added up.
-pub spec fn Game.earned(self, player: Player) -> Int {
+pub spec fn Duel.earned(self, player: Player) -> Int {
   @turns.sum(turn => if turn.player == player { 0 } else { turn.board.worth(player) })
 }
 
-pub fn Game.score(self, player: Player) -> Int {
+pub fn Duel.score(self, player: Player) -> Int {
   claim result == @earned(player)
 
   @turns.sum(turn => if turn.player.rival() == player { turn.payout() } else { 0 })
 }
 
 // What the player scored in a round, or none if the rival hasn't moved in it yet.
-pub fn Game.round_score(self, player: Player, round: Int) -> Int? {
+pub fn Duel.round_score(self, player: Player, round: Int) -> Int? {
   claim every i, turn in @turns {
     if i / 2 + 1 == round and turn.player != player { result == turn.board.worth(player) }
   }
@@ -130,15 +130,15 @@ pub fn Game.round_score(self, player: Player, round: Int) -> Int? {
 
 // Two duels that begin with the same opening, starter and `count` moves have the same turns so far,
 // and so the same webs and scores.
-pub proof fn moves_fix_turns(game: Game, other: Game, count: Int) {
-  require game.opening == other.opening and 0 <= count <= min(game.turns.size, other.turns.size)
-  require game.starter == other.starter
-  require every i in 0..count { game.turns[i].move == other.turns[i].move }
+pub proof fn moves_fix_turns(duel: Duel, other: Duel, count: Int) {
+  require duel.opening == other.opening and 0 <= count <= min(duel.turns.size, other.turns.size)
+  require duel.starter == other.starter
+  require every i in 0..count { duel.turns[i].move == other.turns[i].move }
   decreases count
-  claim every i in 0..count { game.turns[i] == other.turns[i] }
+  claim every i in 0..count { duel.turns[i] == other.turns[i] }
 
   if count == 0 { return }
-  moves_fix_turns(game, other, count - 1)
-  (board, other_board) = (game.turns[count - 1].board, other.turns[count - 1].board)
+  moves_fix_turns(duel, other, count - 1)
+  (board, other_board) = (duel.turns[count - 1].board, other.turns[count - 1].board)
   only_web.web_is_fixed(board.coils, board.arcs, other_board.arcs)
 }
