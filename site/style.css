@@ -1,4 +1,5 @@
 @import "stet/look";
+@import "./layouts.css";
 
 @palette { color: #ffb547; gray: cool }
 
@@ -17,10 +18,13 @@
   --accent: light-dark(#f4f4fa, #1b1d33);
   --border: var(--rule);
   --font-heading: "Iowan Old Style", "Palatino Linotype", Palatino, Georgia, serif;
-}
 
-/* Here the page's width places the stage, so a scroll bar mustn't come and go with a preview's ties. */
-@media (max-width: 860px) { :root { overflow-y: scroll } }
+  /* These are width, height, step and row_height in picture.stet, in the picture's own units. */
+  --picture-width: 920;
+  --picture-height: 820;
+  --picture-step: 80;
+  --picture-row-height: 69.28;
+}
 
 body {
   background: var(--night);

@@ -15,9 +15,6 @@ p { margin: 0 }
 
 .risky { color: #ff8f80 }
 
-/* On the narrowest phones, the prompt can take three lines. */
-@media (max-width: 374px) { .prompt { line-height: 1.2 } }
-
 .log { display: grid; align-content: start; gap: 0.3rem; min-height: 5.4rem; padding: 0.65rem 0.2rem 0; color: var(--dim); line-height: 1.35 }
 .primer b { color: var(--tone); font-weight: inherit }
 .turn { position: relative; padding-left: 1rem }
@@ -32,9 +29,4 @@ p { margin: 0 }
   height: 0.45rem;
   border-radius: 50%;
   background: var(--tone);
-}
-
-@media (min-width: 560px) and (max-width: 1000px) and (max-height: 500px) {
-  .prompt { padding: 0 0.6rem; font-size: 0.875rem; line-height: 1.15 }
-  .log { font-size: 0.875rem }
 }

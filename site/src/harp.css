@@ -41,7 +41,5 @@ li { flex: 0 1 3.2rem; min-width: 0; margin: 0; animation: appear 0.5s }
 .new-arc { flex: 0 1 auto; width: 2.4rem; padding: 0.1rem 0; border: 1px dashed; border-radius: 0.4rem; color: var(--tone); text-align: center; animation: none }
 .new-arc b { display: block; font-size: 0.8rem; line-height: 1.2 }
 
-@media (max-width: 860px) { .span { height: 8rem } }
-
 @keyframes quiver { from { scale: 0.35 1 } to { scale: 1 1 } }
 @keyframes appear { from { flex-basis: 0; opacity: 0 } }

@@ -6,6 +6,7 @@ import ./duel { Duel }
 import ./helpers { between_duels, huddle, plantings, second_duel }
 import ./openings
 import ./page_helpers { draw_move, open_phone, open_saved, scores, socket, start_duel }
+import ./picture
 import ./rivals { Rival }
 import ./saved { Saved }
 
@@ -26,6 +27,18 @@ test "a socket's button lies over its coil" {
   (button, globe) = (tab.bounding_box(socket(14)), tab.bounding_boxes(css(".amber .crown"))[0])
   expect (button.x + button.width / 2.0 - globe.x - globe.width / 2.0).abs() < 1.0
   expect (button.y + button.height / 2.0 - globe.y - globe.height / 2.0).abs() < 1.0
+}
+
+test "the style sheets go by the picture's own sizes" {
+  tab = open_tab("/")
+  tab.resize(1500, 800)
+  (arena, button) = (tab.bounding_box(css(".arena")), tab.bounding_box(socket(46)))
+  scale = arena.width / picture.width
+  expect (button.width - scale * picture.step).abs() < 0.05
+  expect (button.height - scale * picture.row_height).abs() < 0.05
+
+  // The stage is as wide as it takes to fill the window's height, less 5.5rem.
+  expect (arena.height - (800.0 - 88.0)).abs() < 0.05
 }
 
 test "the stage stays put when a preview with fewer ties comes, on a page that's scrolled down" {

@@ -4,6 +4,7 @@ import random
 import ./stage { Socket }
 import ./web { Arc }
 
+// style.css has these four too, and layout.tests checks that the two agree.
 pub const step = 80.0
 pub const row_height: F64 = step * 0.8660254
 pub const width = 920.0

@@ -88,9 +88,3 @@ path { fill: none; stroke-linecap: round; stroke-linejoin: round }
 @keyframes spread { from { opacity: 0.8; scale: 0.1 } }
 @keyframes strike { from { opacity: 0 } }
 @keyframes land { from { translate: 0 -36px; opacity: 0 } }
-
-@media (max-width: 600px), (min-width: 560px) and (max-width: 1000px) and (max-height: 500px) {
-  .socket circle { r: 22px }
-  .socket text { font-size: 22px }
-  .coil text, .tag text { font-size: 25px }
-}

@@ -41,16 +41,4 @@ h2 { color: var(--tone); font-size: 1.4rem; font-weight: 500 }
 .points { color: var(--tone) }
 .points:empty::before { content: "·"; opacity: 0.5 }
 
-@media (min-width: 560px) and (max-width: 1000px) and (max-height: 500px), (max-width: 430px) and (max-height: 800px) {
-  .scoreboard { gap: 0.2rem 0.4rem }
-  .match { font-size: 0.75rem; line-height: 0.9rem }
-  .player { gap: 0.1rem 0.2rem; padding: 0.25rem 0.4rem 0.35rem }
-  h2 { font-size: 1.1rem }
-  .score { font-size: 1.5rem }
-  .worth { font-size: 0.75rem }
-  .spare { gap: 0.1rem; font-size: 0.7rem; white-space: nowrap }
-  .spare i { width: 0.45rem; height: 0.45rem }
-  .rounds { line-height: 0.9rem }
-}
-
 @keyframes count { from { color: var(--tone); scale: 1.4 } }

@@ -3,8 +3,8 @@ div { position: absolute; inset: 0 }
 /* Each button is a step wide and a row high, so that together they cover the stage with no gaps. */
 button {
   position: absolute;
-  width: calc(100% * 80 / 920);
-  height: calc(100% * 69.28 / 820);
+  width: calc(100% * var(--picture-step) / var(--picture-width));
+  height: calc(100% * var(--picture-row-height) / var(--picture-height));
   min-width: 0;
   min-height: 0;
   padding: 0;

@@ -12,12 +12,6 @@ ul { margin: 0; padding: 0; list-style: none }
 li, p { margin: 0 }
 .row { --gap: 0.4rem }
 
-/* A match's verdict has more to say, and the totals have taken some of its room. */
-@media (max-width: 860px), (max-width: 1000px) and (max-height: 500px) {
-  .in-match { gap: 0.25rem; padding: 0.35rem 0.6rem 0.5rem; font-size: 0.8rem; line-height: 1.2 }
-  .in-match h2 { font-size: 1.1rem }
-}
-
 .banner {
   position: absolute;
   inset: 0;
