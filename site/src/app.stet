@@ -1,3 +1,4 @@
+// The page's frame, and the claims that cover every handler and task on it.
 import widgets/dialog
 import ./arena { Arena }
 import ./commands

@@ -1,6 +1,6 @@
 // The first screen, and the first moves on it.
-import test_tabs { css, open_tab }
-import ./page_helpers { coils, scores, shows_arcs, socket, wait_for_reply }
+import test_tabs { css, open_tab, wait }
+import ./page_helpers { coils, prompt, scores, shows_arcs, socket, wait_for_reply }
 
 with test_tabs
 
@@ -12,6 +12,20 @@ test "the first screen shows six coils, their five arcs, and what two of those a
   expect tab.attribute(css(".bolt.amber"), "data-arc") == "14-55"
   expect tab.attribute(css(".bolt.blue"), "data-arc") == "37-78"
   expect tab.texts(css(".tag")) == ["+4", "+4"]
+}
+
+test "the first turn goes as README.md shows it" {
+  tab = open_tab("/")
+  tab.click(css("h1"))
+  tab.hover(socket(59))
+  wait(1s)
+  expect prompt(tab) == "Plant at 59: Flicker scores 0, and your arcs are worth 4. Risky!"
+  tab.hover(socket(83))
+  wait(1s)
+  expect prompt(tab) == "Plant at 83: Flicker scores 0, and your arcs are worth 8."
+  tab.click(socket(83))
+  expect tab.texts(css(".turn")) == ["You planted at 83, breaking 37–78. Flicker scored 0."]
+  expect tab.texts(css(".tag.amber")) == ["+4", "+4"]
 }
 
 test "a planted coil breaks the rival's arc before it can score" {
